@@ -1,0 +1,77 @@
+// These tests run the real server on a simulated network, disk and clock.
+import json
+import tasks
+import server/scenarios { Reply, TestClient, anonymous, as_user, kill, start }
+import ./samples { Sample, file }
+
+with scenarios
+
+const release_url = "/products/editor/releases/1.0"
+
+fn with_server(scene: fn()) {
+  tokens = [
+    "RELEASE_TOKENS=rita:[REDACTED]",
+    "SUPPORT_TOKENS=sam:token-of-sam-0123456789,sue:token-of-sue-0123456789",
+  ]
+
+  scenarios.run(main, settings: tokens, scene)
+}
+
+fn signed_in(name: Str) -> TestClient {
+  as_user(name).with_header("authorization", "Bearer token-of-{name}-0123456789")
+}
+
+fn staff() -> TestClient { signed_in("rita") }
+fn support() -> TestClient { signed_in("sam") }
+
+fn shipped() -> List<Sample> {
+  [
+    file("bin/editor", "program"),
+    file("config/user.ini", "defaults"),
+    file("doc/manual.txt", "manual"),
+    file("lib/spell.so", "speller"),
+  ]
+}
+
+fn release_body(files: [Sample]) -> Text {
+  json.object().put("files", samples.entries(files)).finish()
+}
+
+fn create_release(files: [Sample]) -> Reply { staff().put(release_url, release_body(files)) }
+
+test "a release survives a crash, and can't be replaced" {
+  with_server(() => {
+    expect create_release(shipped()).status() == 201
+    kill()
+    start([])
+    expect create_release([file("other", "")]).text_at("error") == "release_exists"
+  })
+}
+
+test "only release staff can create a release" {
+  with_server(() => {
+    expect anonymous().put(release_url, release_body(shipped())).status() == 401
+    expect signed_in("eve").put(release_url, release_body(shipped())).status() == 401
+    expect support().put(release_url, release_body(shipped())).status() == 403
+  })
+}
+
+test "a release with a bad listing is refused" {
+  with_server(() => {
+    expect create_release([]).text_at("error") == "no_files"
+    expect create_release([file("a", "1"), file("a", "2")]).text_at("error") == "path_clash"
+
+    escaping = release_body([file("up/a", "")]).replace("up/", "../")
+    expect staff().put(release_url, escaping).text_at("field") == "files[0].path"
+  })
+}
+
+test "when two requests create the same release, only one succeeds" {
+  with_server(() => {
+    statuses = simulate(only: [], () => {
+      tasks.map_index(2, i => create_release([file("file{i}", "")]).status())
+    })
+
+    expect statuses.sorted() == [201, 409]
+  })
+}
