@@ -7,11 +7,13 @@ import server/config
 import server/http
 import server/saved_state
 import ./access
+import ./examples
 import ./releases
 import ./state { database }
 
 fn add_routes(edit router: http.Router<Text>) {
   releases.add_routes(edit router)
+  examples.add_routes(edit router)
   router.health("/healthz", () => true)
 }
 

@@ -75,3 +75,27 @@ test "when two requests create the same release, only one succeeds" {
     expect statuses.sorted() == [201, 409]
   })
 }
+
+fn example(files: [Sample], cells: Int) -> Reply {
+  body = json.object().put("files", samples.entries(files)).put("cells", cells).finish()
+  support().post("/sketches", body)
+}
+
+fn sketch_of(files: [Sample], cells: Int = 32) -> Text { example(files, cells).text_at("sketch") }
+
+test "an example sketch depends on the files, and not on their order" {
+  with_server(() => {
+    expect sketch_of(shipped()).size == 948
+    expect sketch_of(shipped()) == sketch_of(shipped().reversed())
+    expect sketch_of(shipped()) != sketch_of(shipped()[1..])
+    expect support().post("/sketches", `{"files":[]}`).int_at("cells") == 32
+  })
+}
+
+test "an example sketch needs a token, a good size and a good listing" {
+  with_server(() => {
+    expect anonymous().post("/sketches", `{"files":[]}`).status() == 401
+    for cells in [-4, 0, 12, 18, 200_004] { expect example([], cells).text_at("field") == "cells" }
+    expect example([file("a", ""), file("a", "")], 16).text_at("error") == "path_clash"
+  })
+}
