@@ -51,7 +51,7 @@ pub fn check_paths(entries: [Entry]) {
 }
 
 // For "a/b/c" these are "a" and "a/b".
-fn folders_of(path: Str) -> List<Str> {
+pub fn folders_of(path: Str) -> List<Str> {
   var folders = List<Str>(), rest = path
   while rest.cut_last('/') is (folder, some(_)) {
     folders.push(folder)

@@ -33,11 +33,13 @@ fn shipped() -> List<Sample> {
   ]
 }
 
-fn release_body(files: [Sample]) -> Text {
-  json.object().put("files", samples.entries(files)).finish()
+fn release_body(files: [Sample], marks: List<Text> = []) -> Text {
+  json.object().put("files", samples.entries(files)).put("settings", marks).finish()
 }
 
-fn create_release(files: [Sample]) -> Reply { staff().put(release_url, release_body(files)) }
+fn create_release(files: [Sample], marks: List<Text> = []) -> Reply {
+  staff().put(release_url, release_body(files, marks))
+}
 
 test "a release survives a crash, and can't be replaced" {
   with_server(() => {
@@ -97,5 +99,32 @@ test "an example sketch needs a token, a good size and a good listing" {
     expect anonymous().post("/sketches", `{"files":[]}`).status() == 401
     for cells in [-4, 0, 12, 18, 200_004] { expect example([], cells).text_at("field") == "cells" }
     expect example([file("a", ""), file("a", "")], 16).text_at("error") == "path_clash"
+  })
+}
+
+test "a release shows its files a page at a time, and which are settings" {
+  with_server(() => {
+    expect support().get(release_url).status() == 404
+    expect support().get("{release_url}/files").status() == 404
+    expect create_release(shipped(), ["config"]).text_at("error") == "unused_mark"
+    expect create_release(shipped(), ["config/"]).int_at("file_count") == 4
+    expect support().get(release_url).text_at("created_by") == "rita"
+
+    first = support().get("{release_url}/files?limit=3")
+    expect first.json_at("files.0.is_settings") == "false"
+    expect first.json_at("files.1.is_settings") == "true"
+
+    rest = support().get("{release_url}/files?from={first.text_at("next")}")
+    expect rest.int_at("files.size") == 1 and rest.text_at("files.0.path") == "lib/spell.so"
+  })
+}
+
+test "releases whose names begin alike are kept apart" {
+  with_server(() => {
+    _ = create_release(shipped())
+    _ = staff().put("{release_url}.1", release_body([file("a", "")]))
+    all = support().get("/releases")
+    expect all.text_at("releases.0.version") == "1.0" and all.int_at("releases.0.file_count") == 4
+    expect all.text_at("releases.1.version") == "1.0.1" and all.int_at("releases.1.file_count") == 1
   })
 }

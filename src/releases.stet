@@ -1,19 +1,43 @@
 // The routes for releases.
 import error
 import json { Json }
-import server/http { Request, Response, Staff }
+import server/http { Created, Reply, Request, Response, SignedIn, Staff }
 import server/verbs { Verbs }
 import ./limits
 import ./listing { Listing }
-import ./state { database, Name, ReleaseFile }
+import ./marks
+import ./state { database, Name, Release, ReleaseFile, ReleaseKey, State }
 
 pub fn add_routes(edit router: http.Router<Text>) {
+  router.read("GET /releases", list)
+  router.read("GET /products/:product/releases/:version", show)
+  router.read("GET /products/:product/releases/:version/files", list_files)
   router.with(limits.whole_release, group => {
     group.write("PUT /products/:product/releases/:version", create)
   })
 }
 
-data NewRelease is Json { files: Listing }
+data Summary is Json {
+  product: Text,
+  version: Text,
+  created_by: Text,
+  created_at: Moment,
+  file_count: Int,
+}
+
+fn summarize(state: State, key: ReleaseKey) -> Summary {
+  release = error.found(state.releases.get(key))
+  Summary {
+    product: key.0,
+    version: key.1,
+    created_by: release.created_by,
+    created_at: release.created_at,
+    file_count: state.files.count_under(key),
+  }
+}
+
+// `settings` has no default, so that nobody forgets to say which files are the customer's.
+data NewRelease is Json { files: Listing, settings: List<Text> }
 
 fn create(
   caller: Staff<Text>,
@@ -23,16 +47,63 @@ fn create(
   new: NewRelease,
 ) -> Response {
   error.check(not new.files.is_empty(), "a release needs at least one file", code: "no_files")
-  listing.check_paths(new.files)
-  database.write(request, caller, (state, _) => {
-    if state.files.count_under((product, version)) > 0 {
+  settings_paths = request.compute(() => {
+    listing.check_paths(new.files)
+    marks.marked_paths(new.files, new.settings)
+  })
+
+  database.write(request, caller, (state, tx) => {
+    if state.releases.has((product, version)) {
       fail error.conflict("that release already exists", code: "release_exists")
     }
 
+    state.releases.insert((product, version), Release {
+      created_by: tx.user_id,
+      created_at: tx.now,
+    })
+
     for entry in new.files {
-      state.files.insert((product, version, entry.path), ReleaseFile { sha256: entry.sha256 })
+      file = ReleaseFile { sha256: entry.sha256, is_settings: settings_paths.has(entry.path) }
+      state.files.insert((product, version, entry.path), file)
     }
 
-    http.empty(201)
+    Created(summarize(state, (product, version))).respond()
+  })
+}
+
+fn show(_: SignedIn<Text>, request: Request, product: Name, version: Name) -> Summary {
+  database.read(request, state => summarize(state, (product, version)))
+}
+
+type PageSize = Int where 1 <= it <= 1000
+data Paging is http.Query { from: Text = "", limit: PageSize = 100 }
+
+data ReleasePage is Json { releases: List<Summary>, next: Text? }
+
+fn list(_: SignedIn<Text>, request: Request, paging: Paging) -> ReleasePage {
+  database.read(request, state => {
+    page = state.releases.all().page(paging.from, paging.limit, (key, _) => some(copy key))
+    ReleasePage { releases: page.items.map(key => summarize(state, key)), next: page.next }
+  })
+}
+
+data ListedFile is Json { path: Text, sha256: Text, is_settings: Bool }
+data FilePage is Json { files: List<ListedFile>, next: Text? }
+
+fn list_files(
+  _: SignedIn<Text>,
+  request: Request,
+  product: Name,
+  version: Name,
+  paging: Paging,
+) -> FilePage {
+  database.read(request, state => {
+    if not state.releases.has((product, version)) { fail error.not_found() }
+    rows = state.files.all().under((product, version))
+    page = rows.page(paging.from, paging.limit, ((_, _, path), file) => {
+      some(ListedFile { path, sha256: file.sha256, is_settings: file.is_settings })
+    })
+
+    FilePage { files: page.items, next: page.next }
   })
 }

@@ -13,24 +13,28 @@ fn is_name(text: Str) -> Bool {
     and text.bytes.all(byte => byte.is_letter() or byte.is_digit() or byte is '.' | '-' | '_' | '+')
 }
 
-// A product, a version and a path.
-pub type FileKey = (Text, Text, Text)
+pub type ReleaseKey = (Text, Text)     // a product and a version
+pub type FileKey = (Text, Text, Text)  // a product, a version and a path
 
-pub data ReleaseFile { sha256: Digest }
+pub data Release { created_by: Text, created_at: Moment }
 
-pub type State { pub files: store.Table<FileKey, ReleaseFile> = store.Table() }
+pub data ReleaseFile { sha256: Digest, is_settings: Bool }
+
+pub type State {
+  pub releases: store.Table<ReleaseKey, Release> = store.Table(),
+  pub files: store.Table<FileKey, ReleaseFile> = store.Table(),
+}
+
 pub State is store.Tables
 
 pub const database = saved_state.Database<State>.new()
 
 pub State is saved_state.Stored {
   fn rules(before: State, after: State, edit tx: Tx) {
-    State { files } = after
+    State { releases, files } = after
 
-    files_untouched = files.all_changes(before.files, (_, _, _) => false)
-    tx.guard_rule(
-      "only release staff change releases",
-      tx.role >= access.release_role or files_untouched,
-    )
+    untouched = releases.all_changes(before.releases, (_, _, _) => false)
+      and files.all_changes(before.files, (_, _, _) => false)
+    tx.guard_rule("only release staff change releases", tx.role >= access.release_role or untouched)
   }
 }
