@@ -1,5 +1,10 @@
-// The limits of routes that need more than the server's defaults.
+// Sizes and quotas, and the limits of routes that need more than the server's defaults.
 import server/http
+
+pub const max_file_bytes = 4 << 30
+pub const max_release_bytes = 256 << 30
+
+pub const upload = http.Options { max_body: max_file_bytes, stream_body: true, time_limit: 8h }
 
 // For a route that handles all of a release's files at once. The body has room for a listing of
 // the most files, each with the longest path.

@@ -3,16 +3,20 @@
 import cores
 import settings
 import system
+import server/attachments
 import server/config
 import server/http
 import server/saved_state
 import ./access
 import ./examples
+import ./limits
 import ./releases
 import ./state { database }
+import ./uploads
 
 fn add_routes(edit router: http.Router<Text>) {
   releases.add_routes(edit router)
+  uploads.add_routes(edit router)
   examples.add_routes(edit router)
   router.health("/healthz", () => true)
 }
@@ -28,9 +32,11 @@ fn main() {
     logged_params: ["product", "version"],
   }
 
+  uploads_options = attachments.Options { max_bytes_per_owner: limits.max_release_bytes }
+
   // Check the settings first, since opening the data may upgrade it, and that can't be undone.
   http_config.validate(host)
-  with saved_state.Store = database.open() {
+  with saved_state.Store = database.open(saved_state.Options { files: uploads_options }) {
     cores.each(config.core_count(port), _ => {
       http.serve(
         host,

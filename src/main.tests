@@ -128,3 +128,49 @@ test "releases whose names begin alike are kept apart" {
     expect all.text_at("releases.1.version") == "1.0.1" and all.int_at("releases.1.file_count") == 1
   })
 }
+
+fn upload(sample: Sample, client: TestClient = staff()) -> Reply {
+  path = sample.path.percent_encode().replace("%2F", "/")
+  client.call_with_bytes("PUT", "{release_url}/files/{path}", sample.contents)
+}
+
+fn awaited_count() -> Int { support().get(release_url).int_at("awaited_count") }
+
+test "a file is stored only if it's the one that was listed" {
+  with_server(() => {
+    _ = create_release(shipped())
+    expect upload(file("bin/editor", "virus")).text_at("error") == "wrong_content"
+    expect upload(file("bin/other", "program")).status() == 404
+    expect upload(file("bin/editor", "program"), support()).status() == 403
+    expect awaited_count() == 4
+
+    for _ in 0..2 { expect upload(file("bin/editor", "program")).status() == 204 }
+    expect upload(file("bin/editor", "virus")).text_at("error") == "wrong_content"
+    expect awaited_count() == 3
+    expect support().get("{release_url}/files").json_at("files.0.is_uploaded") == "true"
+  })
+}
+
+// Paths that a URL has to escape.
+fn oddly_named() -> List<Sample> {
+  paths = [
+    "Read me.txt", "a%2Fb/%2e%2e", "50%", "q?x=1#y;z", "c++/é€😀", ".x/..y", "ab:c*", "a. /b",
+  ]
+  paths.map(path => file(path, path)) + [file("empty", ""), file("é".repeat(512), "long")]
+}
+
+test "every path that can be listed can be uploaded" {
+  with_server(() => {
+    expect create_release(oddly_named()).status() == 201
+    for sample in oddly_named() { expect upload(sample).status() == 204 }
+    expect awaited_count() == 0
+  })
+}
+
+test "uploads at the same time all count, even two of one file" {
+  with_server(() => {
+    _ = create_release(shipped())
+    statuses = simulate(only: [], () => tasks.map_index(3, i => upload(shipped()[i / 2]).status()))
+    expect statuses == [204, 204, 204] and awaited_count() == 2
+  })
+}

@@ -23,6 +23,7 @@ data Summary is Json {
   created_by: Text,
   created_at: Moment,
   file_count: Int,
+  awaited_count: Int,
 }
 
 fn summarize(state: State, key: ReleaseKey) -> Summary {
@@ -33,6 +34,7 @@ fn summarize(state: State, key: ReleaseKey) -> Summary {
     created_by: release.created_by,
     created_at: release.created_at,
     file_count: state.files.count_under(key),
+    awaited_count: state.awaited_count(key),
   }
 }
 
@@ -87,7 +89,7 @@ fn list(_: SignedIn<Text>, request: Request, paging: Paging) -> ReleasePage {
   })
 }
 
-data ListedFile is Json { path: Text, sha256: Text, is_settings: Bool }
+data ListedFile is Json { path: Text, sha256: Text, is_settings: Bool, is_uploaded: Bool }
 data FilePage is Json { files: List<ListedFile>, next: Text? }
 
 fn list_files(
@@ -101,7 +103,8 @@ fn list_files(
     if not state.releases.has((product, version)) { fail error.not_found() }
     rows = state.files.all().under((product, version))
     page = rows.page(paging.from, paging.limit, ((_, _, path), file) => {
-      some(ListedFile { path, sha256: file.sha256, is_settings: file.is_settings })
+      is_uploaded = file.content is not none
+      some(ListedFile { path, sha256: file.sha256, is_settings: file.is_settings, is_uploaded })
     })
 
     FilePage { files: page.items, next: page.next }

@@ -1,4 +1,5 @@
 // The stored data, and the rules that every change to it has to pass.
+import server/attachments
 import server/saved_state { Tx }
 import server/store
 import ./access
@@ -18,23 +19,62 @@ pub type FileKey = (Text, Text, Text)  // a product, a version and a path
 
 pub data Release { created_by: Text, created_at: Moment }
 
-pub data ReleaseFile { sha256: Digest, is_settings: Bool }
+// `content` is none until the file is uploaded.
+pub data ReleaseFile { sha256: Digest, is_settings: Bool, content: attachments.File? = none }
+
+pub data FileIndexes { awaited_by: store.Index<ReleaseKey> }
+
+FileIndexes is store.Indexes<FileKey, ReleaseFile> {
+  fn add_keys(edit self, key: FileKey, file: ReleaseFile) {
+    if file.content is none { @awaited_by.add((key.0, key.1)) }
+  }
+}
 
 pub type State {
   pub releases: store.Table<ReleaseKey, Release> = store.Table(),
-  pub files: store.Table<FileKey, ReleaseFile> = store.Table(),
+  pub files: store.Table<FileKey, ReleaseFile, store.InMemory, FileIndexes> = store.Table(),
 }
 
 pub State is store.Tables
 
 pub const database = saved_state.Database<State>.new()
 
+// The number of a release's files that are still to be uploaded.
+pub fn State.awaited_count(self, release: ReleaseKey) -> Int {
+  @files.count_by(it => it.awaited_by, release)
+}
+
 pub State is saved_state.Stored {
+  keeps_files = true
+
   fn rules(before: State, after: State, edit tx: Tx) {
     State { releases, files } = after
 
     untouched = releases.all_changes(before.releases, (_, _, _) => false)
       and files.all_changes(before.files, (_, _, _) => false)
-    tx.guard_rule("only release staff change releases", tx.role >= access.release_role or untouched)
+
+    by_staff = tx.role >= access.release_role or untouched
+    tx.guard_rule("only release staff change releases", by_staff)
+
+    listing_fixed = files.all_changes(before.files, ((product, version, _), old_file, new_file) => {
+      match (old_file, new_file) {
+        (none, _) =>
+          not before.releases.has((product, version)) and releases.has((product, version))
+        (_, none) => not releases.has((product, version))
+        (some(was), some(file)) => {
+          was.content is none and file.sha256 == was.sha256 and file.is_settings == was.is_settings
+        }
+      }
+    })
+
+    tx.guard_rule("a release's files change only by being uploaded", listing_fixed)
+
+    as_listed = files.all_changes(before.files, (_, _, new_file) => {
+      file = new_file else return true
+      content = file.content else return true
+      content.sha256 == file.sha256
+    })
+
+    tx.guard_rule("a file's bytes have the hash that was listed", as_listed)
   }
 }

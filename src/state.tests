@@ -1,0 +1,62 @@
+// These tests break each rule in `State.rules` on purpose. The routes never do, so nothing else
+// would notice if a rule were weakened.
+
+// Release 1 of "app" lists "done", which is uploaded, and "awaited", which isn't.
+fn sample_state() -> State {
+  var state = State {}
+  add_release(edit state, "1")
+  state.files.insert(("app", "1", "done"), uploaded("a"))
+  state.files.insert(("app", "1", "awaited"), listed("b"))
+  state
+}
+
+fn add_release(edit state: State, version: Str) {
+  state.releases.insert(("app", version), Release {
+    created_by: "rita",
+    created_at: Moment.epoch(),
+  })
+}
+
+fn listed(contents: Str) -> ReleaseFile {
+  ReleaseFile { sha256: attachments.fake_file(contents).sha256, is_settings: false }
+}
+
+fn uploaded(contents: Str) -> ReleaseFile {
+  ReleaseFile { ..listed(contents), content: attachments.fake_file(contents) }
+}
+
+// Returns the name of the rule that the edit breaks, or "".
+fn broken_by(make_edit: fn(edit State), role: Int = access.release_role) -> Text {
+  before = sample_state()
+  var after = copy before, tx = saved_state.fake_tx("rita", Moment.epoch(), role: role)
+  make_edit(edit after)
+  saved_state.run_rules(before, after, edit tx)
+  tx.broken_rule?.text() else ""
+}
+
+const awaited: FileKey = ("app", "1", "awaited")
+
+test "only release staff change releases" {
+  rule = "only release staff change releases"
+  expect broken_by(state => state.files.put(awaited, uploaded("b"))) == ""
+  expect broken_by(state => state.files.put(awaited, uploaded("b")), role: 0) == rule
+  expect broken_by(state => add_release(edit state, "2"), role: 0) == rule
+}
+
+test "a release's files change only by being uploaded" {
+  rule = "a release's files change only by being uploaded"
+  expect broken_by(state => state.files.put(("app", "1", "late"), listed("c"))) == rule
+  expect broken_by(state => state.files.put(("app", "2", "stray"), listed("c"))) == rule
+  expect broken_by(state => state.files.remove(awaited)) == rule
+  expect broken_by(state => state.files.put(awaited, uploaded("c"))) == rule
+  expect broken_by(state => state.files.put(("app", "1", "done"), listed("a"))) == rule
+
+  as_settings = ReleaseFile { ..listed("b"), is_settings: true }
+  expect broken_by(state => state.files.put(awaited, as_settings)) == rule
+}
+
+test "a file's bytes have the hash that was listed" {
+  wrong = ReleaseFile { ..listed("b"), content: attachments.fake_file("c") }
+  rule = "a file's bytes have the hash that was listed"
+  expect broken_by(state => state.files.put(awaited, wrong)) == rule
+}

@@ -1,0 +1,55 @@
+// The route by which release staff upload the files that a release lists.
+import error
+import server/attachments
+import server/http { Request, Staff }
+import server/rules
+import server/verbs { Verbs }
+import ./limits
+import ./state { database, FileKey, Name, ReleaseFile, State }
+
+pub fn add_routes(edit router: http.Router<Text>) {
+  router.with(limits.upload, group => {
+    group.write_stream("PUT /products/:product/releases/:version/files/*", upload)
+  })
+}
+
+fn upload(
+  caller: Staff<Text>,
+  edit out: http.Stream,
+  request: Request,
+  product: Name,
+  version: Name,
+  path: http.Rest,
+) {
+  key: FileKey = (product, version, path.text)
+  attachments.receive(
+    request,
+    rules.staff(caller),
+    database.upload_folder(),
+    limits.max_file_bytes,
+    edit out,
+    database,
+    (state, _) => {
+      _ = listed_file(state, key)
+      "{product}/{version}"  // Each release has its own quota.
+    },
+    (state, _, content) => {
+      attach(edit state, key, content)
+      http.empty(204)
+    },
+  )
+}
+
+// A repeated upload succeeds and changes nothing, so a client that got no reply can try again.
+fn attach(edit state: State, key: FileKey, content: attachments.File) {
+  file = listed_file(state, key)
+  if content.sha256 != file.sha256 {
+    fail error.new(422, "these bytes don't have the listed SHA-256", code: "wrong_content")
+  }
+
+  if file.content is none { state.files.put(key, ReleaseFile { ..file, content }) }
+}
+
+fn listed_file(state: State, key: FileKey) -> ReleaseFile {
+  state.files.get(key) else fail error.not_found("no release lists that file")
+}
