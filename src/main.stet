@@ -9,6 +9,7 @@ import server/http
 import server/saved_state
 import ./access
 import ./examples
+import ./kits
 import ./limits
 import ./releases
 import ./state { database }
@@ -18,6 +19,7 @@ fn add_routes(edit router: http.Router<Text>) {
   releases.add_routes(edit router)
   uploads.add_routes(edit router)
   examples.add_routes(edit router)
+  kits.add_routes(edit router)
   router.health("/healthz", () => true)
 }
 

@@ -174,3 +174,88 @@ test "uploads at the same time all count, even two of one file" {
     expect statuses == [204, 204, 204] and awaited_count() == 2
   })
 }
+
+fn publish(files: [Sample], marks: List<Text> = []) {
+  expect create_release(files, marks).status() == 201
+  for sample in files { expect upload(sample).status() == 204 }
+}
+
+fn submit(sketch: Str, client: TestClient = support()) -> Reply {
+  client.post("{release_url}/kits", json.object().put("sketch", sketch).finish())
+}
+
+// The program is altered, the speller is missing, the settings are edited and there's a new file.
+fn damaged() -> List<Sample> {
+  [
+    file("bin/editor", "prograX"),
+    file("config/user.ini", "dark mode"),
+    file("doc/manual.txt", "manual"),
+    file("abc", "the customer's own"),
+  ]
+}
+
+test "a kit has the missing and altered files, and only reports the settings and the extras" {
+  with_server(() => {
+    publish(shipped(), ["config/"])
+    kit = submit(sketch_of(damaged()))
+    expect kit.status() == 201 and kit.int_at("files.size") == 2
+    expect kit.text_at("files.0.path") == "bin/editor" and kit.text_at("files.0.fault") == "altered"
+    expect kit.text_at("files.0.sha256") == shipped()[0].entry().sha256
+    expect kit.int_at("files.0.size") == 7
+    expect kit.text_at("files.1.path") == "lib/spell.so"
+      and kit.text_at("files.1.fault") == "missing"
+    expect kit.json_at("settings_left_out") == `[{"path":"config/user.ini","fault":"altered"}]`
+    expect kit.json_at("extra_path_ids") == `["ba7816bf8f01cfea"]`  // how SHA-256("abc") begins
+
+    kill()
+    start([])
+    expect signed_in("sue").get("/kits/{kit.text_at("id")}").body == kit.body
+    expect anonymous().get("/kits/{kit.text_at("id")}").status() == 401
+  })
+}
+
+test "a sound installation gets an empty kit, and an empty one gets all but the settings" {
+  with_server(() => {
+    publish(shipped(), ["config/user.ini"])
+    expect submit(sketch_of(shipped())).int_at("files.size") == 0
+
+    kit = submit(sketch_of([]))
+    expect kit.int_at("files.size") == 3 and kit.text_at("settings_left_out.0.fault") == "missing"
+  })
+}
+
+test "a sketch that's too small gets a request for a larger one, and no kit" {
+  with_server(() => {
+    publish(shipped())
+    installed = damaged() + List.filled_by(40, at => file("logs/{at}", ""))
+    refusal = submit(sketch_of(installed, 16))
+    expect refusal.status() == 422 and refusal.text_at("error") == "sketch_too_small"
+    expect not refusal.body.contains("files")
+
+    kit = submit(sketch_of(installed, refusal.int_at("cells")))
+    expect kit.int_at("files.size") == 3 and kit.int_at("extra_path_ids.size") == 41
+  })
+}
+
+test "a badly copied sketch is reported as that" {
+  with_server(() => {
+    publish(shipped())
+    expect submit("hello").text_at("error") == "not_a_sketch"
+    refusal = submit(sketch_of(damaged())[..900])
+    expect refusal.status() == 400 and refusal.text_at("error") == "damaged_sketch"
+  })
+}
+
+test "there are no kits until all of the release is uploaded" {
+  with_server(() => {
+    expect submit(sketch_of(shipped())).status() == 404
+    _ = create_release(shipped())
+    for sample in shipped() {
+      expect submit(sketch_of(shipped())).text_at("error") == "release_incomplete"
+      _ = upload(sample)
+    }
+
+    expect submit(sketch_of(shipped())).status() == 201
+    expect submit(sketch_of(shipped()), anonymous()).status() == 401
+  })
+}

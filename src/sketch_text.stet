@@ -2,6 +2,7 @@
 import codec
 import crc
 import cursor
+import error
 import ./sketch { Cell, CellCount, Sketch }
 
 const prefix = "rk1."
@@ -9,7 +10,7 @@ const cell_bytes = 22
 const crc_bytes = 4
 
 // A mistake in copying is reported as that, since a larger sketch wouldn't help.
-pub table Unreadable | advice: Str {
+pub table Unreadable | advice: error.Sentence {
   not_a_sketch       | "a sketch begins with rk1."
   damaged_sketch     | "the sketch is cut short or mistyped, so copy it again"
   bad_cell_count     | "a sketch has a multiple of 4 cells, from 16 to 200000"

@@ -3,6 +3,7 @@ import server/attachments
 import server/saved_state { Tx }
 import server/store
 import ./access
+import ./diagnosis { Repair }
 import ./listing { Digest }
 
 // A product's name or a version. It needs no escaping in a URL.
@@ -30,9 +31,12 @@ FileIndexes is store.Indexes<FileKey, ReleaseFile> {
   }
 }
 
+pub data Kit { release: ReleaseKey, repair: Repair }
+
 pub type State {
   pub releases: store.Table<ReleaseKey, Release> = store.Table(),
   pub files: store.Table<FileKey, ReleaseFile, store.InMemory, FileIndexes> = store.Table(),
+  pub kits: store.Table<Text, Kit> = store.Table(),
 }
 
 pub State is store.Tables
@@ -48,7 +52,7 @@ pub State is saved_state.Stored {
   keeps_files = true
 
   fn rules(before: State, after: State, edit tx: Tx) {
-    State { releases, files } = after
+    State { releases, files, kits } = after
 
     untouched = releases.all_changes(before.releases, (_, _, _) => false)
       and files.all_changes(before.files, (_, _, _) => false)
@@ -76,5 +80,22 @@ pub State is saved_state.Stored {
     })
 
     tx.guard_rule("a file's bytes have the hash that was listed", as_listed)
+
+    from_whole_release = kits.all_new_values(
+      before.kits,
+      kit => kit.release,
+      release => { releases.has(release) and after.awaited_count(release) == 0 },
+    )
+
+    tx.guard_rule("a kit comes from a release that's all uploaded", from_whole_release)
+
+    spares_settings = kits.all_changes(before.kits, (_, _, new_kit) => {
+      kit = new_kit else return true
+      kit.repair.replacements.all(finding => {
+        files.get((kit.release.0, kit.release.1, finding.path))?.is_settings == false
+      })
+    })
+
+    tx.guard_rule("a kit has only its release's files, and none of its settings", spares_settings)
   }
 }

@@ -1,5 +1,6 @@
 // These tests break each rule in `State.rules` on purpose. The routes never do, so nothing else
 // would notice if a rule were weakened.
+import ./diagnosis { Finding }
 
 // Release 1 of "app" lists "done", which is uploaded, and "awaited", which isn't.
 fn sample_state() -> State {
@@ -59,4 +60,30 @@ test "a file's bytes have the hash that was listed" {
   wrong = ReleaseFile { ..listed("b"), content: attachments.fake_file("c") }
   rule = "a file's bytes have the hash that was listed"
   expect broken_by(state => state.files.put(awaited, wrong)) == rule
+}
+
+fn kit_of(version: Str, path: Str) -> Kit {
+  replacements: List<Finding> = [Finding { path, fault: :missing }]
+  Kit {
+    release: ("app", version),
+    repair: Repair { replacements, left_out: [], extra_path_ids: [] },
+  }
+}
+
+test "a kit comes from a release that's all uploaded" {
+  rule = "a kit comes from a release that's all uploaded"
+  expect broken_by(state => state.kits.insert("k", kit_of(each("1", "2"), "done"))) == rule
+}
+
+fn add_release_and_kit(edit state: State, kit_path: Str) {
+  add_release(edit state, "2")
+  state.files.insert(("app", "2", "program"), uploaded("a"))
+  state.files.insert(("app", "2", "user.ini"), ReleaseFile { ..uploaded("b"), is_settings: true })
+  state.kits.insert("k", kit_of("2", kit_path))
+}
+
+test "a kit has only its release's files, and none of its settings" {
+  rule = "a kit has only its release's files, and none of its settings"
+  expect broken_by(state => add_release_and_kit(edit state, "program")) == ""
+  expect broken_by(state => add_release_and_kit(edit state, each("user.ini", "done"))) == rule
 }

@@ -1,0 +1,131 @@
+// The routes that turn a sketch into a repair kit, and serve the kit.
+import codec
+import error
+import json { Json }
+import server/attachments
+import server/http { Created, Reply, Request, Response, SignedIn }
+import server/verbs { Verbs }
+import ./diagnosis { Fault, Finding, Repair, Shipped }
+import ./fingerprint
+import ./limits
+import ./listing { Entry }
+import ./sketch { CellCount, Sketch }
+import ./sketch_text
+import ./state { database, Kit, Name, ReleaseKey, State }
+
+pub fn add_routes(edit router: http.Router<Text>) {
+  router.with(limits.whole_release, group => {
+    group.write("POST /products/:product/releases/:version/kits", submit)
+    group.read("GET /kits/:id", show)
+  })
+}
+
+data Submission is Json { sketch: Text }
+
+fn submit(
+  caller: SignedIn<Text>,
+  request: Request,
+  product: Name,
+  version: Name,
+  submission: Submission,
+) -> Response {
+  release: ReleaseKey = (product, version)
+  files = database.read(request, state => shipped_files(state, release))
+  match request.compute(() => diagnosis.diagnose(files, read_sketch(submission.sketch))) {
+    :decoded(repair) => save_kit(caller, request, release, repair)
+    :needs_cells(cells) => ask_for_larger(cells)
+    :too_many_differences => fail error.new(
+      422,
+      "even the largest sketch can't hold the differences, so install the release afresh",
+      code: "too_many_differences",
+    )
+    :impossible => fail error.new(
+      422,
+      "no folder of files has this sketch, so the agent that made it is at fault",
+      code: "impossible_sketch",
+    )
+  }
+}
+
+fn shipped_files(state: State, release: ReleaseKey) -> List<Shipped> {
+  if not state.releases.has(release) { fail error.not_found() }
+  if state.awaited_count(release) > 0 {
+    fail error.conflict(
+      "some of the release's files aren't uploaded yet",
+      code: "release_incomplete",
+    )
+  }
+
+  state.files.all().under(release).map(row => {
+    (path, file) = (row.key().2, row.value())
+    print = fingerprint.of(Entry { path, sha256: file.sha256 })
+    Shipped { path, print, is_settings: file.is_settings }
+  })
+}
+
+fn read_sketch(text: Str) -> Sketch {
+  sketch_text.read(text) catch e { fail error.bad_request(e.advice, code: "{e}") }
+}
+
+// This has the shape of the server's other errors, and the size to send next.
+data LargerSketchRequest is Json { error: Text, message: Text, cells: Int }
+
+fn ask_for_larger(cells: CellCount) -> Response {
+  message = "the sketch didn't decode completely, so send one of {cells} cells"
+  http.json(422, json.encode(LargerSketchRequest { error: "sketch_too_small", message, cells }))
+}
+
+fn save_kit(
+  caller: SignedIn<Text>,
+  request: Request,
+  release: ReleaseKey,
+  repair: Repair,
+) -> Response {
+  database.write(request, caller, (state, tx) => {
+    id = tx.new_id()
+    kit = Kit { release, repair }
+    state.kits.insert(id, kit)
+    Created(describe(state, id, kit)).respond()
+  })
+}
+
+fn show(_: SignedIn<Text>, request: Request, id: Str) -> KitView {
+  database.read(request, state => error.found(state.kits.read(id, kit => describe(state, id, kit))))
+}
+
+data KitView is Json {
+  id: Text,
+  product: Text,
+  version: Text,
+  files: List<Replacement>,
+  settings_left_out: List<Finding>,
+  extra_path_ids: List<Text>,
+}
+
+data Replacement is Json { path: Text, fault: Fault, sha256: Text, size: Int }
+
+fn describe(state: State, id: Str, kit: Kit) -> KitView {
+  var files = List<Replacement>()
+  for finding in kit.repair.replacements {
+    content = content_of(state, kit.release, finding.path)
+    files.push(Replacement {
+      path: finding.path,
+      fault: finding.fault,
+      sha256: content.sha256,
+      size: content.blob.size,
+    })
+  }
+
+  KitView {
+    id,
+    product: kit.release.0,
+    version: kit.release.1,
+    files,
+    settings_left_out: kit.repair.left_out,
+    extra_path_ids: kit.repair.extra_path_ids.map(path_id => codec.hex(path_id.be_bytes())),
+  }
+}
+
+fn content_of(state: State, release: ReleaseKey, path: Str) -> attachments.File {
+  state.files.get((release.0, release.1, path))?.content else panic("a kit's files are all stored")
+}
