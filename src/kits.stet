@@ -18,6 +18,8 @@ pub fn add_routes(edit router: http.Router<Text>) {
     group.write("POST /products/:product/releases/:version/kits", submit)
     group.read("GET /kits/:id", show)
   })
+
+  router.stream("GET /kits/:id/files/:number", download)
 }
 
 data Submission is Json { sketch: Text }
@@ -93,6 +95,20 @@ fn show(_: SignedIn<Text>, request: Request, id: Str) -> KitView {
   database.read(request, state => error.found(state.kits.read(id, kit => describe(state, id, kit))))
 }
 
+// A file is asked for by its position in the kit, so there's no way to name one that isn't in it.
+fn download(_: SignedIn<Text>, edit out: http.Stream, request: Request, id: Str, number: Int) {
+  (path, content) = database.read(request, state => {
+    error.found(state.kits.read(id, kit => {
+      finding = kit.repair.replacements.get(number) else fail error.not_found()
+      (copy finding.path, content_of(state, kit.release, finding.path))
+    }))
+  })
+
+  (whole, name) = path.cut_last('/')
+  folder = database.upload_folder()
+  attachments.send(request, folder, content, "application/octet-stream", name else whole, edit out)
+}
+
 data KitView is Json {
   id: Text,
   product: Text,
@@ -102,17 +118,18 @@ data KitView is Json {
   extra_path_ids: List<Text>,
 }
 
-data Replacement is Json { path: Text, fault: Fault, sha256: Text, size: Int }
+data Replacement is Json { path: Text, fault: Fault, sha256: Text, size: Int, url: Text }
 
 fn describe(state: State, id: Str, kit: Kit) -> KitView {
   var files = List<Replacement>()
-  for finding in kit.repair.replacements {
+  for number, finding in kit.repair.replacements {
     content = content_of(state, kit.release, finding.path)
     files.push(Replacement {
       path: finding.path,
       fault: finding.fault,
       sha256: content.sha256,
       size: content.blob.size,
+      url: "/kits/{id}/files/{number}",
     })
   }
 

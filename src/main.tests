@@ -259,3 +259,72 @@ test "there are no kits until all of the release is uploaded" {
     expect submit(sketch_of(shipped()), anonymous()).status() == 401
   })
 }
+
+// Downloads each of a kit's files.
+fn unpack(kit: Reply) -> List<Sample> {
+  var files = List<Sample>()
+  for at in 0..kit.int_at("files.size") {
+    download = support().get(kit.text_at("files.{at}.url"))
+    expect download.status() == 200
+    files.push(file(kit.text_at("files.{at}.path"), download.body))
+  }
+
+  files
+}
+
+test "a kit serves its replacements, and nothing else" {
+  with_server(() => {
+    publish(shipped(), ["config/"])
+    kit = submit(sketch_of(damaged()))
+    expect unpack(kit) == [file("bin/editor", "program"), file("lib/spell.so", "speller")]
+
+    for other in ["2", "-1", "config/user.ini"] {
+      expect support().get("/kits/{kit.text_at("id")}/files/{other}").status() == 404
+    }
+
+    expect support().get("/kits/unknown/files/0").status() == 404
+    expect anonymous().get(kit.text_at("files.0.url")).status() == 401
+  })
+}
+
+test "files with odd names come back as they were uploaded" {
+  with_server(() => {
+    publish(oddly_named())
+    expect unpack(submit(sketch_of([]))) == oddly_named().sorted_by(sample => sample.path[..])
+  })
+}
+
+// This runs many times, each with a different fault inside `simulate`: a crash, a power loss, a
+// full disk or a failed sync, at each write and sync in turn.
+test "whatever fails, an upload that was acknowledged is kept, and a retry completes the release" {
+  with_server(() => {
+    files = copy shipped()[..2]
+    _ = create_release(files)
+    replies = simulate(() => tasks.map_index(2, i => upload(files[i])))
+    for i, reply in replies {
+      if reply.end is not :status(204) { expect upload(files[i]).status() == 204 }
+    }
+
+    expect unpack(submit(sketch_of([]))) == files
+  })
+}
+
+test "whatever fails, a release is listed whole or not at all" {
+  with_server(() => {
+    reply = simulate(() => create_release(shipped()))
+    retry = create_release(shipped())
+    if reply.end is :status(201) { expect retry.status() == 409 }
+    expect awaited_count() == 4
+  })
+}
+
+test "whatever fails, a retry under one idempotency key gets the same kit" {
+  with_server(() => {
+    publish(shipped())
+    (sketch, client) = (sketch_of(damaged()), support().with_header("idempotency-key", "k"))
+    reply = simulate(() => submit(sketch, client))
+    retry = submit(sketch, client)
+    if reply.end is :status(201) { expect retry.body == reply.body }
+    expect unpack(retry).size == 3
+  })
+}
