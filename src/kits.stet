@@ -4,6 +4,8 @@ import error
 import json { Json }
 import server/attachments
 import server/http { Created, Reply, Request, Response, SignedIn }
+import server/jobs
+import server/saved_state { Tx }
 import server/verbs { Verbs }
 import ./diagnosis { Fault, Finding, Repair, Shipped }
 import ./fingerprint
@@ -20,7 +22,12 @@ pub fn add_routes(edit router: http.Router<Text>) {
   })
 
   router.stream("GET /kits/:id/files/:number", download)
+  router.background(
+    () => jobs.when_due(database, state => state.kits.times(it => it.expiry), expire)
+  )
 }
+
+fn expire(edit state: State, edit _tx: Tx, id: Str) { state.kits.remove(id) }
 
 data Submission is Json { sketch: Text }
 
@@ -85,7 +92,13 @@ fn save_kit(
 ) -> Response {
   database.write(request, caller, (state, tx) => {
     id = tx.new_id()
-    kit = Kit { release, repair }
+    kit = Kit {
+      release,
+      repair,
+      requested_by: tx.user_id,
+      expires_at: tx.now + limits.kit_lifetime,
+    }
+
     state.kits.insert(id, kit)
     Created(describe(state, id, kit)).respond()
   })
@@ -113,6 +126,7 @@ data KitView is Json {
   id: Text,
   product: Text,
   version: Text,
+  expires_at: Moment,
   files: List<Replacement>,
   settings_left_out: List<Finding>,
   extra_path_ids: List<Text>,
@@ -137,6 +151,7 @@ fn describe(state: State, id: Str, kit: Kit) -> KitView {
     id,
     product: kit.release.0,
     version: kit.release.1,
+    expires_at: kit.expires_at,
     files,
     settings_left_out: kit.repair.left_out,
     extra_path_ids: kit.repair.extra_path_ids.map(path_id => codec.hex(path_id.be_bytes())),

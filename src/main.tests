@@ -1,7 +1,7 @@
 // These tests run the real server on a simulated network, disk and clock.
 import json
 import tasks
-import server/scenarios { Reply, TestClient, anonymous, as_user, kill, start }
+import server/scenarios { Reply, TestClient, anonymous, as_user, day, kill, start, wait }
 import ./samples { Sample, file }
 
 with scenarios
@@ -326,5 +326,19 @@ test "whatever fails, a retry under one idempotency key gets the same kit" {
     retry = submit(sketch, client)
     if reply.end is :status(201) { expect retry.body == reply.body }
     expect unpack(retry).size == 3
+  })
+}
+
+test "a kit is removed after a week, and its release stays" {
+  with_server(() => {
+    publish(shipped())
+    kit = submit(sketch_of(damaged()))
+    wait(7 * day - 1m)
+    expect unpack(kit).size == 3
+
+    wait(2m)
+    expect support().get("/kits/{kit.text_at("id")}").status() == 404
+    expect support().get(kit.text_at("files.0.url")).status() == 404
+    expect unpack(submit(sketch_of(damaged()))).size == 3
   })
 }

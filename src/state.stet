@@ -4,6 +4,7 @@ import server/saved_state { Tx }
 import server/store
 import ./access
 import ./diagnosis { Repair }
+import ./limits
 import ./listing { Digest }
 
 // A product's name or a version. It needs no escaping in a URL.
@@ -31,12 +32,26 @@ FileIndexes is store.Indexes<FileKey, ReleaseFile> {
   }
 }
 
-pub data Kit { release: ReleaseKey, repair: Repair }
+pub data Kit { release: ReleaseKey, repair: Repair, requested_by: Text, expires_at: Moment }
+
+pub data KitIndexes { pub expiry: store.Due, lines_of: store.Index<Text> }
+
+KitIndexes is store.Indexes<Text, Kit> {
+  fn add_keys(edit self, _id: Text, kit: Kit) {
+    @expiry.add(kit.expires_at)
+    @lines_of.add_amount(kit.requested_by, kit.line_count())
+  }
+}
+
+// What a kit counts for in its requester's quota: a line for itself, and one for each finding.
+fn Kit.line_count(self) -> Size {
+  1 + @repair.replacements.size + @repair.left_out.size + @repair.extra_path_ids.size
+}
 
 pub type State {
   pub releases: store.Table<ReleaseKey, Release> = store.Table(),
   pub files: store.Table<FileKey, ReleaseFile, store.InMemory, FileIndexes> = store.Table(),
-  pub kits: store.Table<Text, Kit> = store.Table(),
+  pub kits: store.Table<Text, Kit, store.InMemory, KitIndexes> = store.Table(),
 }
 
 pub State is store.Tables
@@ -97,5 +112,19 @@ pub State is saved_state.Stored {
     })
 
     tx.guard_rule("a kit has only its release's files, and none of its settings", spares_settings)
+
+    within_quota = kits.all_new_values(
+      before.kits,
+      kit => kit.requested_by,
+      caller => {
+        kits.sum_by(it => it.lines_of, caller) <= limits.max_kit_lines_per_caller
+      },
+    )
+
+    tx.guard_rule(
+      "a caller's kits fit in their quota",
+      within_quota,
+      message: "You have too many kits. Try again when some have expired.",
+    )
   }
 }

@@ -64,10 +64,8 @@ test "a file's bytes have the hash that was listed" {
 
 fn kit_of(version: Str, path: Str) -> Kit {
   replacements: List<Finding> = [Finding { path, fault: :missing }]
-  Kit {
-    release: ("app", version),
-    repair: Repair { replacements, left_out: [], extra_path_ids: [] },
-  }
+  repair = Repair { replacements, left_out: [], extra_path_ids: [] }
+  Kit { release: ("app", version), repair, requested_by: "sam", expires_at: Moment.epoch() }
 }
 
 test "a kit comes from a release that's all uploaded" {
@@ -86,4 +84,17 @@ test "a kit has only its release's files, and none of its settings" {
   rule = "a kit has only its release's files, and none of its settings"
   expect broken_by(state => add_release_and_kit(edit state, "program")) == ""
   expect broken_by(state => add_release_and_kit(edit state, each("user.ini", "done"))) == rule
+}
+
+// Sam has a kit of two lines, and `caller` adds one of `lines`.
+fn add_large_kit(edit state: State, caller: Str, lines: Int) {
+  add_release_and_kit(edit state, "program")
+  repair = Repair { replacements: [], left_out: [], extra_path_ids: List.filled(lines - 1, u64(0)) }
+  state.kits.insert("large", Kit { ..kit_of("2", "program"), repair, requested_by: caller })
+}
+
+test "a caller's kits fit in their quota" {
+  expect broken_by(state => add_large_kit(edit state, "sam", 999_998)) == ""
+  expect broken_by(state => add_large_kit(edit state, "sam", 999_999)).contains("too many kits")
+  expect broken_by(state => add_large_kit(edit state, "sue", 999_999)) == ""
 }
