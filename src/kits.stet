@@ -38,10 +38,11 @@ fn submit(
   version: Name,
   submission: Submission,
 ) -> Response {
-  release: ReleaseKey = (product, version)
-  files = database.read(request, state => shipped_files(state, release))
-  match request.compute(() => diagnosis.diagnose(files, read_sketch(submission.sketch))) {
-    :decoded(repair) => save_kit(caller, request, release, repair)
+  release = database.read(request, state => snapshot(state, (product, version)))
+  match request.compute(() => diagnosis.diagnose(release.files, read_sketch(submission.sketch))) {
+    :decoded(repair) => database.write(request, caller, (state, tx) => {
+      Created(add_kit(edit state, edit tx, release, repair)).respond()
+    })
     :needs_cells(cells) => ask_for_larger(cells)
     :too_many_differences => fail error.new(
       422,
@@ -56,20 +57,25 @@ fn submit(
   }
 }
 
-fn shipped_files(state: State, release: ReleaseKey) -> List<Shipped> {
-  if not state.releases.has(release) { fail error.not_found() }
-  if state.awaited_count(release) > 0 {
+// A release as it was when a sketch arrived. Decoding is done on this, so that writers don't wait.
+data Snapshot { key: ReleaseKey, id: Text, files: List<Shipped> }
+
+fn snapshot(state: State, key: ReleaseKey) -> Snapshot {
+  release = error.found(state.releases.get(key))
+  if state.awaited_count(key) > 0 {
     fail error.conflict(
       "some of the release's files aren't uploaded yet",
       code: "release_incomplete",
     )
   }
 
-  state.files.all().under(release).map(row => {
+  files = state.files.all().under(key).map(row => {
     (path, file) = (row.key().2, row.value())
     print = fingerprint.of(Entry { path, sha256: file.sha256 })
     Shipped { path, print, is_settings: file.is_settings }
   })
+
+  Snapshot { key, id: release.id, files }
 }
 
 fn read_sketch(text: Str) -> Sketch {
@@ -84,24 +90,16 @@ fn ask_for_larger(cells: CellCount) -> Response {
   http.json(422, json.encode(LargerSketchRequest { error: "sketch_too_small", message, cells }))
 }
 
-fn save_kit(
-  caller: SignedIn<Text>,
-  request: Request,
-  release: ReleaseKey,
-  repair: Repair,
-) -> Response {
-  database.write(request, caller, (state, tx) => {
-    id = tx.new_id()
-    kit = Kit {
-      release,
-      repair,
-      requested_by: tx.user_id,
-      expires_at: tx.now + limits.kit_lifetime,
-    }
+fn add_kit(edit state: State, edit tx: Tx, release: Snapshot, repair: Repair) -> KitView {
+  if not (state.releases.get(release.key) is some(current) and current.id == release.id) {
+    fail error.conflict("the release was removed meanwhile", code: "release_removed")
+  }
 
-    state.kits.insert(id, kit)
-    Created(describe(state, id, kit)).respond()
-  })
+  id = tx.new_id()
+  expires_at = tx.now + limits.kit_lifetime
+  kit = Kit { release: release.key, repair, requested_by: tx.user_id, expires_at }
+  state.kits.insert(id, kit)
+  describe(state, id, kit)
 }
 
 fn show(_: SignedIn<Text>, request: Request, id: Str) -> KitView {

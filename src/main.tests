@@ -1,6 +1,8 @@
 // These tests run the real server on a simulated network, disk and clock.
 import json
 import tasks
+import server/access_test { Customer }
+import server/request_search
 import server/scenarios { Reply, TestClient, anonymous, as_user, day, kill, start, wait }
 import ./samples { Sample, file }
 
@@ -130,8 +132,11 @@ test "releases whose names begin alike are kept apart" {
 }
 
 fn upload(sample: Sample, client: TestClient = staff()) -> Reply {
-  path = sample.path.percent_encode().replace("%2F", "/")
-  client.call_with_bytes("PUT", "{release_url}/files/{path}", sample.contents)
+  client.call_with_bytes(
+    "PUT",
+    "{release_url}/files/{sample.path.percent_encode()}",
+    sample.contents,
+  )
 }
 
 fn awaited_count() -> Int { support().get(release_url).int_at("awaited_count") }
@@ -341,4 +346,58 @@ test "a kit is removed after a week, and its release stays" {
     expect support().get(kit.text_at("files.0.url")).status() == 404
     expect unpack(submit(sketch_of(damaged()))).size == 3
   })
+}
+
+test "removing a release removes its kits, frees its name and leaves other releases alone" {
+  with_server(() => {
+    _ = staff().put("{release_url}.1", release_body([file("a", "")]))
+    publish(shipped())
+    kit = submit(sketch_of(damaged()))
+    expect support().delete(release_url).status() == 403
+    expect staff().delete(release_url).status() == 204
+    expect staff().delete(release_url).status() == 404
+
+    publish([file("bin/editor", "better program")])
+    expect support().get(kit.text_at("files.0.url")).status() == 404
+    expect unpack(submit(sketch_of(damaged()))) == [file("bin/editor", "better program")]
+    expect support().get("{release_url}.1").int_at("file_count") == 1
+  })
+}
+
+test "a sketch and an upload that race with a removal leave nothing behind" {
+  with_server(() => {
+    publish(shipped())
+    sketch = sketch_of(damaged())
+    replies = simulate(only: [], () => tasks.map_index(3, i => match i {
+      0 => submit(sketch)
+      1 => upload(shipped()[0])
+      else => staff().delete(release_url)
+    }))
+
+    expect replies[1].status() is 204 | 404 and replies[2].status() == 204
+    if replies[0].status() == 201 {
+      expect support().get("/kits/{replies[0].text_at("id")}").status() == 404
+    } else {
+      expect replies[0].text_at("error") is "not_found" | "release_removed"
+    }
+
+    expect create_release(shipped()).int_at("awaited_count") == 4
+  })
+}
+
+// The search starts from these requests, and replays them with other values and callers.
+fn set_up(name: Str) -> Customer {
+  url = "/products/{name}/releases/1"
+  _ = staff().put(url, release_body([file("a", "1"), file("b", "2")], ["b"]))
+  _ = staff().put("{url}/files/a", "1", :text)
+  _ = staff().put("{url}/files/b", "2", :text)
+  kit = support().post("{url}/kits", json.object().put("sketch", sketch_of([], 16)).finish())
+  expect unpack(kit) == [file("a", "1")]
+  Customer { people: [staff(), support()] }
+}
+
+// This sends thousands of generated requests, and fails if one breaks a rule in state.stet, causes
+// a panic or gets a 500.
+test "no sequence of requests breaks a rule" (seed: request_search.Seed) {
+  request_search.run(with_server, seed, set_up)
 }

@@ -14,6 +14,7 @@ pub fn add_routes(edit router: http.Router<Text>) {
   router.read("GET /products/:product/releases/:version/files", list_files)
   router.with(limits.whole_release, group => {
     group.write("PUT /products/:product/releases/:version", create)
+    group.write("DELETE /products/:product/releases/:version", remove)
   })
 }
 
@@ -59,17 +60,26 @@ fn create(
       fail error.conflict("that release already exists", code: "release_exists")
     }
 
-    state.releases.insert((product, version), Release {
-      created_by: tx.user_id,
-      created_at: tx.now,
-    })
-
+    release = Release { id: tx.new_id(), created_by: tx.user_id, created_at: tx.now }
+    state.releases.insert((product, version), release)
     for entry in new.files {
       file = ReleaseFile { sha256: entry.sha256, is_settings: settings_paths.has(entry.path) }
       state.files.insert((product, version, entry.path), file)
     }
 
     Created(summarize(state, (product, version))).respond()
+  })
+}
+
+// Its kits go too, or they'd serve the files of a later release with the same name.
+fn remove(caller: Staff<Text>, request: Request, product: Name, version: Name) -> Response {
+  key: ReleaseKey = (product, version)
+  database.write(request, caller, (state, _) => {
+    if not state.releases.has(key) { fail error.not_found() }
+    state.releases.remove(key)
+    _ = state.files.remove_range(:under(key))
+    _ = state.kits.remove_range_by(it => it.release, :exactly(key))
+    http.empty(204)
   })
 }
 

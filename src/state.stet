@@ -19,7 +19,8 @@ fn is_name(text: Str) -> Bool {
 pub type ReleaseKey = (Text, Text)     // a product and a version
 pub type FileKey = (Text, Text, Text)  // a product, a version and a path
 
-pub data Release { created_by: Text, created_at: Moment }
+// The id tells a release from one that had the same name and was removed.
+pub data Release { id: Text, created_by: Text, created_at: Moment }
 
 // `content` is none until the file is uploaded.
 pub data ReleaseFile { sha256: Digest, is_settings: Bool, content: attachments.File? = none }
@@ -34,11 +35,16 @@ FileIndexes is store.Indexes<FileKey, ReleaseFile> {
 
 pub data Kit { release: ReleaseKey, repair: Repair, requested_by: Text, expires_at: Moment }
 
-pub data KitIndexes { pub expiry: store.Due, lines_of: store.Index<Text> }
+pub data KitIndexes {
+  pub expiry: store.Due,
+  pub release: store.Index<ReleaseKey>,
+  lines_of: store.Index<Text>,
+}
 
 KitIndexes is store.Indexes<Text, Kit> {
   fn add_keys(edit self, _id: Text, kit: Kit) {
     @expiry.add(kit.expires_at)
+    @release.add(kit.release)
     @lines_of.add_amount(kit.requested_by, kit.line_count())
   }
 }
@@ -87,6 +93,13 @@ pub State is saved_state.Stored {
     })
 
     tx.guard_rule("a release's files change only by being uploaded", listing_fixed)
+
+    removed_whole = releases.all_changes(before.releases, (key, _, _) => {
+      releases.has(key)
+        or (files.count_under(key) == 0 and kits.count_by(it => it.release, key) == 0)
+    })
+
+    tx.guard_rule("a release's files and kits are removed with it", removed_whole)
 
     as_listed = files.all_changes(before.files, (_, _, new_file) => {
       file = new_file else return true

@@ -13,6 +13,7 @@ fn sample_state() -> State {
 
 fn add_release(edit state: State, version: Str) {
   state.releases.insert(("app", version), Release {
+    id: version,
     created_by: "rita",
     created_at: Moment.epoch(),
   })
@@ -97,4 +98,19 @@ test "a caller's kits fit in their quota" {
   expect broken_by(state => add_large_kit(edit state, "sam", 999_998)) == ""
   expect broken_by(state => add_large_kit(edit state, "sam", 999_999)).contains("too many kits")
   expect broken_by(state => add_large_kit(edit state, "sue", 999_999)) == ""
+}
+
+fn remove_release(edit state: State) {
+  state.releases.remove(("app", "1"))
+  state.files.clear()
+}
+
+test "a release's files and kits are removed with it" {
+  rule = "a release's files and kits are removed with it"
+  expect broken_by(remove_release) == ""
+  expect broken_by(state => state.releases.remove(("app", "1"))) == rule
+  expect broken_by(state => {
+    state.kits.insert("k", kit_of("1", "done"))
+    remove_release(edit state)
+  }) == rule
 }

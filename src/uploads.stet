@@ -9,7 +9,7 @@ import ./state { database, FileKey, Name, ReleaseFile, State }
 
 pub fn add_routes(edit router: http.Router<Text>) {
   router.with(limits.upload, group => {
-    group.write_stream("PUT /products/:product/releases/:version/files/*", upload)
+    group.write_stream("PUT /products/:product/releases/:version/files/:path*", upload)
   })
 }
 
@@ -19,7 +19,7 @@ fn upload(
   request: Request,
   product: Name,
   version: Name,
-  path: http.Rest,
+  path: http.WithSlashes,
 ) {
   key: FileKey = (product, version, path.text)
   attachments.receive(

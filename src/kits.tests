@@ -1,0 +1,14 @@
+import server/saved_state
+import ./state { Release }
+
+test "no kit is made if the release was replaced while the sketch was being decoded" {
+  var state = State {}, tx = saved_state.fake_tx("sam", Moment.epoch())
+  key: ReleaseKey = ("app", "1")
+  state.releases.insert(key, Release { id: "first", created_by: "rita", created_at: tx.now })
+  release = snapshot(state, key)
+  repair = Repair { replacements: [], left_out: [], extra_path_ids: [] }
+  expect add_kit(edit state, edit tx, release, repair).product == "app"
+
+  _ = state.releases.update(key, row => { row.id = "second" })
+  expect add_kit(edit state, edit tx, release, repair) fails error.Error { status: 409, .. }
+}
