@@ -1,8 +1,10 @@
 // Sizes and quotas, and the limits of routes that need more than the server's defaults.
+import server/attachments
 import server/http
+import server/saved_state
 
 pub const max_file_bytes = 4 << 30
-pub const max_release_bytes = 256 << 30
+const max_release_bytes = 256 << 30
 
 pub const kit_lifetime = 7 * 24h
 pub const max_kit_lines_per_caller = 1_000_000
@@ -12,3 +14,9 @@ pub const upload = http.Options { max_body: max_file_bytes, stream_body: true, t
 // For a route that handles all of a release's files at once. The body has room for a listing of
 // the most files, each with the longest path.
 pub const whole_release = http.Options { max_body: 64 << 20, cpu: 10s, memory: 1 << 30 }
+
+// A release is created in one change and removed in one, so a change has room for the largest.
+pub const store_options = saved_state.Options {
+  files: attachments.Options { max_bytes_per_owner: max_release_bytes },
+  max_change_bytes: 256 << 20,
+}

@@ -3,7 +3,6 @@
 import cores
 import settings
 import system
-import server/attachments
 import server/config
 import server/http
 import server/saved_state
@@ -34,11 +33,9 @@ fn main() {
     logged_params: ["product", "version"],
   }
 
-  uploads_options = attachments.Options { max_bytes_per_owner: limits.max_release_bytes }
-
   // Check the settings first, since opening the data may upgrade it, and that can't be undone.
   http_config.validate(host)
-  with saved_state.Store = database.open(saved_state.Options { files: uploads_options }) {
+  with saved_state.Store = database.open(limits.store_options) {
     cores.each(config.core_count(port), _ => {
       http.serve(
         host,

@@ -1,0 +1,154 @@
+#!/usr/bin/env python3
+"""Repairs a real folder through the built server, and then tries the largest requests.
+
+The agent here follows README.md's description of a sketch, and shares no code with the server.
+It starts in an empty folder, with the server's path in PROGRAM and a free port in PORT.
+"""
+import base64
+import hashlib
+import http.client
+import json
+import os
+import random
+import shutil
+import struct
+import subprocess
+import urllib.parse
+import zlib
+from concurrent.futures import ThreadPoolExecutor
+from contextlib import contextmanager
+from pathlib import Path
+
+STAFF, SUPPORT = "token-of-rita-0123456789", "token-of-sam-0123456789"
+
+
+@contextmanager
+def running_server():
+    """Ends with a kill, so the next server has only what was really on the disk."""
+    tokens = {"RELEASE_TOKENS": f"rita:{STAFF}", "SUPPORT_TOKENS": f"sam:{SUPPORT}"}
+    with open("server.log", "a") as log:
+        server = subprocess.Popen(
+            [os.environ["PROGRAM"]], env=os.environ | tokens, stdout=subprocess.PIPE, stderr=log
+        )
+    try:
+        assert server.stdout.readline(), Path("server.log").read_text()
+        yield
+    finally:
+        server.kill()
+        server.wait()
+
+
+def connect():
+    return http.client.HTTPConnection("127.0.0.1", int(os.environ["PORT"]), timeout=120)
+
+
+def call(token, method, path, body=None, status=200, connection=None):
+    headers = {"authorization": f"Bearer {token}"}
+    if isinstance(body, dict):
+        body, headers["content-type"] = json.dumps(body), "application/json"
+    connection = connection or connect()
+    connection.request(method, path, body, headers)
+    reply = connection.getresponse()
+    content = reply.read()
+    assert reply.status == status, (method, path, reply.status, content[:300])
+    is_json = reply.getheader("content-type", "").startswith("application/json")
+    return json.loads(content) if is_json else content
+
+
+def sha256(data):
+    return hashlib.sha256(data).digest()
+
+
+def listing(files):
+    return [{"path": path, "sha256": sha256(content).hex()} for path, content in files.items()]
+
+
+def sketch(files, size):
+    cells = [[0, 0, 0, 0] for _ in range(size)]
+    for path, content in files.items():
+        ids = sha256(path.encode())[:8] + sha256(content)[:8]
+        checksum, *draws = struct.unpack(">5I", sha256(ids)[:20])
+        for group, draw in enumerate(draws):
+            cell = cells[draw % (size // 4) * 4 + group]
+            for field, amount in enumerate((1, *struct.unpack(">QQ", ids), checksum)):
+                cell[field] += amount
+    data = b"".join(
+        struct.pack(">HQQI", count % 2**16, paths % 2**64, contents % 2**64, checksums % 2**32)
+        for count, paths, contents, checksums in cells
+    )
+    sealed = data + struct.pack(">I", zlib.crc32(data))
+    return "rk1." + base64.urlsafe_b64encode(sealed).decode().rstrip("=")
+
+
+def read_folder(folder):
+    files = (file for file in folder.rglob("*") if file.is_file())
+    return {file.relative_to(folder).as_posix(): file.read_bytes() for file in files}
+
+
+def write_file(file, content):
+    file.parent.mkdir(parents=True, exist_ok=True)
+    file.write_bytes(content)
+
+
+def publish(release, files, settings, uploaders=32):
+    def upload_share(first):
+        connection = connect()
+        for path in list(files)[first::uploaders]:
+            url = f"{release}/files/{urllib.parse.quote(path, safe='')}"
+            call(STAFF, "PUT", url, files[path], 204, connection)
+
+    call(STAFF, "PUT", release, {"files": listing(files), "settings": settings}, 201)
+    with ThreadPoolExecutor(uploaders) as pool:
+        list(pool.map(upload_share, range(uploaders)))
+
+
+def repair_a_folder():
+    release, folder, rng = "/products/editor/releases/1.0", Path("installed"), random.Random(1)
+    shipped = {f"lib/{n % 30}/módulo {n}.so": rng.randbytes(n % 500) for n in range(3000)}
+    shipped |= {"bin/editor": rng.randbytes(50 << 20), "config/user.ini": b"defaults"}
+    with running_server():
+        publish(release, shipped, ["config/"])
+
+    own = {"config/user.ini": b"dark mode", "notes.txt": b"the customer's own"}
+    altered = ["bin/editor"] + [f"lib/3/módulo {n}.so" for n in range(3, 600, 30)]
+    missing = [path for path in shipped if path.startswith("lib/7/")]
+    for path, content in (shipped | own | dict.fromkeys(altered, b"junk")).items():
+        write_file(folder / path, content)
+    shutil.rmtree(folder / "lib/7")
+    installed = read_folder(folder)
+
+    with running_server():
+        small = sketch(installed, 32)
+        assert call(SUPPORT, "POST", "/sketches", {"files": listing(installed)})["sketch"] == small
+        cells = call(SUPPORT, "POST", f"{release}/kits", {"sketch": small}, 422)["cells"]
+        kit = call(SUPPORT, "POST", f"{release}/kits", {"sketch": sketch(installed, cells)}, 201)
+        for file in kit["files"]:
+            write_file(folder / file["path"], call(SUPPORT, "GET", file["url"]))
+
+    faults = {file["path"]: file["fault"] for file in kit["files"]}
+    assert faults == dict.fromkeys(altered, "altered") | dict.fromkeys(missing, "missing")
+    assert kit["extra_path_ids"] == [sha256(b"notes.txt")[:8].hex()]
+    assert read_folder(folder) == shipped | own
+
+
+def try_the_largest():
+    """The most files, each with the longest path, in a release with the longest names."""
+    release = f"/products/{'p' * 100}/releases/{'v' * 100}"
+    paths = [f"{n:05}/".ljust(1024, "x") for n in range(50_000)]
+    shipped = dict.fromkeys(paths, b"new")
+    with running_server():
+        example = call(SUPPORT, "POST", "/sketches", {"files": listing(shipped), "cells": 200_000})
+        assert example["sketch"] == sketch(shipped, 200_000)
+        call(SUPPORT, "POST", "/sketches", {"files": listing(shipped | {"one more": b""})}, 400)
+
+        publish(release, shipped, [])
+        all_altered = sketch(dict.fromkeys(paths, b"old"), 200_000)
+        kit = call(SUPPORT, "POST", f"{release}/kits", {"sketch": all_altered}, 201)
+        assert [file["path"] for file in kit["files"]] == paths
+        assert call(SUPPORT, "GET", f"/kits/{kit['id']}") == kit
+        assert call(SUPPORT, "GET", kit["files"][-1]["url"]) == b"new"
+        call(STAFF, "DELETE", release, status=204)
+
+
+repair_a_folder()
+try_the_largest()
