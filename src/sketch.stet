@@ -23,6 +23,37 @@ pub data Sketch { cells: List<Cell> }
 // The fingerprints that are in only one of two sketches, after one is subtracted from the other.
 pub data Difference { added: List<Fingerprint> = [], removed: List<Fingerprint> = [] }
 
+spec fn lands_in(print: Fingerprint, at: Int, size: Int) -> Bool {
+  at >= 0
+    and size >= group_count
+    and print.draws[at % group_count] % (size / group_count) == at / group_count
+}
+
+// The four sums that the fingerprints give the cell at `at`, before they wrap.
+pub spec data Sums { count: Int, path_ids: Int, content_ids: Int, checksums: Int }
+
+pub spec fn sums_at(prints: [Fingerprint], at: Int, size: Int) -> Sums {
+  Sums {
+    count: prints.sum(print => if lands_in(print, at, size) { 1 } else { 0 }),
+    path_ids: prints.sum(print => if lands_in(print, at, size) { Int(print.path_id) } else { 0 }),
+    content_ids: prints.sum(print => if lands_in(print, at, size) {
+      Int(print.content_id)
+    } else {
+      0
+    }),
+    checksums: prints.sum(print => if lands_in(print, at, size) { Int(print.checksum) } else { 0 }),
+  }
+}
+
+// Whether adding `added` to `start`, and taking `removed` away, gives `end`.
+pub spec fn leads_to(start: Cell, added: Sums, removed: Sums, end: Cell) -> Bool {
+  (start.count + added.count - removed.count).floor_mod(1 << 16) == end.count
+    and (start.path_ids + added.path_ids - removed.path_ids).floor_mod(1 << 64) == end.path_ids
+    and (start.content_ids + added.content_ids - removed.content_ids).floor_mod(1 << 64)
+      == end.content_ids
+    and (start.checksums + added.checksums - removed.checksums).floor_mod(1 << 32) == end.checksums
+}
+
 fn Cell.holding(print: Fingerprint) -> Cell {
   Cell {
     count: 1,
@@ -59,24 +90,53 @@ fn Cell.sole_fingerprint(self) -> Fingerprint? {
 
 // Returns the index of the fingerprint's cell in each group.
 fn places(print: Fingerprint, size: CellCount) -> [Int; group_count] {
+  claim every group in 0..group_count {
+    0 <= result[group] < size and result[group] % group_count == group
+  }
+
+  claim every at in 0..size {
+    lands_in(print, at, size) == (result[at % group_count] == at)
+  }
+
   width = size / group_count
   arrays.map([0, 1, 2, 3], group => Int(print.draws[group]) % width * group_count + group)
 }
 
 pub fn Sketch.of_fingerprints(prints: [Fingerprint], size: CellCount) -> Sketch {
+  claim result.cells.size == size
+  claim every at, cell in result.cells {
+    leads_to(Cell {}, sums_at(prints, at, size), sums_at([], at, size), cell)
+  }
+
   var table = Sketch { cells: List.filled(size, Cell {}) }
-  for print in prints { table.add_at(places(print, size), Cell.holding(print)) }
+  for done, print in prints {
+    invariant table.cells.size == size
+    invariant every at, cell in table.cells {
+      leads_to(Cell {}, sums_at(prints[..done], at, size), sums_at([], at, size), cell)
+    }
+
+    table.add(print, Cell.holding(print))
+  }
+
   table
 }
 
 pub fn Sketch.size(self) -> CellCount { @cells.size }
 
-fn Sketch.add_at(edit self, indexes: [Int; group_count], amount: Cell) {
-  for index in indexes { @cells[index] = @cells[index].plus(amount) }
+// Adds `amount` to each of the fingerprint's cells.
+fn Sketch.add(edit self, print: Fingerprint, amount: Cell) {
+  claim @cells.size == old @cells.size
+  claim every at, cell in old @cells {
+    @cells[at] == if lands_in(print, at, @cells.size) { cell.plus(amount) } else { cell }
+  }
+
+  for index in places(print, @size()) { @cells[index] = @cells[index].plus(amount) }
 }
 
 pub fn Sketch.minus(self, other: Sketch) -> Sketch {
   require other.cells.size == @cells.size
+  claim result.cells.size == @cells.size
+  claim every at, cell in @cells { result.cells[at].plus(other.cells[at]) == cell }
 
   Sketch { cells: List.filled_by(@cells.size, at => @cells[at].plus(other.cells[at].negated())) }
 }
@@ -86,19 +146,40 @@ pub fn Sketch.minus(self, other: Sketch) -> Sketch {
 // Taking a fingerprint out of a cell that holds only that one also takes it out of its other cells,
 // which may leave those with only one.
 pub fn Sketch.decode(self) -> Difference? {
+  // What's returned accounts for all that's in every cell.
+  claim if result is some(found) {
+    every at, cell in @cells {
+      leads_to(
+        Cell {},
+        sums_at(found.added, at, @cells.size),
+        sums_at(found.removed, at, @cells.size),
+        cell,
+      )
+    }
+  }
+
   size = @size()
   var rest = copy self, found = Difference {}, pending = List.filled_by(size, at => at)
 
   // Each step empties a cell for good, unless the sketch is forged. Then it could go on forever.
   while found.added.size + found.removed.size < size {
-    at = pending.pop() else break
-    cell = rest.cells[at]
+    invariant rest.cells.size == size
+    invariant every at, cell in @cells {
+      leads_to(
+        rest.cells[at],
+        sums_at(found.added, at, size),
+        sums_at(found.removed, at, size),
+        cell,
+      )
+    }
+
+    cell = rest.cells[pending.pop() else break]
     if cell.sole_fingerprint() is some(print) {
-      rest.add_at(places(print, size), Cell.holding(print).negated())
+      rest.add(print, Cell.holding(print).negated())
       pending.extend(places(print, size))
       found.added.push(print)
     } else if cell.negated().sole_fingerprint() is some(print) {
-      rest.add_at(places(print, size), Cell.holding(print))
+      rest.add(print, Cell.holding(print))
       pending.extend(places(print, size))
       found.removed.push(print)
     }

@@ -49,9 +49,10 @@ KitIndexes is store.Indexes<Text, Kit> {
   }
 }
 
-// What a kit counts for in its requester's quota: a line for itself, and one for each finding.
+// What a kit counts for in its requester's quota: a line for each finding, and 100 for itself,
+// since empty kits also take memory, and time to remove.
 fn Kit.line_count(self) -> Size {
-  1 + @repair.replacements.size + @repair.left_out.size + @repair.extra_path_ids.size
+  100 + @repair.replacements.size + @repair.left_out.size + @repair.extra_path_ids.size
 }
 
 pub type State {

@@ -87,17 +87,22 @@ test "a kit has only its release's files, and none of its settings" {
   expect broken_by(state => add_release_and_kit(edit state, each("user.ini", "done"))) == rule
 }
 
-// Sam has a kit of two lines, and `caller` adds one of `lines`.
+// Sam has a kit of 101 lines, and `caller` adds one of `lines`.
 fn add_large_kit(edit state: State, caller: Str, lines: Int) {
   add_release_and_kit(edit state, "program")
-  repair = Repair { replacements: [], left_out: [], extra_path_ids: List.filled(lines - 1, u64(0)) }
+  repair = Repair {
+    replacements: [],
+    left_out: [],
+    extra_path_ids: List.filled(lines - 100, u64(0)),
+  }
+
   state.kits.insert("large", Kit { ..kit_of("2", "program"), repair, requested_by: caller })
 }
 
 test "a caller's kits fit in their quota" {
-  expect broken_by(state => add_large_kit(edit state, "sam", 999_998)) == ""
-  expect broken_by(state => add_large_kit(edit state, "sam", 999_999)).contains("too many kits")
-  expect broken_by(state => add_large_kit(edit state, "sue", 999_999)) == ""
+  expect broken_by(state => add_large_kit(edit state, "sam", 999_899)) == ""
+  expect broken_by(state => add_large_kit(edit state, "sam", 999_900)).contains("too many kits")
+  expect broken_by(state => add_large_kit(edit state, "sue", 999_900)) == ""
 }
 
 fn remove_release(edit state: State) {
