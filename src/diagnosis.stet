@@ -1,7 +1,7 @@
 // Works out what's wrong with an installation, from its sketch and the release's files.
 import ./fingerprint { Fingerprint }
 import ./sizing
-import ./sketch { CellCount, Difference, Sketch }
+import ./sketch { Cell, CellCount, Difference, Sketch, leads_to, max_cells, sums_at }
 
 // One of the release's files.
 pub data Shipped { path: Text, print: Fingerprint, is_settings: Bool }
@@ -21,7 +21,62 @@ pub type Diagnosis =
   | too_many_differences  // for even the largest sketch
   | impossible            // It decodes, but no folder of files has this sketch.
 
+// Whether the release's files, changed by the difference, have exactly the submitted sketch.
+spec fn explains(files: [Shipped], difference: Difference, submitted: Sketch) -> Bool {
+  size = submitted.cells.size
+  present = files.map(file => file.print) + difference.added
+  every at, cell in submitted.cells {
+    leads_to(Cell {}, sums_at(present, at, size), sums_at(difference.removed, at, size), cell)
+  }
+}
+
+spec fn needs_replacing(file: Shipped, difference: Difference) -> Bool {
+  difference.removed.has(file.print) and not file.is_settings
+}
+
+spec fn describes(finding: Finding, file: Shipped, difference: Difference) -> Bool {
+  is_there = any print in difference.added { print.path_id == file.print.path_id }
+  finding.path == file.path and (finding.fault is :altered) == is_there
+}
+
+// Whether the replacements are of every file that needs it, and no other.
+spec fn mends(replacements: [Finding], files: [Shipped], difference: Difference) -> Bool {
+  has_all = every file in files {
+    if needs_replacing(file, difference) {
+      any finding in replacements { describes(finding, file, difference) }
+    }
+  }
+
+  has_no_other = every finding in replacements {
+    any file in files {
+      needs_replacing(file, difference) and describes(finding, file, difference)
+    }
+  }
+
+  has_all and has_no_other
+}
+
 pub fn diagnose(files: [Shipped], submitted: Sketch) -> Diagnosis {
+  claim if result is :decoded(repair) {
+    any difference: Difference {
+      explains(files, difference, submitted) and mends(repair.replacements, files, difference)
+    }
+  }
+
+  claim if result is :impossible {
+    any difference: Difference { explains(files, difference, submitted) }
+  }
+
+  claim if result is :needs_cells(size) { size > submitted.cells.size }
+  claim if result is :too_many_differences { submitted.cells.size == max_cells }
+
+  // Whatever the sketch says, a path that's only ever settings is never overwritten.
+  claim if result is :decoded(repair) {
+    every finding in repair.replacements {
+      any file in files { file.path == finding.path and not file.is_settings }
+    }
+  }
+
   own = Sketch.of_fingerprints(files.map(file => file.print), submitted.size())
   rest = submitted.minus(own)
   difference = rest.decode() else {
@@ -32,6 +87,7 @@ pub fn diagnose(files: [Shipped], submitted: Sketch) -> Diagnosis {
     }
   }
 
+  prove explains(files, difference, submitted)
   if is_possible(files, difference) { :decoded(repair_for(files, difference)) } else { :impossible }
 }
 
@@ -54,17 +110,22 @@ fn is_possible(files: [Shipped], difference: Difference) -> Bool {
 // An altered file is in the difference twice: the release's version is removed, and another with
 // the same path is added.
 fn repair_for(files: [Shipped], difference: Difference) -> Repair {
+  claim mends(result.replacements, files, difference)
+
   removed = Set.of(difference.removed)
   added_paths = Set.of(difference.added.map(print => print.path_id))
-  shipped_paths = Set.of(files.map(file => file.print.path_id))
-  wrong = files.filter(file => removed.has(file.print))
-  Repair {
-    replacements: wrong.filter(file => not file.is_settings).map(file => file.finding(added_paths)),
-    left_out: wrong.filter(file => file.is_settings).map(file => file.finding(added_paths)),
-    extra_path_ids: added_paths.keys().filter(id => not shipped_paths.has(id)).sorted(),
-  }
-}
+  var replacements = List<Finding>(), left_out = List<Finding>()
+  for done, file in files {
+    invariant mends(replacements, files[..done], difference)
 
-fn Shipped.finding(self, added_paths: Set<u64>) -> Finding {
-  Finding { path: @path, fault: if added_paths.has(@print.path_id) { :altered } else { :missing } }
+    if not removed.has(file.print) { continue }
+    fault: Fault = if added_paths.has(file.print.path_id) { :altered } else { :missing }
+    finding = Finding { path: file.path, fault }
+    prove describes(finding, file, difference)
+    if file.is_settings { left_out.push(finding) } else { replacements.push(finding) }
+  }
+
+  shipped_paths = Set.of(files.map(file => file.print.path_id))
+  extra_path_ids = added_paths.keys().filter(id => not shipped_paths.has(id)).sorted()
+  Repair { replacements, left_out, extra_path_ids }
 }
