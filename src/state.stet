@@ -93,7 +93,9 @@ pub State is saved_state.Stored {
       }
     })
 
-    tx.guard_rule("a release's files change only by being uploaded", listing_fixed)
+    kept_listing_fixed =
+      tx.keeps_rule("a release's files change only by being uploaded", listing_fixed)
+    proved require kept_listing_fixed
 
     removed_whole = releases.all_changes(before.releases, (key, _, _) => {
       releases.has(key)
@@ -108,7 +110,8 @@ pub State is saved_state.Stored {
       content.sha256 == file.sha256
     })
 
-    tx.guard_rule("a file's bytes have the hash that was listed", as_listed)
+    kept_as_listed = tx.keeps_rule("a file's bytes have the hash that was listed", as_listed)
+    proved require kept_as_listed
 
     from_whole_release = kits.all_new_values(
       before.kits,
