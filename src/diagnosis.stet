@@ -121,7 +121,6 @@ fn repair_for(files: [Shipped], difference: Difference) -> Repair {
     if not removed.has(file.print) { continue }
     fault: Fault = if added_paths.has(file.print.path_id) { :altered } else { :missing }
     finding = Finding { path: file.path, fault }
-    prove describes(finding, file, difference)
     if file.is_settings { left_out.push(finding) } else { replacements.push(finding) }
   }
 

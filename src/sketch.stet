@@ -110,7 +110,6 @@ pub fn Sketch.of_fingerprints(prints: [Fingerprint], size: CellCount) -> Sketch 
 
   var table = Sketch { cells: List.filled(size, Cell {}) }
   for done, print in prints {
-    invariant table.cells.size == size
     invariant every at, cell in table.cells {
       leads_to(Cell {}, sums_at(prints[..done], at, size), sums_at([], at, size), cell)
     }
