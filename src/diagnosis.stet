@@ -57,14 +57,13 @@ spec fn mends(replacements: [Finding], files: [Shipped], difference: Difference)
 }
 
 pub fn diagnose(files: [Shipped], submitted: Sketch) -> Diagnosis {
+  claim (result is :needs_cells(_) | :too_many_differences)
+    == (without_release(submitted, files).decode() is none)
   claim if result is :decoded(repair) {
-    any difference: Difference {
-      explains(files, difference, submitted) and mends(repair.replacements, files, difference)
-    }
-  }
-
-  claim if result is :impossible {
-    any difference: Difference { explains(files, difference, submitted) }
+    without_release(submitted, files).decode() is some(found)
+      and explains(files, found, submitted)
+      and mends(repair.replacements, files, found)
+      and every print in found.added { not found.removed.has(print) }
   }
 
   claim if result is :needs_cells(size) { size > submitted.cells.size }
@@ -77,8 +76,7 @@ pub fn diagnose(files: [Shipped], submitted: Sketch) -> Diagnosis {
     }
   }
 
-  own = Sketch.of_fingerprints(files.map(file => file.print), submitted.size())
-  rest = submitted.minus(own)
+  rest = without_release(submitted, files)
   difference = rest.decode() else {
     return if sizing.larger_size(rest) is some(size) {
       :needs_cells(size)
@@ -91,10 +89,20 @@ pub fn diagnose(files: [Shipped], submitted: Sketch) -> Diagnosis {
   if is_possible(files, difference) { :decoded(repair_for(files, difference)) } else { :impossible }
 }
 
+fn without_release(submitted: Sketch, files: [Shipped]) -> Sketch {
+  submitted.minus(Sketch.of_fingerprints(files.map(file => file.print), submitted.size()))
+}
+
 // An installation can lack only files that the release has, and has one file at each path. An agent
 // that counts a file twice, say, breaks that.
 fn is_possible(files: [Shipped], difference: Difference) -> Bool {
+  claim if result {
+    every print in difference.added { not difference.removed.has(print) }
+  }
+
   removed = Set.of(difference.removed)
+  if difference.added.any(print => removed.has(print)) { return false }
+
   intact = files.filter(file => not removed.has(file.print))
   if intact.size + difference.removed.size != files.size { return false }
 

@@ -90,3 +90,9 @@ test "when the largest sketch doesn't decode, no larger one is asked for" {
   submitted.cells[0].checksums = 1
   expect diagnose(release_of([file("a", "1")]), submitted) is :too_many_differences
 }
+
+test "a file can't be both gone and there" {
+  release = release_of([file("a", "1")])
+  prints: List<Fingerprint> = [release[0].print]
+  expect not is_possible(release, Difference { added: prints, removed: prints })
+}
