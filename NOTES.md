@@ -14,3 +14,19 @@
 5. I never get a kit from a release that's only partly uploaded.
 6. Only release staff can add, change or remove a release.
 7. No path in a kit leads out of the product's folder.
+
+## Other rules
+- A product's name or a version has 1 to 100 letters, digits and `.-_+`, and doesn't begin with a dot. Any other gets 404.
+- A path has up to 1,024 bytes, and no backslash, ASCII control character or drive letter. No part of it is empty, or only dots and spaces. This goes for an example's listing too.
+- Paths and marks are compared byte for byte, so an agent has to use the release's case and Unicode form.
+- A listing can't have a path twice, or as both a file and a folder. A release has at least one file.
+- A release has to give `settings`, even if it's empty. A mark that covers no file is refused, since it's probably mistyped.
+- A release can't be edited. To correct one, remove it and create it again.
+- Uploading a file again changes nothing. Bytes that don't have the listed hash get 422.
+- Only a file's path and bytes count. Permissions, links and empty folders aren't recorded.
+- A sketch that was copied wrongly gets 400, and not a request for a larger one. One that decodes to something that no folder could hold, such as two files at one path, gets 422 `impossible_sketch`.
+- The size that's asked for is at least double the last, up to the largest, and more if the sketch shows many differences. It's an estimate, so now and then it takes another try.
+- A sketch doesn't name its release, so it can be submitted to any.
+- Every token can see every release, and any kit whose id it has. The server doesn't start if release staff and support share a name or a token.
+- A kit is removed after 7 days. A caller's kits can have 1,000,000 lines between them, where a kit counts as 100 and each file that it reports as one. Past that, a new kit gets 409.
+- A release or a listing has at most 50,000 files, a file 4 GiB, and a release 256 GiB.
