@@ -1,7 +1,6 @@
 // A sketch is an invertible Bloom filter: a table whose cells each sum the fingerprints that land
 // in them. When one sketch is subtracted from another, the files that they share cancel out, and
 // the rest can be read back if the table has room for them.
-import arrays
 import ./fingerprint { Fingerprint, group_count }
 
 pub const min_cells = 16
@@ -99,7 +98,9 @@ fn places(print: Fingerprint, size: CellCount) -> [Int; group_count] {
   }
 
   width = size / group_count
-  arrays.map([0, 1, 2, 3], group => Int(print.draws[group]) % width * group_count + group)
+  var indexes = [0; group_count]
+  for group, draw in print.draws { indexes[group] = Int(draw) % width * group_count + group }
+  indexes
 }
 
 pub fn Sketch.of_fingerprints(prints: [Fingerprint], size: CellCount) -> Sketch {
