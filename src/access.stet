@@ -22,6 +22,15 @@ pub fn Callers.from_env() -> Callers {
 }
 
 pub fn Callers.sign_in(self, request: http.SignInRequest) -> auth.SignIn<Text> {
+  // Only one of release staff's tokens gives their role.
+  claim before auth.by_proof(given, role) {
+    if role >= release_role {
+      last auth.verify_token(_, tokens) returned verified
+        and identical(tokens, @release_staff)
+        and identical(verified, given)
+    }
+  }
+
   if auth.verify_token(request.bearer(), @release_staff) is some(proof) {
     return auth.by_proof(proof, release_role)
   }

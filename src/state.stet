@@ -80,7 +80,8 @@ pub State is saved_state.Stored {
       and files.all_changes(before.files, (_, _, _) => false)
 
     by_staff = tx.role >= access.release_role or untouched
-    tx.guard_rule("only release staff change releases", by_staff)
+    kept_by_staff = tx.keeps_rule("only release staff change releases", by_staff)
+    proved require kept_by_staff
 
     listing_fixed = files.all_changes(before.files, ((product, version, _), old_file, new_file) => {
       match (old_file, new_file) {

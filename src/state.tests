@@ -43,6 +43,7 @@ test "only release staff change releases" {
   expect broken_by(state => state.files.put(awaited, uploaded("b"))) == ""
   expect broken_by(state => state.files.put(awaited, uploaded("b")), role: 0) == rule
   expect broken_by(state => add_release(edit state, "2"), role: 0) == rule
+  expect broken_by(remove_release, role: 0) == rule
 }
 
 test "a release's files change only by being uploaded" {

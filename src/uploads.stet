@@ -2,7 +2,6 @@
 import error
 import server/attachments
 import server/http { Request, Staff }
-import server/rules
 import server/verbs { Verbs }
 import ./limits
 import ./state { database, FileKey, Name, ReleaseFile, State }
@@ -24,7 +23,7 @@ fn upload(
   key: FileKey = (product, version, path.text)
   attachments.receive(
     request,
-    rules.staff(caller),
+    caller,  // With `rules.staff(caller)`, a proof wouldn't know the role.
     database.upload_folder(),
     limits.max_file_bytes,
     edit out,
