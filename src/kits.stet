@@ -62,12 +62,7 @@ data Snapshot { key: ReleaseKey, id: Text, files: List<Shipped> }
 
 fn snapshot(state: State, key: ReleaseKey) -> Snapshot {
   release = error.found(state.releases.get(key))
-  if state.awaited_count(key) > 0 {
-    fail error.conflict(
-      "some of the release's files aren't uploaded yet",
-      code: "release_incomplete",
-    )
-  }
+  check_uploaded(state, key)
 
   files = state.files.all().under(key).map(row => {
     (path, file) = (row.key().2, row.value())
@@ -76,6 +71,15 @@ fn snapshot(state: State, key: ReleaseKey) -> Snapshot {
   })
 
   Snapshot { key, id: release.id, files }
+}
+
+fn check_uploaded(state: State, key: ReleaseKey) {
+  if state.awaited_count(key) > 0 {
+    fail error.conflict(
+      "some of the release's files aren't uploaded yet",
+      code: "release_incomplete",
+    )
+  }
 }
 
 fn read_sketch(text: Str) -> Sketch {
@@ -94,6 +98,8 @@ fn add_kit(edit state: State, edit tx: Tx, release: Snapshot, repair: Repair) ->
   if not (state.releases.get(release.key) is some(current) and current.id == release.id) {
     fail error.conflict("the release was removed meanwhile", code: "release_removed")
   }
+
+  check_uploaded(state, release.key)
 
   id = tx.new_id()
   expires_at = tx.now + limits.kit_lifetime

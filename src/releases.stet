@@ -71,14 +71,11 @@ fn create(
   })
 }
 
-// Its kits go too, or they'd serve the files of a later release with the same name.
 fn remove(caller: Staff<Text>, request: Request, product: Name, version: Name) -> Response {
   key: ReleaseKey = (product, version)
   database.write(request, caller, (state, _) => {
     if not state.releases.has(key) { fail error.not_found() }
-    state.releases.remove(key)
-    _ = state.files.remove_range(:under(key))
-    _ = state.kits.remove_range_by(it => it.release, :exactly(key))
+    state.remove_release(key)
     http.empty(204)
   })
 }

@@ -67,7 +67,46 @@ pub const database = saved_state.Database<State>.new()
 
 // The number of a release's files that are still to be uploaded.
 pub fn State.awaited_count(self, release: ReleaseKey) -> Int {
+  // The rules and the routes both rely on this, so only this claim would notice a slip in its
+  // index.
+  claim (result == 0) == every key: FileKey {
+    if (key.0, key.1) == release and @files.row(key) is some(file) { file.content is not none }
+  }
+
   @files.count_by(it => it.awaited_by, release)
+}
+
+// Its kits go too, or they'd serve the files of a later release with the same name.
+pub fn State.remove_release(edit self, key: ReleaseKey) {
+  // It takes all that's the release's, and nothing that's another's.
+  claim @releases.differs_only_at(old @releases, key) and not @releases.has(key)
+  claim every file: FileKey {
+    was = (old @files).row(file)
+    identical(@files.row(file), if (file.0, file.1) == key { none } else { was })
+  }
+
+  claim every id: Text {
+    was = (old @kits).row(id)
+    identical(@kits.row(id), if was?.release == some(key) { none } else { was })
+  }
+
+  claim @kits.count_by(it => it.release, key) == 0
+
+  @releases.remove(key)
+  _ = @files.remove_range(:under(key))
+  ids = @kits.all_with_key(it => it.release, key).keys()
+  prove every id: Text { ids.has(id) == (@kits.row(id)?.release == some(key)) }
+  for done, id in ids {
+    invariant every other: Text {
+      was = (old @kits).row(other)
+      identical(@kits.row(other), if ids[..done].has(other) { none } else { was })
+    }
+
+    @kits.remove(id)
+  }
+
+  prove every id: Text { not @kits.rows_with(it => it.release, key).has(id) }
+  prove @kits.rows_with(it => it.release, key).size() == 0
 }
 
 pub State is saved_state.Stored {
@@ -103,7 +142,9 @@ pub State is saved_state.Stored {
         or (files.count_under(key) == 0 and kits.count_by(it => it.release, key) == 0)
     })
 
-    tx.guard_rule("a release's files and kits are removed with it", removed_whole)
+    kept_removed_whole =
+      tx.keeps_rule("a release's files and kits are removed with it", removed_whole)
+    proved require kept_removed_whole
 
     as_listed = files.all_changes(before.files, (_, _, new_file) => {
       file = new_file else return true
@@ -120,7 +161,9 @@ pub State is saved_state.Stored {
       release => { releases.has(release) and after.awaited_count(release) == 0 },
     )
 
-    tx.guard_rule("a kit comes from a release that's all uploaded", from_whole_release)
+    kept_from_whole_release =
+      tx.keeps_rule("a kit comes from a release that's all uploaded", from_whole_release)
+    proved require kept_from_whole_release
 
     spares_settings = kits.all_changes(before.kits, (_, _, new_kit) => {
       kit = new_kit else return true
