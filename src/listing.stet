@@ -17,7 +17,63 @@ pub data Entry is Json { path: FilePath, sha256: Digest }
 
 pub type Listing = List<Entry> where it.size <= max_files, "can have at most 50000 files"
 
-fn is_file_path(path: Str) -> Bool {
+// Whether the path, put after a folder's own on Unix or on Windows, names something below that
+// folder. This says what would do harm, and on purpose shares nothing with `is_file_path`.
+pub spec fn stays_inside(path: [u8]) -> Bool {
+  is_rooted = path.size == 0 or is_separator(path[0])
+  has_drive = path.size >= 2 and path[1] == ':'
+  is_cut_short = path.has(0)  // The system would read only what comes before the zero.
+
+  // A name such as ".." or ".. " doesn't go down a level.
+  always_descends = every from in 0..=path.size {
+    every to in from..=path.size {
+      is_name =
+        (from == 0 or is_separator(path[from - 1])) and (to == path.size or is_separator(path[to]))
+      if is_name {
+        any at in from..to { path[at] != '.' and path[at] != ' ' }
+      }
+    }
+  }
+
+  not is_rooted and not has_drive and not is_cut_short and always_descends
+}
+
+spec fn is_separator(byte: u8) -> Bool { byte is '/' | '\\' }
+
+pub proof fn no_path_leads_out(path: Str) {
+  require is_file_path(path)
+  claim stays_inside(path.bytes)
+
+  prove every from in 0..=path.size {
+    every to in from..=path.size {
+      if (from == 0 or path[from - 1] == '/') and (to == path.size or path[to] == '/') {
+        any at in from..to { path[at] != '.' and path[at] != ' ' }
+      }
+    }
+  } by {
+    part_is_a_name(path.bytes, from, to)
+  }
+}
+
+// What's between two slashes begins with one of the parts that `split` gives.
+proof fn part_is_a_name(path: [u8], from: Int, to: Int) {
+  require 0 <= from <= to <= path.size
+  require (from == 0 or path[from - 1] == '/') and (to == path.size or path[to] == '/')
+  require every part in path.parts('/') {
+    any byte in part { byte != '.' and byte != ' ' }
+  }
+
+  claim any at in from..to { path[at] != '.' and path[at] != ' ' }
+
+  if from > 0 {
+    prove path == path[..from - 1] + ['/'] + path[from..]
+    parts_join(path[..from - 1], '/', path[from..])
+  }
+
+  prove path.parts('/').has(path[from..].parts('/')[0])
+}
+
+pub fn is_file_path(path: Str) -> Bool {
   has_drive_letter = path.get(1) == some(':')
   path.size <= max_path_bytes
     and not has_drive_letter

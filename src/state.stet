@@ -137,6 +137,14 @@ pub State is saved_state.Stored {
       tx.keeps_rule("a release's files change only by being uploaded", listing_fixed)
     proved require kept_listing_fixed
 
+    // A stored path is plain text, since a narrower key would take an upgrade that can't be undone.
+    paths_inside = files.all_changes(before.files, ((_, _, path), old_file, _) => {
+      old_file is not none or listing.is_file_path(path)
+    })
+
+    kept_paths_inside = tx.keeps_rule("a file's path is inside the product's folder", paths_inside)
+    proved require kept_paths_inside
+
     removed_whole = releases.all_changes(before.releases, (key, _, _) => {
       releases.has(key)
         or (files.count_under(key) == 0 and kits.count_by(it => it.release, key) == 0)

@@ -58,6 +58,13 @@ test "a release's files change only by being uploaded" {
   expect broken_by(state => state.files.put(awaited, as_settings)) == rule
 }
 
+test "a file's path is inside the product's folder" {
+  expect broken_by(state => {
+    add_release(edit state, "2")
+    state.files.insert(("app", "2", each("../a", "/a", `a\..\..\b`)), listed("a"))
+  }) == "a file's path is inside the product's folder"
+}
+
 test "a file's bytes have the hash that was listed" {
   wrong = ReleaseFile { ..listed("b"), content: attachments.fake_file("c") }
   rule = "a file's bytes have the hash that was listed"
