@@ -106,10 +106,29 @@ pub fn check_paths(entries: [Entry]) {
   }
 }
 
+spec fn is_inside(path: [u8], folder: [u8]) -> Bool {
+  folder.size < path.size and path[..folder.size] == folder and path[folder.size] == '/'
+}
+
 // For "a/b/c" these are "a" and "a/b".
 pub fn folders_of(path: Str) -> List<Str> {
+  claim every folder in result { is_inside(path.bytes, folder.bytes) }
+  claim every at in 0..path.size {
+    if path[at] == '/' {
+      any folder in result { folder.bytes == path.bytes[..at] }
+    }
+  }
+
   var folders = List<Str>(), rest = path
   while rest.cut_last('/') is (folder, some(_)) {
+    invariant rest.bytes.is_prefix_of(path.bytes)
+    invariant every known in folders { is_inside(path.bytes, known.bytes) }
+    invariant every at in rest.size..path.size {
+      if path[at] == '/' {
+        any known in folders { known.bytes == path.bytes[..at] }
+      }
+    }
+
     folders.push(folder)
     rest = folder
   }

@@ -3,17 +3,67 @@
 import error
 import ./listing { Entry }
 
+spec fn covers(mark: [u8], path: [u8]) -> Bool {
+  mark == path or (mark.last() == some('/') and mark.is_prefix_of(path))
+}
+
+pub spec fn is_marked(path: [u8], marks: [Text]) -> Bool {
+  any mark in marks { covers(mark.bytes, path) }
+}
+
+spec fn is_used(mark: [u8], entries: [Entry]) -> Bool {
+  any entry in entries { covers(mark, entry.path.bytes) }
+}
+
 // Returns the paths of the entries that are marked. A mark that covers none fails with 400, because
 // a mistyped one would leave the customer's real settings to be overwritten.
 pub fn marked_paths(entries: [Entry], marks: [Text]) -> Set<Text> {
+  claim if succeeds {
+    every entry in entries { result.has(entry.path) == is_marked(entry.path.bytes, marks) }
+  }
+
+  claim succeeds == every mark in marks { is_used(mark.bytes, entries) }
+
   given = Set.of(marks)
   var paths = Set<Text>(), used = Set<Text>()
-  for entry in entries {
-    for mark in marks_covering(entry.path) {
+  for done, entry in entries {
+    invariant every path in paths { is_marked(path.bytes, marks) }
+    invariant every earlier in entries[..done] {
+      if is_marked(earlier.path.bytes, marks) { paths.has(earlier.path) }
+    }
+
+    invariant every mark in marks { used.has(mark) == is_used(mark.bytes, entries[..done]) }
+
+    covering = marks_covering(entry.path)
+    spec used_before = used
+    spec paths_before = paths
+    for tried, mark in covering {
+      invariant every other: Text {
+        used.has(other)
+          == (used_before.has(other) or (given.has(other) and covering[..tried].has(other)))
+      }
+
+      invariant every path: Text {
+        if paths_before.has(path) { paths.has(path) }
+      }
+
+      invariant every path in paths { is_marked(path.bytes, marks) }
+      invariant every other in covering[..tried] {
+        if given.has(other) { paths.has(entry.path) }
+      }
+
       if given.has(mark) {
         paths.add(entry.path)
         used.add(mark)
       }
+    }
+
+    prove every mark in marks {
+      if covers(mark.bytes, entry.path.bytes) { covering.has(mark) and paths.has(entry.path) }
+    }
+
+    prove every mark in marks {
+      used.has(mark) == (used_before.has(mark) or covers(mark.bytes, entry.path.bytes))
     }
   }
 
@@ -28,6 +78,8 @@ pub fn marked_paths(entries: [Entry], marks: [Text]) -> Set<Text> {
 }
 
 fn marks_covering(path: Str) -> List<Text> {
+  claim every mark: Text { result.has(mark) == covers(mark.bytes, path.bytes) }
+
   var covering = listing.folders_of(path).map(folder => "{folder}/")
   covering.push(path)
   covering

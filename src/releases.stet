@@ -49,11 +49,22 @@ fn create(
   version: Name,
   new: NewRelease,
 ) -> Response {
+  // The release is stored as it was sent, and its settings are just the files that its marks cover.
+  claim before State.add_release(_, key, _, entries, flagged) {
+    key == (product, version) and entries == new.files and every entry in entries {
+      flagged.has(entry.path) == marks.is_marked(entry.path.bytes, new.settings)
+    }
+  }
+
   error.check(not new.files.is_empty(), "a release needs at least one file", code: "no_files")
   settings_paths = request.compute(() => {
     listing.check_paths(new.files)
     marks.marked_paths(new.files, new.settings)
   })
+
+  prove every entry in new.files {
+    settings_paths.has(entry.path) == marks.is_marked(entry.path.bytes, new.settings)
+  }
 
   database.write(request, caller, (state, tx) => {
     if state.releases.has((product, version)) {
@@ -61,12 +72,7 @@ fn create(
     }
 
     release = Release { id: tx.new_id(), created_by: tx.user_id, created_at: tx.now }
-    state.releases.insert((product, version), release)
-    for entry in new.files {
-      file = ReleaseFile { sha256: entry.sha256, is_settings: settings_paths.has(entry.path) }
-      state.files.insert((product, version, entry.path), file)
-    }
-
+    state.add_release((product, version), release, new.files, settings_paths)
     Created(summarize(state, (product, version))).respond()
   })
 }

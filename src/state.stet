@@ -5,7 +5,7 @@ import server/store
 import ./access
 import ./diagnosis { Repair }
 import ./limits
-import ./listing { Digest }
+import ./listing { Digest, Entry }
 
 // A product's name or a version. It needs no escaping in a URL.
 pub type Name = Text where is_name(it)
@@ -74,6 +74,32 @@ pub fn State.awaited_count(self, release: ReleaseKey) -> Int {
   }
 
   @files.count_by(it => it.awaited_by, release)
+}
+
+pub fn State.add_release(
+  edit self,
+  key: ReleaseKey,
+  take release: Release,
+  entries: [Entry],
+  settings_paths: Set<Text>,
+) {
+  claim every entry in entries {
+    @files.row((key.0, key.1, entry.path)) is some(file)
+      and file.sha256 == entry.sha256
+      and file.is_settings == settings_paths.has(entry.path)
+      and file.content is none
+  }
+
+  claim every file: FileKey {
+    is_listed = (file.0, file.1) == key and any entry in entries { entry.path == file.2 }
+    is_listed or identical(@files.row(file), (old @files).row(file))
+  }
+
+  @releases.insert(key, release)
+  for entry in entries {
+    file = ReleaseFile { sha256: entry.sha256, is_settings: settings_paths.has(entry.path) }
+    @files.insert((key.0, key.1, entry.path), file)
+  }
 }
 
 // Its kits go too, or they'd serve the files of a later release with the same name.
