@@ -56,6 +56,23 @@ spec fn mends(replacements: [Finding], files: [Shipped], difference: Difference)
   has_all and has_no_other
 }
 
+// Whether some folder differs from the release in this way. It can lack only files that the release
+// has, each once, and it has one file at each path.
+spec fn fits_a_folder(files: [Shipped], difference: Difference) -> Bool {
+  Difference { added, removed } = difference
+  lacks_only_shipped = removed.all_distinct(print => print) and every print in removed {
+    any file in files { file.print == print }
+  }
+
+  has_one_at_each_path = added.all_distinct(print => print.path_id) and every print in added {
+    every file in files {
+      removed.has(file.print) or file.print.path_id != print.path_id
+    }
+  }
+
+  lacks_only_shipped and has_one_at_each_path and every print in added { not removed.has(print) }
+}
+
 pub fn diagnose(files: [Shipped], submitted: Sketch) -> Diagnosis {
   claim (result is :needs_cells(_) | :too_many_differences)
     == (without_release(submitted, files).decode() is none)
@@ -65,6 +82,10 @@ pub fn diagnose(files: [Shipped], submitted: Sketch) -> Diagnosis {
       and mends(repair.replacements, files, found)
       and every print in found.added { not found.removed.has(print) }
   }
+
+  claim (result is :impossible)
+    == (without_release(submitted, files).decode() is some(found)
+      and not fits_a_folder(files, found))
 
   claim if result is :needs_cells(size) { size > submitted.cells.size }
   claim if result is :too_many_differences { submitted.cells.size == max_cells }
@@ -93,26 +114,28 @@ fn without_release(submitted: Sketch, files: [Shipped]) -> Sketch {
   submitted.minus(Sketch.of_fingerprints(files.map(file => file.print), submitted.size()))
 }
 
-// An installation can lack only files that the release has, and has one file at each path. An agent
-// that counts a file twice, say, breaks that.
+// An agent that counts a file twice, say, sends a sketch that isn't possible.
 fn is_possible(files: [Shipped], difference: Difference) -> Bool {
-  claim if result {
-    every print in difference.added { not difference.removed.has(print) }
-  }
+  claim result == fits_a_folder(files, difference)
 
   removed = Set.of(difference.removed)
   if difference.added.any(print => removed.has(print)) { return false }
 
-  intact = files.filter(file => not removed.has(file.print))
-  if intact.size + difference.removed.size != files.size { return false }
+  shipped = Set.of(files.map(file => file.print))
+  if not difference.removed.all(print => shipped.has(print)) { return false }
+  if has_repeats(difference.removed) { return false }
 
-  var taken = Set.of(intact.map(file => file.print.path_id))
-  for print in difference.added {
-    if taken.has(print.path_id) { return false }
-    taken.add(print.path_id)
-  }
+  added_paths = difference.added.map(print => print.path_id)
+  if has_repeats(added_paths) { return false }
 
-  true
+  taken = Set.of(added_paths)
+  files.all(file => removed.has(file.print) or not taken.has(file.print.path_id))
+}
+
+fn has_repeats<T: Key + Copy + Equal>(items: [T]) -> Bool {
+  claim result == not items.all_distinct(item => item)
+
+  Set.of(items).size < items.size
 }
 
 // An altered file is in the difference twice: the release's version is removed, and another with
