@@ -30,30 +30,53 @@ spec fn explains(files: [Shipped], difference: Difference, submitted: Sketch) ->
   }
 }
 
-spec fn needs_replacing(file: Shipped, difference: Difference) -> Bool {
-  difference.removed.has(file.print) and not file.is_settings
-}
-
 spec fn describes(finding: Finding, file: Shipped, difference: Difference) -> Bool {
   is_there = any print in difference.added { print.path_id == file.print.path_id }
   finding.path == file.path and (finding.fault is :altered) == is_there
 }
 
-// Whether the replacements are of every file that needs it, and no other.
-spec fn mends(replacements: [Finding], files: [Shipped], difference: Difference) -> Bool {
+// Whether there's one finding for each file that differs, and no other. They're of the settings
+// files if `of_settings`, and otherwise of the rest.
+spec fn reports(
+  findings: [Finding],
+  of_settings: Bool,
+  files: [Shipped],
+  difference: Difference,
+) -> Bool {
   has_all = every file in files {
-    if needs_replacing(file, difference) {
-      any finding in replacements { describes(finding, file, difference) }
+    if difference.removed.has(file.print) and file.is_settings == of_settings {
+      any finding in findings { describes(finding, file, difference) }
     }
   }
 
-  has_no_other = every finding in replacements {
+  has_no_other = every finding in findings {
     any file in files {
-      needs_replacing(file, difference) and describes(finding, file, difference)
+      difference.removed.has(file.print)
+        and file.is_settings == of_settings
+        and describes(finding, file, difference)
     }
   }
 
-  has_all and has_no_other
+  has_none_twice = if files.all_distinct(file => file.path) {
+    findings.all_distinct(finding => finding.path)
+  }
+
+  has_all and has_no_other and has_none_twice
+}
+
+// Whether the ids are of just the paths that the machine has and the release doesn't, each once.
+spec fn are_extras(path_ids: [u64], files: [Shipped], difference: Difference) -> Bool {
+  path_ids.all_distinct(id => id) and every id: u64 {
+    is_there = any print in difference.added { print.path_id == id }
+    is_shipped = any file in files { file.print.path_id == id }
+    path_ids.has(id) == (is_there and not is_shipped)
+  }
+}
+
+spec fn mends(repair: Repair, files: [Shipped], difference: Difference) -> Bool {
+  reports(repair.replacements, false, files, difference)
+    and reports(repair.left_out, true, files, difference)
+    and are_extras(repair.extra_path_ids, files, difference)
 }
 
 // Whether some folder differs from the release in this way. It can lack only files that the release
@@ -79,7 +102,7 @@ pub fn diagnose(files: [Shipped], submitted: Sketch) -> Diagnosis {
   claim if result is :decoded(repair) {
     without_release(submitted, files).decode() is some(found)
       and explains(files, found, submitted)
-      and mends(repair.replacements, files, found)
+      and mends(repair, files, found)
       and every print in found.added { not found.removed.has(print) }
   }
 
@@ -108,6 +131,31 @@ pub fn diagnose(files: [Shipped], submitted: Sketch) -> Diagnosis {
 
   prove explains(files, difference, submitted)
   if is_possible(files, difference) { :decoded(repair_for(files, difference)) } else { :impossible }
+}
+
+// Whether the difference is the one between the release and the files that are installed.
+spec fn is_true_of(installed: [Fingerprint], files: [Shipped], difference: Difference) -> Bool {
+  Difference { added, removed } = difference
+  added.all_distinct(print => print)
+    and removed.all_distinct(print => print)
+    and every print: Fingerprint {
+      is_shipped = any file in files { file.print == print }
+      added.has(print) == (installed.has(print) and not is_shipped)
+        and removed.has(print) == (is_shipped and not installed.has(print))
+    }
+}
+
+// The same from the customer's side: if my sketch decodes to what's really wrong with my machine,
+// I'm not refused, and I get every file that I lack apart from my settings, and no other.
+pub proof fn mends_the_machine(installed: [Fingerprint], files: [Shipped], submitted: Sketch) {
+  require installed.all_distinct(print => print.path_id), files.all_distinct(file => file.path)
+  claim if without_release(submitted, files).decode() is some(found)
+      and is_true_of(installed, files, found) {
+    diagnose(files, submitted) is :decoded(repair) and every file in files {
+      is_replaced = any finding in repair.replacements { finding.path == file.path }
+      is_replaced == (not installed.has(file.print) and not file.is_settings)
+    }
+  }
 }
 
 fn without_release(submitted: Sketch, files: [Shipped]) -> Sketch {
@@ -141,13 +189,14 @@ fn has_repeats<T: Key + Copy + Equal>(items: [T]) -> Bool {
 // An altered file is in the difference twice: the release's version is removed, and another with
 // the same path is added.
 fn repair_for(files: [Shipped], difference: Difference) -> Repair {
-  claim mends(result.replacements, files, difference)
+  claim mends(result, files, difference)
 
   removed = Set.of(difference.removed)
   added_paths = Set.of(difference.added.map(print => print.path_id))
   var replacements = List<Finding>(), left_out = List<Finding>()
   for done, file in files {
-    invariant mends(replacements, files[..done], difference)
+    invariant reports(replacements, false, files[..done], difference)
+    invariant reports(left_out, true, files[..done], difference)
 
     if not removed.has(file.print) { continue }
     fault: Fault = if added_paths.has(file.print.path_id) { :altered } else { :missing }
