@@ -1,10 +1,22 @@
 // Works out what's wrong with an installation, from its sketch and the release's files.
 import ./fingerprint { Fingerprint }
+import ./listing { Digest, Entry, FilePath }
 import ./sizing
 import ./sketch { Cell, CellCount, Difference, Sketch, leads_to, max_cells, sums_at }
 
 // One of the release's files.
-pub data Shipped { path: Text, print: Fingerprint, is_settings: Bool }
+pub type Shipped {
+  pub readonly path: FilePath,
+  pub readonly sha256: Digest,
+  pub readonly print: Fingerprint,
+  pub readonly is_settings: Bool,
+}
+  claim @print == fingerprint.of(Entry { path: @path, sha256: @sha256 })
+
+pub fn Shipped.new(take entry: Entry, is_settings: Bool) -> Shipped {
+  print = fingerprint.of(entry)
+  Shipped { path: entry.path, sha256: entry.sha256, print, is_settings }
+}
 
 pub type Fault = missing | altered
 pub data Finding { path: Text, fault: Fault }
@@ -169,8 +181,8 @@ fn is_possible(files: [Shipped], difference: Difference) -> Bool {
   removed = Set.of(difference.removed)
   if difference.added.any(print => removed.has(print)) { return false }
 
-  shipped = Set.of(files.map(file => file.print))
-  if not difference.removed.all(print => shipped.has(print)) { return false }
+  lacked = Set.of(files.map(file => file.print).filter(print => removed.has(print)))
+  if not difference.removed.all(print => lacked.has(print)) { return false }
   if has_repeats(difference.removed) { return false }
 
   added_paths = difference.added.map(print => print.path_id)
@@ -204,7 +216,17 @@ fn repair_for(files: [Shipped], difference: Difference) -> Repair {
     if file.is_settings { left_out.push(finding) } else { replacements.push(finding) }
   }
 
+  Repair { replacements, left_out, extra_path_ids: extras_in(files, difference) }
+}
+
+fn extras_in(files: [Shipped], difference: Difference) -> List<u64> {
+  claim are_extras(result, files, difference)
+
   shipped_paths = Set.of(files.map(file => file.print.path_id))
-  extra_path_ids = added_paths.keys().filter(id => not shipped_paths.has(id)).sorted()
-  Repair { replacements, left_out, extra_path_ids }
+  added_paths = Set.of(difference.added.map(print => print.path_id))
+  extras = added_paths.keys().filter(id => not shipped_paths.has(id))
+  prove are_extras(extras, files, difference)
+  proof permutation_distinct(extras.sorted(), extras, id => id)
+  prove every id: u64 { extras.sorted().has(id) == extras.has(id) }
+  extras.sorted()
 }

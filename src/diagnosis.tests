@@ -9,9 +9,7 @@ fn sketch_of(installed: [Sample], size: CellCount = 32) -> Sketch {
 fn is_settings(sample: Sample) -> Bool { sample.path.ends_with(".ini") }
 
 fn release_of(samples: [Sample]) -> List<Shipped> {
-  samples.map(sample => {
-    Shipped { path: sample.path, print: print_of(sample), is_settings: is_settings(sample) }
-  })
+  samples.map(sample => Shipped(sample.entry(), is_settings(sample)))
 }
 
 // The plain way, for someone who can see both sets of files.

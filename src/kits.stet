@@ -7,12 +7,11 @@ import server/http { Created, Reply, Request, Response, SignedIn }
 import server/jobs
 import server/saved_state { Tx }
 import server/verbs { Verbs }
-import ./diagnosis { Fault, Finding, Repair, Shipped }
-import ./fingerprint
+import ./diagnosis { Fault, Finding, Repair }
 import ./limits
-import ./listing { Entry }
 import ./sketch { CellCount, Sketch }
 import ./sketch_text
+import ./snapshots { Snapshot }
 import ./state { database, Kit, Name, ReleaseKey, State }
 
 pub fn add_routes(edit router: http.Router<Text>) {
@@ -38,7 +37,16 @@ fn submit(
   version: Name,
   submission: Submission,
 ) -> Response {
-  release = database.read(request, state => snapshot(state, (product, version)))
+  // What's diagnosed is the sketch that was sent, against the release that it was sent to.
+  claim before diagnosis.diagnose(files, submitted) {
+    sketch_text.read(submission.sketch) returns sent
+      and submitted == sent
+      and any Snapshot.of(_, key) returned snapshot {
+        key == (product, version) and snapshot.files == files
+      }
+  }
+
+  release = database.read(request, state => Frozen.of(Snapshot.of(state, (product, version))))
   match request.compute(() => diagnosis.diagnose(release.files, read_sketch(submission.sketch))) {
     :decoded(repair) => database.write(request, caller, (state, tx) => {
       Created(add_kit(edit state, edit tx, release, repair)).respond()
@@ -53,31 +61,6 @@ fn submit(
       422,
       "no folder of files has this sketch, so the agent that made it is at fault",
       code: "impossible_sketch",
-    )
-  }
-}
-
-// A release as it was when a sketch arrived. Decoding is done on this, so that writers don't wait.
-data Snapshot { key: ReleaseKey, id: Text, files: List<Shipped> }
-
-fn snapshot(state: State, key: ReleaseKey) -> Snapshot {
-  release = error.found(state.releases.get(key))
-  check_uploaded(state, key)
-
-  files = state.files.all().under(key).map(row => {
-    (path, file) = (row.key().2, row.value())
-    print = fingerprint.of(Entry { path, sha256: file.sha256 })
-    Shipped { path, print, is_settings: file.is_settings }
-  })
-
-  Snapshot { key, id: release.id, files }
-}
-
-fn check_uploaded(state: State, key: ReleaseKey) {
-  if state.awaited_count(key) > 0 {
-    fail error.conflict(
-      "some of the release's files aren't uploaded yet",
-      code: "release_incomplete",
     )
   }
 }
@@ -99,7 +82,7 @@ fn add_kit(edit state: State, edit tx: Tx, release: Snapshot, repair: Repair) ->
     fail error.conflict("the release was removed meanwhile", code: "release_removed")
   }
 
-  check_uploaded(state, release.key)
+  snapshots.check_uploaded(state, release.key)
 
   id = tx.new_id()
   expires_at = tx.now + limits.kit_lifetime

@@ -5,7 +5,7 @@ test "no kit is made if the release was replaced while the sketch was being deco
   var state = State {}, tx = saved_state.fake_tx("sam", Moment.epoch())
   key: ReleaseKey = ("app", "1")
   state.releases.insert(key, Release { id: "first", created_by: "rita", created_at: tx.now })
-  release = snapshot(state, key)
+  release = Snapshot.of(state, key)
   repair = Repair { replacements: [], left_out: [], extra_path_ids: [] }
   expect add_kit(edit state, edit tx, release, repair).product == "app"
 
