@@ -108,16 +108,32 @@ spec fn fits_a_folder(files: [Shipped], difference: Difference) -> Bool {
   lacks_only_shipped and has_one_at_each_path and every print in added { not removed.has(print) }
 }
 
+spec fn follows(
+  repair: Repair,
+  difference: Difference,
+  files: [Shipped],
+  submitted: Sketch,
+) -> Bool {
+  explains(files, difference, submitted)
+    and fits_a_folder(files, difference)
+    and mends(repair, files, difference)
+}
+
+// Whether the repair mends a difference that accounts for the whole sketch.
+pub spec fn answers(repair: Repair, files: [Shipped], submitted: Sketch) -> Bool {
+  opaque
+  any difference: Difference { follows(repair, difference, files, submitted) }
+}
+
 pub fn diagnose(files: [Shipped], submitted: Sketch) -> Diagnosis {
   claim (result is :needs_cells(_) | :too_many_differences)
     == (without_release(submitted, files).decode() is none)
   claim if result is :decoded(repair) {
     without_release(submitted, files).decode() is some(found)
-      and explains(files, found, submitted)
-      and mends(repair, files, found)
-      and every print in found.added { not found.removed.has(print) }
+      and follows(repair, found, files, submitted)
   }
 
+  claim if result is :decoded(repair) { answers(repair, files, submitted) }
   claim (result is :impossible)
     == (without_release(submitted, files).decode() is some(found)
       and not fits_a_folder(files, found))
@@ -167,6 +183,19 @@ pub proof fn mends_the_machine(installed: [Fingerprint], files: [Shipped], submi
       is_replaced = any finding in repair.replacements { finding.path == file.path }
       is_replaced == (not installed.has(file.print) and not file.is_settings)
     }
+  }
+
+  if without_release(submitted, files).decode() is some(found)
+      and is_true_of(installed, files, found) {
+    true_difference_fits(installed, files, found)
+  }
+}
+
+proof fn true_difference_fits(installed: [Fingerprint], files: [Shipped], difference: Difference) {
+  require installed.all_distinct(print => print.path_id), is_true_of(installed, files, difference)
+  claim fits_a_folder(files, difference)
+  claim every file in files {
+    difference.removed.has(file.print) == not installed.has(file.print)
   }
 }
 

@@ -7,7 +7,8 @@ import server/http { Created, Reply, Request, Response, SignedIn }
 import server/jobs
 import server/saved_state { Tx }
 import server/verbs { Verbs }
-import ./diagnosis { Fault, Finding, Repair }
+import ./diagnosis { Fault, Finding }
+import ./drafts { Draft }
 import ./limits
 import ./sketch { CellCount, Sketch }
 import ./sketch_text
@@ -26,7 +27,7 @@ pub fn add_routes(edit router: http.Router<Text>) {
   )
 }
 
-fn expire(edit state: State, edit _tx: Tx, id: Str) { state.kits.remove(id) }
+fn expire(edit state: State, edit _tx: Tx, id: Str) { state.remove_kit(id) }
 
 data Submission is Json { sketch: Text }
 
@@ -37,20 +38,29 @@ fn submit(
   version: Name,
   submission: Submission,
 ) -> Response {
-  // What's diagnosed is the sketch that was sent, against the release that it was sent to.
-  claim before diagnosis.diagnose(files, submitted) {
-    sketch_text.read(submission.sketch) returns sent
-      and submitted == sent
-      and any Snapshot.of(_, key) returned snapshot {
-        key == (product, version) and snapshot.files == files
-      }
+  // What's saved answers the sketch that was sent, for the release that it was sent to.
+  claim before Draft.new(snapshot, _, table) {
+    any Snapshot.of(_, key) returned taken {
+      key == (product, version) and identical(taken, snapshot)
+    } and any sketch_text.read(text) returned sent { text == submission.sketch and sent == table }
+  }
+
+  claim before State.add_kit(_, _, saved, _, _) {
+    any Draft.new returned made { identical(made, saved) }
   }
 
   release = database.read(request, state => Frozen.of(Snapshot.of(state, (product, version))))
-  match request.compute(() => diagnosis.diagnose(release.files, read_sketch(submission.sketch))) {
-    :decoded(repair) => database.write(request, caller, (state, tx) => {
-      Created(add_kit(edit state, edit tx, release, repair)).respond()
-    })
+  submitted = request.compute(() => read_sketch(submission.sketch))
+  found = request.compute(() => diagnosis.diagnose(release.files, submitted))
+  prove found == diagnosis.diagnose(release.files, submitted)
+  prove if found is :decoded(repair) { diagnosis.answers(repair, release.files, submitted) }
+  match found {
+    :decoded(repair) => {
+      draft = Draft(release, repair, proof_only(submitted))
+      database.write(request, caller, (state, tx) => {
+        Created(add_kit(edit state, edit tx, draft)).respond()
+      })
+    }
     :needs_cells(cells) => ask_for_larger(cells)
     :too_many_differences => fail error.new(
       422,
@@ -77,18 +87,10 @@ fn ask_for_larger(cells: CellCount) -> Response {
   http.json(422, json.encode(LargerSketchRequest { error: "sketch_too_small", message, cells }))
 }
 
-fn add_kit(edit state: State, edit tx: Tx, release: Snapshot, repair: Repair) -> KitView {
-  if not (state.releases.get(release.key) is some(current) and current.id == release.id) {
-    fail error.conflict("the release was removed meanwhile", code: "release_removed")
-  }
-
-  snapshots.check_uploaded(state, release.key)
-
+fn add_kit(edit state: State, edit tx: Tx, draft: Draft) -> KitView {
   id = tx.new_id()
-  expires_at = tx.now + limits.kit_lifetime
-  kit = Kit { release: release.key, repair, requested_by: tx.user_id, expires_at }
-  state.kits.insert(id, kit)
-  describe(state, id, kit)
+  state.add_kit(id, draft, tx.user_id, tx.now + limits.kit_lifetime)
+  error.found(state.kits.read(id, kit => describe(state, id, kit)))
 }
 
 fn show(_: SignedIn<Text>, request: Request, id: Str) -> KitView {

@@ -2,13 +2,15 @@ import server/saved_state
 import ./state { Release }
 
 test "no kit is made if the release was replaced while the sketch was being decoded" {
-  var state = State {}, tx = saved_state.fake_tx("sam", Moment.epoch())
+  var state = State(), tx = saved_state.fake_tx("sam", Moment.epoch())
   key: ReleaseKey = ("app", "1")
   state.releases.insert(key, Release { id: "first", created_by: "rita", created_at: tx.now })
   release = Snapshot.of(state, key)
-  repair = Repair { replacements: [], left_out: [], extra_path_ids: [] }
-  expect add_kit(edit state, edit tx, release, repair).product == "app"
+  submitted = Sketch.of_fingerprints([], 16)
+  :decoded(repair) = diagnosis.diagnose(release.files, submitted) else panic("it's empty")
+  draft = Draft(release, repair, proof_only(submitted))
+  expect add_kit(edit state, edit tx, draft).product == "app"
 
   _ = state.releases.update(key, row => { row.id = "second" })
-  expect add_kit(edit state, edit tx, release, repair) fails error.Error { status: 409, .. }
+  expect add_kit(edit state, edit tx, draft) fails error.Error { status: 409, .. }
 }

@@ -2,6 +2,7 @@
 import error
 import json { Json }
 import server/http { Created, Reply, Request, Response, SignedIn, Staff }
+import server/saved_state { Tx }
 import server/verbs { Verbs }
 import ./limits
 import ./listing { Listing }
@@ -54,6 +55,11 @@ fn create(
     key == (product, version) and entries == new.files and every entry in entries {
       flagged.has(entry.path) == marks.is_marked(entry.path.bytes, new.settings)
     }
+  }
+
+  // Its id is new, so a kit that's being worked out can't take it for the one that it replaces.
+  claim before State.add_release(_, _, added, _, _) {
+    any Tx.new_id returned id { added.id == id }
   }
 
   error.check(not new.files.is_empty(), "a release needs at least one file", code: "no_files")

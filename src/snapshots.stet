@@ -11,7 +11,7 @@ pub type Snapshot {
 }
 
 // Whether the release's stored file at this path has this hash and this settings flag.
-spec fn is_stored(file: Shipped, state: State, key: ReleaseKey) -> Bool {
+pub spec fn is_stored(file: Shipped, state: State, key: ReleaseKey) -> Bool {
   state.files.row((key.0, key.1, file.path)) is some(row)
     and row.sha256 == file.sha256
     and row.is_settings == file.is_settings
@@ -58,7 +58,7 @@ pub fn Snapshot.of(state: State, key: ReleaseKey) -> Snapshot {
   Snapshot { key, id: release.id, files }
 }
 
-pub fn check_uploaded(state: State, key: ReleaseKey) {
+fn check_uploaded(state: State, key: ReleaseKey) {
   if state.awaited_count(key) > 0 {
     fail error.conflict(
       "some of the release's files aren't uploaded yet",

@@ -4,6 +4,7 @@ import server/saved_state { Tx }
 import server/store
 import ./access
 import ./diagnosis { Repair }
+import ./drafts { Draft }
 import ./limits
 import ./listing { Digest, Entry }
 
@@ -58,10 +59,12 @@ fn Kit.line_count(self) -> Size {
 pub type State {
   pub releases: store.Table<ReleaseKey, Release> = store.Table(),
   pub files: store.Table<FileKey, ReleaseFile, store.InMemory, FileIndexes> = store.Table(),
-  pub kits: store.Table<Text, Kit, store.InMemory, KitIndexes> = store.Table(),
+  pub readonly kits: store.Table<Text, Kit, store.InMemory, KitIndexes> = store.Table(),
 }
 
 pub State is store.Tables
+
+pub fn State.new() -> State { State {} }
 
 pub const database = saved_state.Database<State>.new()
 
@@ -135,6 +138,18 @@ pub fn State.remove_release(edit self, key: ReleaseKey) {
   prove @kits.rows_with(it => it.release, key).size() == 0
 }
 
+pub fn State.add_kit(edit self, id: Str, draft: Draft, requested_by: Str, expires_at: Moment) {
+  claim succeeds == draft.is_current(old self)
+  claim if succeeds {
+    @kits.row(id) is some(kit) and kit.release == draft.release and kit.repair == draft.repair
+  }
+
+  draft.check_current(self)
+  @kits.insert(id, Kit { release: draft.release, repair: draft.repair, requested_by, expires_at })
+}
+
+pub fn State.remove_kit(edit self, id: Str) { @kits.remove(id) }
+
 pub State is saved_state.Stored {
   keeps_files = true
 
@@ -206,7 +221,15 @@ pub State is saved_state.Stored {
       })
     })
 
-    tx.guard_rule("a kit has only its release's files, and none of its settings", spares_settings)
+    kept_spares_settings =
+      tx.keeps_rule("a kit has only its release's files, and none of its settings", spares_settings)
+    proved require kept_spares_settings
+
+    kits_fixed =
+      kits.all_changes(before.kits, (_, old_kit, new_kit) => { old_kit is none or new_kit is none })
+
+    kept_kits_fixed = tx.keeps_rule("a kit is never edited", kits_fixed)
+    proved require kept_kits_fixed
 
     within_quota = kits.all_new_values(
       before.kits,

@@ -95,6 +95,15 @@ test "a kit has only its release's files, and none of its settings" {
   expect broken_by(state => add_release_and_kit(edit state, each("user.ini", "done"))) == rule
 }
 
+test "a kit is never edited" {
+  var before = State {}, tx = saved_state.fake_tx("sam", Moment.epoch())
+  add_release_and_kit(edit before, "program")
+  var after = copy before
+  _ = after.kits.update("k", kit => kit.repair.replacements.clear())
+  saved_state.run_rules(before, after, edit tx)
+  expect (tx.broken_rule?.text() else "") == "a kit is never edited"
+}
+
 // Sam has a kit of 101 lines, and `caller` adds one of `lines`.
 fn add_large_kit(edit state: State, caller: Str, lines: Int) {
   add_release_and_kit(edit state, "program")
