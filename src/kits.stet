@@ -1,5 +1,4 @@
 // The routes that turn a sketch into a repair kit, and serve the kit.
-import codec
 import error
 import json { Json }
 import server/attachments
@@ -7,13 +6,14 @@ import server/http { Created, Reply, Request, Response, SignedIn }
 import server/jobs
 import server/saved_state { Tx }
 import server/verbs { Verbs }
-import ./diagnosis { Fault, Finding }
+import ./diagnosis
 import ./drafts { Draft }
+import ./kit_views { KitView, find_file, find_kit, shows }
 import ./limits
 import ./sketch { CellCount, Sketch }
 import ./sketch_text
 import ./snapshots { Snapshot }
-import ./state { database, Kit, Name, ReleaseKey, State }
+import ./state { database, Name, State }
 
 pub fn add_routes(edit router: http.Router<Text>) {
   router.with(limits.whole_release, group => {
@@ -47,6 +47,11 @@ fn submit(
 
   claim before State.add_kit(_, _, saved, _, _) {
     any Draft.new returned made { identical(made, saved) }
+  }
+
+  // The reply is that kit.
+  claim before Created<KitView>.new(sent) {
+    any add_kit returned view { view == sent }
   }
 
   release = database.read(request, state => Frozen.of(Snapshot.of(state, (product, version))))
@@ -88,65 +93,37 @@ fn ask_for_larger(cells: CellCount) -> Response {
 }
 
 fn add_kit(edit state: State, edit tx: Tx, draft: Draft) -> KitView {
+  claim succeeds == draft.is_current(old state)
+  claim if succeeds {
+    state.kits.row(result.id) is some(kit)
+      and kit.release == draft.release
+      and kit.repair == draft.repair
+      and shows(result, state, kit)
+  }
+
   id = tx.new_id()
   state.add_kit(id, draft, tx.user_id, tx.now + limits.kit_lifetime)
-  error.found(state.kits.read(id, kit => describe(state, id, kit)))
+  find_kit(state, id)
 }
 
 fn show(_: SignedIn<Text>, request: Request, id: Str) -> KitView {
-  database.read(request, state => error.found(state.kits.read(id, kit => describe(state, id, kit))))
+  claim if succeeds {
+    any find_kit(_, asked) returned view { asked == id and view == result }
+  }
+
+  database.read(request, state => find_kit(state, id))
 }
 
-// A file is asked for by its position in the kit, so there's no way to name one that isn't in it.
 fn download(_: SignedIn<Text>, edit out: http.Stream, request: Request, id: Str, number: Int) {
-  (path, content) = database.read(request, state => {
-    error.found(state.kits.read(id, kit => {
-      finding = kit.repair.replacements.get(number) else fail error.not_found()
-      (copy finding.path, content_of(state, kit.release, finding.path))
-    }))
-  })
+  claim if succeeds { attachments.send returned _ }
+  claim before attachments.send(_, _, sent, _, _, _) {
+    any find_file(_, asked_id, asked_number) returned found {
+      asked_id == id and asked_number == number and identical(found.1, sent)
+    }
+  }
 
+  (path, content) = database.read(request, state => find_file(state, id, number))
   (whole, name) = path.cut_last('/')
   folder = database.upload_folder()
   attachments.send(request, folder, content, "application/octet-stream", name else whole, edit out)
-}
-
-data KitView is Json {
-  id: Text,
-  product: Text,
-  version: Text,
-  expires_at: Moment,
-  files: List<Replacement>,
-  settings_left_out: List<Finding>,
-  extra_path_ids: List<Text>,
-}
-
-data Replacement is Json { path: Text, fault: Fault, sha256: Text, size: Int, url: Text }
-
-fn describe(state: State, id: Str, kit: Kit) -> KitView {
-  var files = List<Replacement>()
-  for number, finding in kit.repair.replacements {
-    content = content_of(state, kit.release, finding.path)
-    files.push(Replacement {
-      path: finding.path,
-      fault: finding.fault,
-      sha256: content.sha256,
-      size: content.blob.size,
-      url: "/kits/{id}/files/{number}",
-    })
-  }
-
-  KitView {
-    id,
-    product: kit.release.0,
-    version: kit.release.1,
-    expires_at: kit.expires_at,
-    files,
-    settings_left_out: kit.repair.left_out,
-    extra_path_ids: kit.repair.extra_path_ids.map(path_id => codec.hex(path_id.be_bytes())),
-  }
-}
-
-fn content_of(state: State, release: ReleaseKey, path: Str) -> attachments.File {
-  state.files.get((release.0, release.1, path))?.content else panic("a kit's files are all stored")
 }

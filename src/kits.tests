@@ -1,5 +1,5 @@
 import server/saved_state
-import ./state { Release }
+import ./state { Release, ReleaseKey }
 
 test "no kit is made if the release was replaced while the sketch was being decoded" {
   var state = State(), tx = saved_state.fake_tx("sam", Moment.epoch())
