@@ -79,6 +79,53 @@ pub fn State.awaited_count(self, release: ReleaseKey) -> Int {
   @files.count_by(it => it.awaited_by, release)
 }
 
+// Whether a kit may have this file: it's in the product's folder, it isn't the customer's settings,
+// and the bytes that were listed for it are stored.
+pub spec fn State.may_serve(self, release: ReleaseKey, path: Text) -> Bool {
+  listing.stays_inside(path.bytes)
+    and @files.row((release.0, release.1, path)) is some(file)
+    and not file.is_settings
+    and file.content?.sha256 == some(file.sha256)
+}
+
+// The rules below are each about one change. This is what they add up to, for all that's stored.
+pub spec fn State.is_valid(self) -> Bool {
+  are_files_valid = every key: FileKey {
+    if @files.row(key) is some(file) {
+      @releases.has((key.0, key.1))
+        and listing.is_file_path(key.2)
+        and if file.content is some(content) { content.sha256 == file.sha256 }
+    }
+  }
+
+  are_kits_valid = every id: Text {
+    if @kits.row(id) is some(kit) {
+      @releases.has(kit.release) and every finding in kit.repair.replacements {
+        @files.row((kit.release.0, kit.release.1, finding.path)) is some(file)
+          and not file.is_settings
+          and file.content is not none
+      }
+    }
+  }
+
+  are_files_valid and are_kits_valid
+}
+
+pub proof fn new_state_is_valid() { claim State {}.is_valid() }
+
+pub proof fn kits_do_no_harm(state: State, id: Text) {
+  require state.is_valid()
+  claim if state.kits.row(id) is some(kit) {
+    every finding in kit.repair.replacements { state.may_serve(kit.release, finding.path) }
+  }
+
+  if state.kits.row(id) is some(kit) {
+    prove every finding in kit.repair.replacements { listing.stays_inside(finding.path.bytes) } by {
+      listing.no_path_leads_out(finding.path)
+    }
+  }
+}
+
 pub fn State.add_release(
   edit self,
   key: ReleaseKey,
@@ -244,5 +291,9 @@ pub State is saved_state.Stored {
       within_quota,
       message: "You have too many kits. Try again when some have expired.",
     )
+
+    if not tx.skips_proof {
+      proved require if before.is_valid() { after.is_valid() }
+    }
   }
 }
