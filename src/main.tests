@@ -385,6 +385,150 @@ test "a sketch and an upload that race with a removal leave nothing behind" {
   })
 }
 
+// These names and paths begin alike, so that a slip in a prefix mixes them up.
+const release_urls: List<Text> = [
+  "/products/app/releases/1", "/products/app/releases/1.0", "/products/app1/releases/1",
+]
+
+const model_paths: List<Text> = ["app", "conf/a", "conf/deep/b", "config"]
+
+// The paths that each mark covers are written out, so the model needs no rule for them.
+table Mark | mark: Str    | covered: [Str] {
+  folder   | "conf/"      | ["conf/a", "conf/deep/b"]
+  deep     | "conf/deep/" | ["conf/deep/b"]
+  one_file | "conf/a"     | ["conf/a"]
+  config   | "config"     | ["config"]
+}
+
+type Slot = Int where 0 <= it < 3
+type Contents = first | second | absent
+type Folder = [Contents; 4]
+
+type Action =
+  | publish(Slot, Folder, Mark?)
+  | list_only(Slot, Folder)
+  | remove(Slot)
+  | submit(Slot, Folder)
+  | wait_four_days
+  | crash
+
+type Actions = List<Action> where it.size <= 12
+
+data ModelRelease { files: List<Sample>, settings: List<Text>, is_uploaded: Bool }
+
+data ModelKit {
+  slot: Slot,
+  reply: Reply,
+  files: List<Sample>,
+  age_in_days: Int = 0,
+  is_gone: Bool = false,
+}
+
+data Model { releases: Map<Int, ModelRelease> = Map(), kits: List<ModelKit> = [] }
+
+fn files_in(folder: Folder) -> List<Sample> {
+  var files = List<Sample>()
+  for at, contents in folder {
+    if contents is not :absent { files.push(file(model_paths[at], contents.name)) }
+  }
+
+  files
+}
+
+fn Model.create(edit self, slot: Slot, files: List<Sample>, mark: Mark?, is_uploaded: Bool) {
+  marks: List<Text> = if mark is some(given) { [given.mark] } else { [] }
+  settings = files
+    .map(sample => copy sample.path)
+    .filter(path => mark is some(given) and given.covered.has(path))
+  status = staff().put(release_urls[slot], release_body(files, marks)).status()
+  is_bad = files.is_empty() or (mark is not none and settings.is_empty())
+  expect status == if is_bad { 400 } else if @releases.has(slot) { 409 } else { 201 }
+  if status != 201 { return }
+
+  @releases[slot] = ModelRelease { files, settings, is_uploaded }
+  for sample in files[if is_uploaded { 0 } else { 1 }..] {
+    url = "{release_urls[slot]}/files/{sample.path.percent_encode()}"
+    expect staff().call_with_bytes("PUT", url, sample.contents).status() == 204
+  }
+}
+
+fn Model.submit(edit self, slot: Slot, installed: [Sample]) {
+  body = json.object().put("sketch", sketch_of(installed, 64)).finish()
+  reply = support().post("{release_urls[slot]}/kits", body)
+  release = @releases.get(slot) else {
+    expect reply.status() == 404
+    return
+  }
+
+  expect reply.status() == if release.is_uploaded { 201 } else { 409 }
+  if not release.is_uploaded { return }
+
+  wrong = release.files.filter(sample => not installed.has(sample))
+  files = wrong.filter(sample => not release.settings.has(sample.path))
+  for at, sample in files {
+    is_there = installed.any(other => other.path == sample.path)
+    expect reply.text_at("files.{at}.fault") == if is_there { "altered" } else { "missing" }
+    expect reply.text_at("files.{at}.sha256") == sample.entry().sha256
+  }
+
+  extras = installed.count(sample => release.files.all(other => other.path != sample.path))
+  expect reply.int_at("extra_path_ids.size") == extras
+  expect reply.int_at("settings_left_out.size") == wrong.size - files.size
+  @kits.push(ModelKit { slot, reply, files })
+}
+
+fn Model.perform(edit self, action: Action) {
+  match action {
+    :publish(slot, folder, mark) => @create(slot, files_in(folder), mark, true)
+    :list_only(slot, folder) => @create(slot, files_in(folder), none, false)
+    :submit(slot, folder) => @submit(slot, files_in(folder))
+    :remove(slot) => {
+      existed = @releases.swap_remove(slot) is not none
+      expect staff().delete(release_urls[slot]).status() == if existed { 204 } else { 404 }
+      for edit kit in @kits {
+        if kit.slot == slot { kit.is_gone = true }
+      }
+    }
+    :wait_four_days => {
+      wait(4 * day)
+      for edit kit in @kits { kit.age_in_days += 4 }
+    }
+    :crash => {
+      kill()
+      start([])
+    }
+  }
+}
+
+fn Model.check_kits(self) {
+  for kit in @kits {
+    shown = support().get("/kits/{kit.reply.text_at("id")}")
+    if kit.is_gone or kit.age_in_days >= 7 {
+      expect shown.status() == 404
+    } else {
+      expect shown.body == kit.reply.body and unpack(shown) == kit.files
+    }
+  }
+}
+
+test "the server agrees with a plain model of releases and kits" (actions: Actions) {
+  // Two releases begin with a kit, so that the actions have something to disturb.
+  var opening = List<Action>()
+  for slot, mark in [Mark.folder, :config] {
+    opening.push(:publish(slot, [:first, :second, :first, :second], mark))
+    opening.push(:submit(slot, [:absent, :first, :absent, :second]))
+  }
+
+  with_server(() => {
+    var model = Model {}
+    for action in opening { model.perform(action) }
+    for action in actions {
+      model.perform(action)
+      model.check_kits()
+    }
+  })
+}
+
 // The search starts from these requests, and replays them with other values and callers.
 fn set_up(name: Str) -> Customer {
   url = "/products/{name}/releases/1"
