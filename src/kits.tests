@@ -1,16 +1,40 @@
 import server/saved_state
-import ./state { Release, ReleaseKey }
+import ./state { Release, ReleaseFile, ReleaseKey }
+
+fn draft_for_empty_folder(state: State, key: ReleaseKey) -> Draft {
+  (release, submitted) = (Snapshot.of(state, key), Sketch.of_fingerprints([], 16))
+  :decoded(repair) = diagnosis.diagnose(release.files, submitted) else panic("it has room")
+  Draft(release, repair, proof_only(submitted))
+}
 
 test "no kit is made if the release was replaced while the sketch was being decoded" {
   var state = State(), tx = saved_state.fake_tx("sam", Moment.epoch())
   key: ReleaseKey = ("app", "1")
   state.releases.insert(key, Release { id: "first", created_by: "rita", created_at: tx.now })
-  release = Snapshot.of(state, key)
-  submitted = Sketch.of_fingerprints([], 16)
-  :decoded(repair) = diagnosis.diagnose(release.files, submitted) else panic("it's empty")
-  draft = Draft(release, repair, proof_only(submitted))
+  draft = draft_for_empty_folder(state, key)
   expect add_kit(edit state, edit tx, draft).product == "app"
 
   _ = state.releases.update(key, row => { row.id = "second" })
+  expect add_kit(edit state, edit tx, draft) fails error.Error { status: 409, .. }
+}
+
+test "nor is one made if a file of it is no longer stored as it was" {
+  var state = State(), tx = saved_state.fake_tx("sam", Moment.epoch())
+  (first, second) = (attachments.fake_file("first"), attachments.fake_file("second"))
+  stored = ReleaseFile { sha256: first.sha256, is_settings: false, content: first }
+  state.releases.insert(("app", "1"), Release { id: "id", created_by: "rita", created_at: tx.now })
+  state.files.insert(("app", "1", "a"), stored)
+  draft = draft_for_empty_folder(state, ("app", "1"))
+  expect add_kit(edit state, edit tx, draft).files.size == 1
+
+  state.files.put(
+    ("app", "1", "a"),
+    each(
+      ReleaseFile { ..stored, is_settings: true },
+      ReleaseFile { ..stored, content: none },
+      ReleaseFile { ..stored, sha256: second.sha256, content: second },
+    ),
+  )
+
   expect add_kit(edit state, edit tx, draft) fails error.Error { status: 409, .. }
 }

@@ -4,7 +4,10 @@ import tasks
 import server/access_test { Customer }
 import server/request_search
 import server/scenarios { Reply, TestClient, anonymous, as_user, day, kill, start, wait }
+import ./fingerprint
 import ./samples { Sample, file }
+import ./sketch { Sketch, max_cells }
+import ./sketch_text
 
 with scenarios
 
@@ -57,6 +60,15 @@ test "only release staff can create a release" {
     expect anonymous().put(release_url, release_body(shipped())).status() == 401
     expect signed_in("eve").put(release_url, release_body(shipped())).status() == 401
     expect support().put(release_url, release_body(shipped())).status() == 403
+  })
+}
+
+test "the server doesn't start if support could pass for release staff" {
+  support_tokens = each("rita:token-of-sam-0123456789", "sam:token-of-rita-0123456789")
+  tokens = ["RELEASE_TOKENS=rita:token-of-rita-0123456789", "SUPPORT_TOKENS={support_tokens}"]
+  scenarios.run(main, autostart: false, settings: tokens.map(it => it[..]), () => {
+    ended = scenarios.run_command("")
+    expect ended.exit_code == 2 and ended.stderr.contains("shares a name or a token")
   })
 }
 
@@ -242,6 +254,21 @@ test "a sketch that's too small gets a request for a larger one, and no kit" {
   })
 }
 
+test "a sketch that a larger one wouldn't help gets no kit, and no request for one" {
+  with_server(() => {
+    publish(shipped()[..1])
+    print = fingerprint.of(shipped()[0].entry())
+    refusal = submit(sketch_text.write(Sketch.of_fingerprints([print, print], 16)))
+    expect refusal.status() == 422 and refusal.text_at("error") == "impossible_sketch"
+
+    var largest = Sketch.of_fingerprints([], max_cells)
+    largest.cells[0].checksums = 1
+    last_refusal = submit(sketch_text.write(largest))
+    expect last_refusal.status() == 422 and last_refusal.text_at("error") == "too_many_differences"
+    expect scenarios.stored_rows("kits").is_empty()
+  })
+}
+
 test "a badly copied sketch is reported as that" {
   with_server(() => {
     publish(shipped())
@@ -382,6 +409,27 @@ test "a sketch and an upload that race with a removal leave nothing behind" {
     }
 
     expect create_release(shipped()).int_at("awaited_count") == 4
+  })
+}
+
+test "a kit that's being worked out is never saved under the release that replaces its own" {
+  with_server(() => {
+    publish([file("a", "old"), file("b", "old")])
+    sketch = sketch_of([])
+    reply = simulate(only: [], () => tasks.map_index(2, i => {
+      if i == 0 { return submit(sketch) }
+      removal = staff().delete(release_url)
+      publish([file("a", "new"), file("b", "new"), file("c", "new")], ["b"])
+      removal
+    }))[0]
+
+    if reply.status() != 201 {
+      expect reply.text_at("error") is "not_found" | "release_removed" | "release_incomplete"
+    } else if reply.text_at("files.0.sha256") == file("a", "old").entry().sha256 {
+      expect support().get("/kits/{reply.text_at("id")}").status() == 404
+    } else {
+      expect unpack(reply) == [file("a", "new"), file("c", "new")]
+    }
   })
 }
 
