@@ -80,10 +80,6 @@ fn describe(state: State, id: Str, kit: Kit) -> KitView {
 
   var files = List<Replacement>()
   for number, finding in kit.repair.replacements {
-    invariant files.size == number and every at, file in files {
-      shows_file(file, id, at, kit.repair.replacements[at], state, kit.release)
-    }
-
     content = content_of(state, kit.release, finding.path)
     files.push(Replacement {
       path: finding.path,

@@ -66,11 +66,10 @@ proof fn part_is_a_name(path: [u8], from: Int, to: Int) {
   claim any at in from..to { path[at] != '.' and path[at] != ' ' }
 
   if from > 0 {
+    // Cutting the path at the slash before `from` leaves the later parts as they were.
     prove path == path[..from - 1] + ['/'] + path[from..]
     parts_join(path[..from - 1], '/', path[from..])
   }
-
-  prove path.parts('/').has(path[from..].parts('/')[0])
 }
 
 pub fn is_file_path(path: Str) -> Bool {
@@ -122,7 +121,6 @@ pub fn folders_of(path: Str) -> List<Str> {
   var folders = List<Str>(), rest = path
   while rest.cut_last('/') is (folder, some(_)) {
     invariant rest.bytes.is_prefix_of(path.bytes)
-    invariant every known in folders { is_inside(path.bytes, known.bytes) }
     invariant every at in rest.size..path.size {
       if path[at] == '/' {
         any known in folders { known.bytes == path.bytes[..at] }

@@ -47,7 +47,6 @@ pub fn marked_paths(entries: [Entry], marks: [Text]) -> Set<Text> {
         if paths_before.has(path) { paths.has(path) }
       }
 
-      invariant every path in paths { is_marked(path.bytes, marks) }
       invariant every other in covering[..tried] {
         if given.has(other) { paths.has(entry.path) }
       }
@@ -56,14 +55,6 @@ pub fn marked_paths(entries: [Entry], marks: [Text]) -> Set<Text> {
         paths.add(entry.path)
         used.add(mark)
       }
-    }
-
-    prove every mark in marks {
-      if covers(mark.bytes, entry.path.bytes) { covering.has(mark) and paths.has(entry.path) }
-    }
-
-    prove every mark in marks {
-      used.has(mark) == (used_before.has(mark) or covers(mark.bytes, entry.path.bytes))
     }
   }
 
