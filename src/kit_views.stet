@@ -31,6 +31,7 @@ pub spec fn shows(view: KitView, state: State, kit: Kit) -> Bool {
 
   has_files
     and (view.product, view.version) == kit.release
+    and view.expires_at == kit.expires_at
     and view.settings_left_out == left_out
     and view.extra_path_ids == extra_path_ids.map(path_id => in_hex(path_id))
 }

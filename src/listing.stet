@@ -19,6 +19,7 @@ pub type Listing = List<Entry> where it.size <= max_files, "can have at most 500
 
 // Whether the path, put after a folder's own on Unix or on Windows, names something below that
 // folder. This says what would do harm, and on purpose shares nothing with `is_file_path`.
+// It knows nothing of links, or of the names that Windows keeps for devices, such as NUL.
 pub spec fn stays_inside(path: [u8]) -> Bool {
   is_rooted = path.size == 0 or is_separator(path[0])
   has_drive = path.size >= 2 and path[1] == ':'

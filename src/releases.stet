@@ -84,6 +84,8 @@ fn create(
 }
 
 fn remove(caller: Staff<Text>, request: Request, product: Name, version: Name) -> Response {
+  claim before State.remove_release(_, removed) { removed == (product, version) }
+
   key: ReleaseKey = (product, version)
   database.write(request, caller, (state, _) => {
     if not state.releases.has(key) { fail error.not_found() }
