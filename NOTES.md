@@ -5,6 +5,7 @@
 - **How should an extra file be named?** A sketch is too small to hold paths, and the release has never seen this one. So a kit gives the hash of its path, which the agent can match. A kit never says to delete it, since it may be the customer's own.
 - **What if the largest sketch doesn't decode?** There's no larger one to ask for, so the answer is `too_many_differences`, with no kit. The largest has room for a release of the largest size in which every file is altered.
 - **Should a missing settings file be restored?** The spec leaves out "any path marked as customer settings", so it isn't. The kit reports it.
+- **Should paths that Windows or macOS treats specially be refused?** A release doesn't say which system it's for, so they aren't. On Windows, `NUL` or `aux.c` is a device and not a file. And where case or a final dot is ignored, a listed `Config/user.ini` is the same file as a marked `config/user.ini`, so repairing it would overwrite the settings.
 
 ## Rules that must always hold
 1. I never get a kit from a sketch that didn't decode completely. I'm asked for a larger one.

@@ -79,23 +79,54 @@ Numbers are unsigned and big-endian.
 
 ## What's proved, and what's only tested
 
-Proved, for every sketch and every set of fingerprints:
-- A repair is only worked out from differences that account for the whole sketch: the release's
-  fingerprints, changed by them, give exactly the cells that were sent. A sketch that doesn't
-  decode is answered with a larger size, unless it's already the largest.
-- The repair has every release file that those differences show to be missing or altered, each
-  labeled as which. It has no other file, and none that's flagged as settings.
+The proofs take the store and the server library to work as documented.
 
-Proved for every route, assuming that the store works as documented, and checked on every change too:
+**Working out a repair.** Proved for every sketch and every release:
+- A repair is only worked out from differences that account for the whole sketch: the release's
+  fingerprints, changed by them, give exactly the cells that were sent. A sketch that doesn't decode
+  gets a larger size, unless it's already the largest.
+- A sketch that decodes is called impossible exactly if no folder could differ from the release in
+  that way.
+- The repair has every file that those differences show to be missing or altered, once, and labeled
+  as which. It has no other file and no settings. The settings that differ and the extra paths are
+  reported just as exactly.
+- If the differences are the machine's true ones, and no two of its paths have the same id, the
+  sketch does get a repair, with just the files that the machine lacks, less its settings.
+
+That a sketch with enough room does decode, and to the true differences, is only tested, against a
+plain look at both sets of files. It rests on 64-bit hashes not colliding, so it finds damage, and is
+no defense against someone who forges a file or a sketch. Hashing files into fingerprints, and
+reading a sketch's text, are only tested too.
+
+**From the request to the download.** Proved of the routes that do these things today:
+- A new release's files are stored with the paths and hashes that were sent, and flagged as settings
+  exactly if a mark covers them. Its marks are refused exactly if one of them covers no file.
+- A sketch is compared with all the files that its release had when it arrived, and no others.
+- The saved kit is that whole repair. Quota and disk permitting, it's saved exactly if the release
+  still has the same id, is all uploaded, and has the kit's files as they were. That rules out a
+  release that was replaced meanwhile, assuming that the store never gives the same id twice.
+- A kit's reply has all of the saved kit's repair and no more. Each file's link has its number in
+  the kit, and a download by that number is of that file's stored upload. No other number finds one.
+- Removing a release takes its files and kits, and nobody else's.
+- Only a token in release staff's list is given their role.
+
+These proofs stop at the values that the routes are given and hand back. Reading and writing JSON
+and hex, hashing and sending an upload's bytes, and which error a refusal gets, are only tested.
+
+**What's stored.** Proved for every route and job, including later ones, and checked on every change:
+- Only release staff add, change or remove a release.
 - While a release exists, its listed paths, hashes and settings flags never change, and an uploaded
   file is never replaced. An upload is saved only if its SHA-256 is the listed one.
+- A stored path can't lead out of the product's folder by `..`, a root, a drive letter, a backslash
+  or a zero byte. That leaves out links on the customer's machine, and Windows' device names.
+- A kit comes from a release that's all uploaded, has only that release's files and none of its
+  settings, is never edited, and is removed with its release.
 
-Only checked on every change: that only release staff change releases, that a kit's release is all
-uploaded, that a saved kit has no settings file, and that a release's files and kits go with it.
+It's also proved that, starting from an empty store, every file of every saved kit goes on having
+such a path, not being settings, and having an upload with the listed hash.
 
-Only tested: hashing files into fingerprints, the sketch's text, which files a mark covers, refusing
-paths that lead out of the folder, the reports of settings and extras, sign-in, turning a repair into
-a reply and downloads, and recovery from crashes and disk faults. So is that a sketch with enough
-room does decode, and that what's decoded is the machine's true difference, which tests compare with
-a plain look at both sets of files. That rests on 64-bit hashes not colliding, so it finds damage,
-and is no defense against someone who forges a file or a sketch.
+**Only checked on every change:** a caller's quota of kits.
+
+**Also only tested:** that good requests succeed from end to end, for which the server is compared
+with a plain model; verifying tokens; refusing a listing whose paths clash; the size that's asked
+for being enough; example sketches; expiry; and recovery from crashes and disk faults.
