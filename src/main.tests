@@ -412,17 +412,29 @@ test "a sketch and an upload that race with a removal leave nothing behind" {
   })
 }
 
-test "a kit that's being worked out is never saved under the release that replaces its own" {
+// Takes one of the five steps that replace the release.
+fn replace_release(step: Int) {
+  files = [file("a", "new"), file("b", "new"), file("c", "new")]
+  match step {
+    0 => expect staff().delete(release_url).status() == 204
+    1 => expect create_release(files, ["b"]).status() == 201
+    else => expect upload(files[step - 2]).status() == 204
+  }
+}
+
+test "a sketch that races with its release's replacement never gets a mix of the two" {
+  steps_before = each(0..=5)
   with_server(() => {
     publish([file("a", "old"), file("b", "old")])
     sketch = sketch_of([])
-    reply = simulate(only: [], () => tasks.map_index(2, i => {
-      if i == 0 { return submit(sketch) }
-      removal = staff().delete(release_url)
-      publish([file("a", "new"), file("b", "new"), file("c", "new")], ["b"])
-      removal
-    }))[0]
+    for step in 0..steps_before { replace_release(step) }
+    replies = simulate(only: [], () => tasks.map_index(2, i => {
+      if i == 0 { return some(submit(sketch)) }
+      for step in steps_before..5 { replace_release(step) }
+      none
+    }))
 
+    reply = replies[0] else panic("the first task submits")
     if reply.status() != 201 {
       expect reply.text_at("error") is "not_found" | "release_removed" | "release_incomplete"
     } else if reply.text_at("files.0.sha256") == file("a", "old").entry().sha256 {
