@@ -326,6 +326,20 @@ test "files with odd names come back as they were uploaded" {
   })
 }
 
+// Whether the server library turned an upload away, before the route could look for its file.
+fn is_refused_for_its_url(reply: Reply) -> Bool {
+  reply.contains(`"error":"odd_path"`) or reply.contains(`"field":"path"`)
+}
+
+test "a release can't list a path that the server would refuse in an upload's URL" {
+  files: List<Sample> = [file(each("a/..;/b", ".;1", "notes;.", "\u{fffd}"), "")]
+  with_server(() => {
+    expect is_refused_for_its_url(upload(files[0]))
+    expect create_release(files).status() == 400
+    expect example(files, 16).status() == 200  // A customer may still have such a file.
+  })
+}
+
 // This runs many times, each with a different fault inside `simulate`: a crash, a power loss, a
 // full disk or a failed sync, at each write and sync in turn.
 test "whatever fails, an upload that was acknowledged is kept, and a retry completes the release" {
