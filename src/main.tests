@@ -5,6 +5,7 @@ import server/access_test { Customer }
 import server/request_search
 import server/scenarios { Reply, TestClient, anonymous, as_user, day, kill, start, wait }
 import ./fingerprint
+import ./listing
 import ./samples { Sample, file }
 import ./sketch { Sketch, max_cells }
 import ./sketch_text
@@ -337,6 +338,50 @@ test "a release can't list a path that the server would refuse in an upload's UR
     expect is_refused_for_its_url(upload(files[0]))
     expect create_release(files).status() == 400
     expect example(files, 16).status() == 200  // A customer may still have such a file.
+  })
+}
+
+// What a URL, a header or a decoder may treat specially, and any other character.
+const path_pieces: List<Text> = [
+  ".",
+  "..",
+  ";",
+  "/",
+  " ",
+  "%",
+  "%2e",
+  "%2F",
+  "?",
+  "#",
+  "+",
+  "\"",
+  "\u{85}",
+  "\u{feff}",
+  "\u{fffd}",
+]
+
+type PieceNumber = Int where 0 <= it < path_pieces.size
+type PathPiece = special(PieceNumber) | other(Char)
+type PathPieces = List<PathPiece> where it.size <= 6
+
+test "a file that a release can list can be uploaded and downloaded" (pieces: PathPieces) {
+  var path = ""
+  for piece in pieces {
+    match piece {
+      :special(number) => path.add(path_pieces[number])
+      :other(char) => path.push_char(char)
+    }
+  }
+
+  if not listing.is_file_path(path) { return }
+  files: List<Sample> = [file(path, "contents")]
+  with_server(() => {
+    if create_release(files).status() == 201 {
+      expect upload(files[0]).status() == 204
+      expect unpack(submit(sketch_of([]))) == files
+    } else {
+      expect is_refused_for_its_url(upload(files[0]))
+    }
   })
 }
 
