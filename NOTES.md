@@ -19,6 +19,7 @@
 ## Other rules
 - A product's name or a version has 1 to 100 letters, digits and `.-_+`, and doesn't begin with a dot. Any other gets 404.
 - A path has up to 1,024 bytes, and no backslash, ASCII control character or drive letter. No part of it is empty, or only dots and spaces. This goes for an example's listing too.
+- A release can't list a path that couldn't be uploaded: one in which `.` or `..` stands alone beside a `;`, as in `..;x`, or one that's just the character U+FFFD. It gets 400 `path_not_uploadable`.
 - Paths and marks are compared byte for byte, so an agent has to use the release's case and Unicode form.
 - A listing can't have a path twice, or as both a file and a folder. A release has at least one file.
 - A release has to give `settings`, even if it's empty. A mark that covers no file is refused, since it's probably mistyped.

@@ -172,7 +172,16 @@ test "a file is stored only if it's the one that was listed" {
 // Paths that a URL has to escape.
 fn oddly_named() -> List<Sample> {
   paths = [
-    "Read me.txt", "a%2Fb/%2e%2e", "50%", "q?x=1#y;z", "c++/é€😀", ".x/..y", "ab:c*", "a. /b",
+    "Read me.txt",
+    "a%2Fb/%2e%2e",
+    "50%",
+    "q?x=1#y;z",
+    "c++/é€😀",
+    ".x/..y",
+    "ab:c*",
+    "a. /b",
+    "README.;1",
+    "caf\u{fffd}",
   ]
   paths.map(path => file(path, path)) + [file("empty", ""), file("é".repeat(512), "long")]
 }
@@ -336,7 +345,8 @@ test "a release can't list a path that the server would refuse in an upload's UR
   files: List<Sample> = [file(each("a/..;/b", ".;1", "notes;.", "\u{fffd}"), "")]
   with_server(() => {
     expect is_refused_for_its_url(upload(files[0]))
-    expect create_release(files).status() == 400
+    refusal = create_release(files)
+    expect refusal.status() == 400 and refusal.text_at("error") == "path_not_uploadable"
     expect example(files, 16).status() == 200  // A customer may still have such a file.
   })
 }

@@ -8,6 +8,7 @@ import ./limits
 import ./listing { Listing }
 import ./marks
 import ./state { database, Name, Release, ReleaseFile, ReleaseKey, State }
+import ./uploads
 
 pub fn add_routes(edit router: http.Router<Text>) {
   router.read("GET /releases", list)
@@ -65,6 +66,7 @@ fn create(
   error.check(not new.files.is_empty(), "a release needs at least one file", code: "no_files")
   settings_paths = request.compute(() => {
     listing.check_paths(new.files)
+    uploads.check_reachable(new.files)
     marks.marked_paths(new.files, new.settings)
   })
 

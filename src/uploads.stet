@@ -4,12 +4,31 @@ import server/attachments
 import server/http { Request, Staff }
 import server/verbs { Verbs }
 import ./limits
+import ./listing { Entry }
 import ./state { database, FileKey, Name, ReleaseFile, State }
 
 pub fn add_routes(edit router: http.Router<Text>) {
   router.with(limits.upload, group => {
     group.write_stream("PUT /products/:product/releases/:version/files/:path*", upload)
   })
+}
+
+// Fails with 400 if a file's upload could never reach the route, since its release would then stay
+// incomplete for good.
+pub fn check_reachable(entries: [Entry]) {
+  if entries.find_where(entry => not fits_in_url(entry.path)) is some(index) {
+    fail error.bad_request(
+      "files[{index}] couldn't be uploaded: its path has . or .. beside a ;, or is just U+FFFD",
+      code: "path_not_uploadable",
+    )
+  }
+}
+
+const separators = ascii_set("/;")
+
+// Whether the server library lets this path through as an upload's `:path*`.
+fn fits_in_url(path: Str) -> Bool {
+  path != "\u{fffd}" and not path.split_in(separators).any(piece => piece is "." | "..")
 }
 
 fn upload(
