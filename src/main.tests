@@ -3,7 +3,9 @@ import json
 import tasks
 import server/access_test { Customer }
 import server/request_search
-import server/scenarios { Reply, TestClient, anonymous, as_user, day, kill, start, wait }
+import server/scenarios {
+  Reply, TestClient, anonymous, as_user, day, kill, set_disk_fault, start, wait,
+}
 import ./fingerprint
 import ./listing
 import ./samples { Sample, file }
@@ -457,6 +459,16 @@ test "removing a release removes its kits, frees its name and leaves other relea
     expect support().get(kit.text_at("files.0.url")).status() == 404
     expect unpack(submit(sketch_of(damaged()))) == [file("bin/editor", "better program")]
     expect support().get("{release_url}.1").int_at("file_count") == 1
+  })
+}
+
+test "a release that's created again takes uploads while its old files are being freed" {
+  set_time_limit(120s)
+  with_server(() => {
+    publish(List.filled_by(800, at => file("{at}", "old")))  // Freeing these takes over 20 s below.
+    set_disk_fault(:slow(2s))
+    expect staff().delete(release_url).status() == 204
+    publish([file("a", "new")])
   })
 }
 
