@@ -5,7 +5,7 @@ import server/http { Request, Staff }
 import server/verbs { Verbs }
 import ./limits
 import ./listing { Entry }
-import ./state { database, FileKey, Name, ReleaseFile, State }
+import ./state { database, FileKey, Name, ReleaseFile, ReleaseKey, State }
 
 pub fn add_routes(edit router: http.Router<Text>) {
   router.with(limits.upload, group => {
@@ -49,13 +49,29 @@ fn upload(
     database,
     (state, _) => {
       _ = listed_file(state, key)
-      "{product}/{version}"  // Each release has its own quota.
+      quota_owner(state, (product, version))
     },
     (state, _, content) => {
       attach(edit state, key, content)
       http.empty(204)
     },
   )
+}
+
+// Whose quota a release's files count against. An owner's uploads also wait for its removed files
+// to be freed.
+fn quota_owner(_state: State, key: ReleaseKey) -> Text { "{key.0}/{key.1}" }
+
+// No release is charged for another's files, even those of an earlier one with the same name.
+pub proof fn each_release_has_its_own_quota(
+  earlier: State,
+  first: ReleaseKey,
+  later: State,
+  second: ReleaseKey,
+) {
+  require earlier.releases.has(first), later.releases.has(second)
+  claim (quota_owner(earlier, first) == quota_owner(later, second))
+    == (earlier.releases.row(first)?.id == later.releases.row(second)?.id)
 }
 
 // A repeated upload succeeds and changes nothing, so a client that got no reply can try again.
