@@ -23,7 +23,7 @@
 - Paths and marks are compared byte for byte, so an agent has to use the release's case and Unicode form.
 - A listing can't have a path twice, or as both a file and a folder. A release has at least one file.
 - A release has to give `settings`, even if it's empty. A mark that covers no file is refused, since it's probably mistyped.
-- A release can't be edited. To correct one, remove it and create it again.
+- A release can't be edited. To correct one, remove it and create it again. An upload that's under way across that gets 503, and has to be sent again.
 - Uploading a file again changes nothing. Bytes that don't have the listed hash get 422.
 - Only a file's path and bytes count. Permissions, links and empty folders aren't recorded.
 - A sketch that was copied wrongly gets 400, and not a request for a larger one. One that decodes to something that no folder could hold, such as two files at one path, gets 422 `impossible_sketch`.

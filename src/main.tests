@@ -472,6 +472,23 @@ test "a release that's created again takes uploads while its old files are being
   })
 }
 
+test "an upload that outlasts its release isn't kept, and can be sent again to the next" {
+  with_server(() => {
+    files = copy shipped()[..1]
+    _ = create_release(files)
+    statuses = tasks.map_index(2, i => {
+      if i == 0 { return upload(files[0], staff().with_slow_body(4s)).status() }
+      wait(1s)
+      _ = staff().delete(release_url)
+      create_release(files).status()
+    })
+
+    expect statuses == [503, 201] and awaited_count() == 1
+    expect upload(files[0]).status() == 204
+    expect unpack(submit(sketch_of([]))) == files
+  })
+}
+
 test "a sketch and an upload that race with a removal leave nothing behind" {
   with_server(() => {
     publish(shipped())

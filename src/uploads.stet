@@ -60,7 +60,9 @@ fn upload(
 
 // Whose quota a release's files count against. An owner's uploads also wait for its removed files
 // to be freed.
-fn quota_owner(_state: State, key: ReleaseKey) -> Text { "{key.0}/{key.1}" }
+fn quota_owner(state: State, key: ReleaseKey) -> Text {
+  state.releases.get(key)?.id else panic("a listed file's release exists")
+}
 
 // No release is charged for another's files, even those of an earlier one with the same name.
 pub proof fn each_release_has_its_own_quota(
