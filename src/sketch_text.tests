@@ -14,6 +14,12 @@ test "a sketch can be wrapped and indented" {
   expect read(" {lines.join("\r\n\t")}\n") == sample()
 }
 
+test "a sketch can have the whitespace that mail and chat put in, which isn't all ASCII" {
+  space = each("\u{a0}", "\u{b}", "\u{85}", "\u{2028}", "\u{202f}", "\u{3000}")
+  text = write(sample())
+  expect read("{space}{text[..60]}{space}{text[60..]}{space}") == sample()
+}
+
 test "a mistake in any one character is noticed" {
   text = write(sample())
   for at in prefix.size..text.size {
