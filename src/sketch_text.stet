@@ -32,9 +32,9 @@ fn seal(bytes: [u8]) -> Text {
   prefix + codec.base64_url(concat([bytes, crc.crc32(0, bytes).be_bytes()]))
 }
 
-// Whitespace is ignored, since terminals and mail wrap long lines.
+// Whitespace is ignored, since terminals and mail wrap long lines, and may add no-break spaces.
 pub fn read(text: Str) -> Sketch {
-  bytes = unseal(text.bytes.filter(byte => not byte.is_space()))
+  bytes = unseal(Text.from_chars(text.chars.filter(char => not char.is_space())))
   size = CellCount.of(bytes.size / cell_bytes) else fail Unreadable.bad_cell_count
   if bytes.size != size * cell_bytes { fail Unreadable.bad_cell_count }
 
