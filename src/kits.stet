@@ -54,6 +54,13 @@ fn submit(
     any add_kit returned view { view == sent }
   }
 
+  // Any size that's asked for is larger than the one that was sent.
+  claim before ask_for_larger(size) {
+    any sketch_text.read(text) returned sent {
+      text == submission.sketch and size > sent.cells.size
+    }
+  }
+
   release = database.read(request, state => Frozen.of(Snapshot.of(state, (product, version))))
   submitted = request.compute(() => read_sketch(submission.sketch))
   found = request.compute(() => diagnosis.diagnose(release.files, submitted))
