@@ -2,10 +2,11 @@
 
 ## Open questions
 - **Should a kit be one archive?** The spec doesn't give it a form. Here it's a list of files, each with a link that serves its bytes.
-- **How should an extra file be named?** A sketch is too small to hold paths, and the release has never seen this one. So a kit gives the hash of its path, which the agent can match. A kit never says to delete it, since it may be the customer's own.
+- **How should an extra file be named?** A sketch is too small to hold paths, and the release has never seen this one. So a kit gives the hash of its path, which the agent can match. A kit never says to delete it, since it may be the customer's own. That's so even if it's in a replacement's way, as a file `lib` is for `lib/a`. The customer's own files in a settings folder are extras too, so a large cache there takes a large sketch.
 - **What if the largest sketch doesn't decode?** There's no larger one to ask for, so the answer is `too_many_differences`, with no kit. The largest has room for a release of the largest size in which every file is altered.
 - **Should a missing settings file be restored?** The spec leaves out "any path marked as customer settings", so it isn't. The kit reports it.
-- **Should paths that Windows or macOS treats specially be refused?** A release doesn't say which system it's for, so they aren't. On Windows, `NUL` or `aux.c` is a device and not a file. And where case or a final dot is ignored, a listed `Config/user.ini` is the same file as a marked `config/user.ini`, so repairing it would overwrite the settings.
+- **Should paths that Windows or macOS treats specially be refused?** A release doesn't say which system it's for, so they aren't. On Windows, `NUL` or `aux.c` is a device and not a file. And where case or a final dot is ignored, a listed `Config/user.ini` is the same file as a marked `config/user.ini`, so repairing it would overwrite the settings. So may a short name such as `CONFIG~1/user.ini`. All of these can be listed today, and come in kits. The alternative is to refuse a release that has such a name, which would also refuse some that are fine on Linux.
+- **Should uploading a file again mend a stored copy that's been lost or damaged?** It doesn't, since an uploaded file is never replaced. The download gets 503 and the log says why, but the new upload gets 204 and is thrown away, and kits go on listing the file. Today the cure is a backup, or creating the release again, which removes its kits. The alternative is to keep the newest upload, which may break downloads that are under way.
 
 ## Rules that must always hold
 1. I never get a kit from a sketch that didn't decode completely. I'm asked for a larger one.
@@ -31,4 +32,4 @@
 - A sketch doesn't name its release, so it can be submitted to any.
 - Every token can see every release, and any kit whose id it has. The server doesn't start if release staff and support share a name or a token.
 - A kit is removed after 7 days. A caller's kits can have 1,000,000 lines between them, where a kit counts as 100 and each file that it reports as one. Past that, a new kit gets 409.
-- A release or a listing has at most 50,000 files, a file 4 GiB, and a release 256 GiB.
+- A release or a listing has at most 50,000 files, a file 4 GiB, and a release 256 GiB. A listing's JSON, with its marks and escapes, has at most 64 MiB, or gets 413.

@@ -85,8 +85,8 @@ The proofs take the store and the server library to work as documented.
 - A repair is only worked out from differences that account for the whole sketch: the release's
   fingerprints, changed by them, give exactly the cells that were sent. A sketch that doesn't decode
   gets a larger size, unless it's already the largest.
-- A sketch that decodes is called impossible exactly if no folder could differ from the release in
-  that way.
+- A sketch that decodes is called impossible exactly if its differences contradict the release or
+  each other, as two files at one path do.
 - The repair has every file that those differences show to be missing or altered, once, and labeled
   as which. It has no other file and no settings. The settings that differ and the extra paths are
   reported just as exactly.
@@ -102,6 +102,7 @@ reading a sketch's text, are only tested too.
 - A new release's files are stored with the paths and hashes that were sent, and flagged as settings
   exactly if a mark covers them. Its marks are refused exactly if one of them covers no file.
 - A sketch is compared with all the files that its release had when it arrived, and no others.
+- Any size that's asked for is larger than the sketch that was sent.
 - The saved kit is that whole repair. Quota and disk permitting, it's saved exactly if the release
   still has the same id, is all uploaded, and has the kit's files as they were. That rules out a
   release that was replaced meanwhile, assuming that the store never gives the same id twice.
@@ -125,8 +126,11 @@ and hex, hashing and sending an upload's bytes, and which error a refusal gets, 
 It's also proved that, starting from an empty store, every file of every saved kit goes on having
 such a path, not being settings, and having an upload with the listed hash.
 
-**Only checked on every change:** a caller's quota of kits.
+**Quotas.** It's proved that releases with different ids never share an account for their uploads.
+That the upload route charges that account is only tested. A caller's quota of kits is only checked
+on every change.
 
 **Also only tested:** that good requests succeed from end to end, for which the server is compared
-with a plain model; verifying tokens; refusing a listing whose paths clash; the size that's asked
-for being enough; example sketches; expiry; and recovery from crashes and disk faults.
+with a plain model; reading and verifying tokens; refusing a listing whose paths clash; that every
+listed path can be uploaded; the size that's asked for being enough; example sketches; expiry; and
+recovery from crashes and disk faults.

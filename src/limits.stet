@@ -12,7 +12,7 @@ pub const max_kit_lines_per_caller = 1_000_000
 pub const upload = http.Options { max_body: max_file_bytes, stream_body: true, time_limit: 8h }
 
 // For a route that handles all of a release's files at once. The body has room for a listing of
-// the most files, each with the longest path.
+// the most files, each with the longest path, if the paths aren't escaped or repeated as marks.
 pub const whole_release = http.Options { max_body: 64 << 20, cpu: 10s, memory: 1 << 30 }
 
 // A release is created in one change and removed in one, so a change has room for the largest.
