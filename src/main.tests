@@ -338,6 +338,71 @@ test "files with odd names come back as they were uploaded" {
   })
 }
 
+fn files_at(paths: [Str]) -> List<Sample> { paths.map(path => file(path, path)) }
+
+fn is_look_alike_refusal(reply: Reply, file_index: Int, mark_index: Int) -> Bool {
+  reply.status() == 400
+    and reply.text_at("error") == "settings_look_alike"
+    and reply.text_at("message").contains("files[{file_index}]")
+    and reply.text_at("message").contains("settings[{mark_index}]")
+}
+
+test "a release can't list a file that's settings under another spelling" {
+  (mark, marked, other) = each(
+    ("config/", "config/user.ini", "Config/user.ini"),
+    ("config/", "config/user.ini", "Config/other.ini"),
+    ("config/", "config/user.ini", "config./user.ini"),
+    ("config/", "config/user.ini", "config /deep/a"),
+    ("user.ini", "user.ini", "USER.INI."),
+    ("r\u{e9}glages/", "r\u{e9}glages/a", "RE\u{301}GLAGES/b"),
+  )
+
+  with_server(() => {
+    expect is_look_alike_refusal(create_release(files_at([marked, other]), [mark]), 1, 0)
+    expect support().get(release_url).status() == 404
+  })
+}
+
+test "the refusal names the first look-alike, and a mark that it resembles" {
+  with_server(() => {
+    files = files_at(["a", "b/x", "c", "B/y", "A"])
+    expect is_look_alike_refusal(create_release(files, ["a", "a", "b/", "c"]), 3, 2)
+  })
+}
+
+test "a look-alike that's marked too is accepted, and left out of kits" {
+  with_server(() => {
+    publish(files_at(["config/user.ini", "Config/user.ini", "bin/editor"]), ["config/", "Config/"])
+    kit = submit(sketch_of([]))
+    expect unpack(kit) == files_at(["bin/editor"]) and kit.int_at("settings_left_out.size") == 2
+    expect kit.text_at("settings_left_out.0.path") == "Config/user.ini"
+    expect kit.text_at("settings_left_out.1.path") == "config/user.ini"
+  })
+}
+
+test "look-alikes that have nothing to do with a mark are accepted, as are Windows' own names" {
+  others = ["Configs/a", "docs/Config/a", "README", "readme", "CONFIG~1/user.ini", "NUL"]
+  with_server(() => {
+    files = files_at(["config/user.ini", "config::$INDEX_ALLOCATION/a"]) + files_at(others)
+    expect create_release(files, ["config/"]).status() == 201
+  })
+}
+
+test "any other fault of a listing is reported before a look-alike" {
+  with_server(() => {
+    expect create_release(files_at(["config/user.ini"]), ["Config/"]).text_at("error")
+      == "unused_mark"
+
+    alike = files_at(["a", "A"])
+    expect create_release(alike, ["a", "b"]).text_at("error") == "unused_mark"
+    expect create_release(alike + files_at(["a/b"]), ["a"]).text_at("error") == "path_clash"
+    expect create_release(alike + files_at([".;"]), ["a"]).text_at("error") == "path_not_uploadable"
+
+    expect create_release(shipped()).status() == 201
+    expect create_release(alike, ["a"]).text_at("error") == "release_exists"
+  })
+}
+
 // Whether the server library turned an upload away, before the route could look for its file.
 fn is_refused_for_its_url(reply: Reply) -> Bool {
   reply.contains(`"error":"odd_path"`) or reply.contains(`"field":"path"`)
