@@ -2,6 +2,7 @@
 // path, or a folder's path and a final slash, which covers everything below that folder.
 import error
 import ./listing { Entry }
+import ./spelling
 
 spec fn covers(mark: [u8], path: [u8]) -> Bool {
   mark == path or (mark.last() == some('/') and mark.is_prefix_of(path))
@@ -9,6 +10,15 @@ spec fn covers(mark: [u8], path: [u8]) -> Bool {
 
 pub spec fn is_marked(path: [u8], marks: [Text]) -> Bool {
   any mark in marks { covers(mark.bytes, path) }
+}
+
+// Whether a look-alike of one of the marks would cover the path. A mark is its own look-alike.
+pub spec fn may_be_settings(path: Str, marks: [Text]) -> Bool {
+  any mark in marks {
+    any other: Text {
+      spelling.look_alike(other, mark) and covers(other.bytes, path.bytes)
+    }
+  }
 }
 
 spec fn is_used(mark: [u8], entries: [Entry]) -> Bool {

@@ -58,6 +58,13 @@ fn create(
     }
   }
 
+  // A file that some disk may take for the customer's settings is flagged, so no kit has it.
+  claim before State.add_release(_, _, _, entries, flagged) {
+    every entry in entries {
+      if marks.may_be_settings(entry.path, new.settings) { flagged.has(entry.path) }
+    }
+  }
+
   // Its id is new, so a kit that's being worked out can't take it for the one that it replaces.
   claim before State.add_release(_, _, added, _, _) {
     any Tx.new_id returned id { added.id == id }
