@@ -5,13 +5,12 @@
 - **How should an extra file be named?** A sketch is too small to hold paths, and the release has never seen this one. So a kit gives the hash of its path, which the agent can match. A kit never says to delete it, since it may be the customer's own. That's so even if it's in a replacement's way, as a file `lib` is for `lib/a`. The customer's own files in a settings folder are extras too, so a large cache there takes a large sketch.
 - **What if the largest sketch doesn't decode?** There's no larger one to ask for, so the answer is `too_many_differences`, with no kit. The largest has room for a release of the largest size in which every file is altered.
 - **Should a missing settings file be restored?** The spec leaves out "any path marked as customer settings", so it isn't. The kit reports it.
-- **Should paths that Windows or macOS treats specially be refused?** A release doesn't say which system it's for, so they aren't. On Windows, `NUL` or `aux.c` is a device and not a file. And where case or a final dot is ignored, a listed `Config/user.ini` is the same file as a marked `config/user.ini`, so repairing it would overwrite the settings. So may a short name such as `CONFIG~1/user.ini`. All of these can be listed today, and come in kits. The alternative is to refuse a release that has such a name, which would also refuse some that are fine on Linux.
 - **Should uploading a file again mend a stored copy that's been lost or damaged?** It doesn't, since an uploaded file is never replaced. The download gets 503 and the log says why, but the new upload gets 204 and is thrown away, and kits go on listing the file. Today the cure is a backup, or creating the release again, which removes its kits. The alternative is to keep the newest upload, which may break downloads that are under way.
 
 ## Rules that must always hold
 1. I never get a kit from a sketch that didn't decode completely. I'm asked for a larger one.
 2. My kit has every file that's missing or altered on my machine, and no other.
-3. A repair never touches my settings.
+3. A repair never touches my settings. Unless a release was stored before look-alikes were refused, no kit of it has a file that a look-alike of one of its marks would cover.
 4. The bytes that I download are the ones that release staff listed, and a release doesn't change under my kit.
 5. I never get a kit from a release that's only partly uploaded.
 6. Only release staff can add, change or remove a release.
@@ -21,7 +20,9 @@
 - A product's name or a version has 1 to 100 letters, digits and `.-_+`, and doesn't begin with a dot. Any other gets 404.
 - A path has up to 1,024 bytes, and no backslash, ASCII control character or drive letter. No part of it is empty, or only dots and spaces. This goes for an example's listing too.
 - A release can't list a path that couldn't be uploaded: one in which `.` or `..` stands alone beside a `;`, as in `..;x`, or one that's just the character U+FFFD. It gets 400 `path_not_uploadable`.
-- Paths and marks are compared byte for byte, so an agent has to use the release's case and Unicode form.
+- Two paths, or two marks, look alike if they're the same apart from case (by Unicode's simple case folding), Unicode form, and dots and spaces at the end of each part. Case is folded after decomposing, as in Unicode's canonical caseless match.
+- If no mark covers a listed file, but a look-alike of one would, the listing gets 400 `settings_look_alike`. The message names the first such file, and the first mark that it resembles. Any other refusal comes before that one, even 409 `release_exists`.
+- Otherwise paths and marks are compared byte for byte, so an agent has to use the release's case and Unicode form, and a release can have both `README` and `readme`.
 - A listing can't have a path twice, or as both a file and a folder. A release has at least one file.
 - A release has to give `settings`, even if it's empty. A mark that covers no file is refused, since it's probably mistyped.
 - A release can't be edited. To correct one, remove it and create it again. An upload that's under way across that gets 503, and has to be sent again.

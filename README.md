@@ -62,6 +62,13 @@ A kit's `files` each have a `path`, a `fault` (`missing` or `altered`), a `sha25
 `url`. It also reports `settings_left_out`, the settings files that differ, and `extra_path_ids`, the
 path ids in hex of files that the release doesn't have. An error is `{"error": code, "message": text}`.
 
+Windows and macOS may take `Config/a` or `config./a` for `config/a`. So with the mark `config/`, a
+listing that has one of those gets 400 `settings_look_alike`. Rename the file, or mark it too. That
+check ignores case, Unicode form, and dots and spaces at the end of a name. It doesn't know Windows'
+short names (`CONFIG~1`), stream names (with a `:`) or device names (`NUL`). Those are accepted and
+come in kits, and the first two can reach a customer's settings. Releases that were stored before
+the check was added haven't been through it.
+
 ## Making a sketch
 
 An agent sums every file below the product's folder, settings included. test/repair.py has one.
@@ -101,6 +108,9 @@ reading a sketch's text, are only tested too.
 **From the request to the download.** Proved of the routes that do these things today:
 - A new release's files are stored with the paths and hashes that were sent, and flagged as settings
   exactly if a mark covers them. Its marks are refused exactly if one of them covers no file.
+- If a look-alike of a mark would cover one of a new release's files, that file is flagged as
+  settings, so no kit has it. Which spellings look alike, and that a listing with no such look-alike
+  is accepted, are only tested.
 - A sketch is compared with all the files that its release had when it arrived, and no others.
 - Any size that's asked for is larger than the sketch that was sent.
 - The saved kit is that whole repair. Quota and disk permitting, it's saved exactly if the release

@@ -78,6 +78,64 @@ pub fn marked_paths(entries: [Entry], marks: [Text]) -> Set<Text> {
   paths
 }
 
+// A file that isn't marked, and a mark whose look-alike would cover it.
+pub data LookAlike { file_index: Int, mark_index: Int }
+
+pub fn LookAlike.refusal(self) -> error.Error {
+  error.bad_request(
+    "files[{@file_index}] looks like part of settings[{@mark_index}], so rename it or mark it too",
+    code: "settings_look_alike",
+  )
+}
+
+// Finds the first such file. `marked` has the paths that the marks themselves cover.
+pub fn find_look_alike(entries: [Entry], marks: [Text], marked: Set<Text>) -> LookAlike? {
+  // No file is missed that comes before the one that's found, if any is.
+  claim every entry in entries[..result?.file_index else entries.size] {
+    if may_be_settings(entry.path, marks) { marked.has(entry.path) }
+  }
+
+  claim if result is some(found) {
+    path = entries[found.file_index].path
+    not marked.has(path)
+      and covers(spelling.key(marks[found.mark_index]).bytes, spelling.key(path).bytes)
+  }
+
+  var index_by_key = Map<Text, Int>()
+  for index, mark in marks {
+    invariant every earlier in marks[..index] { index_by_key.has(spelling.key(earlier)) }
+    invariant every key, at in index_by_key { 0 <= at < index and key == spelling.key(marks[at]) }
+
+    _ = index_by_key.get_or_insert(spelling.key(mark), index)
+  }
+
+  for file_index, entry in entries {
+    invariant every earlier in entries[..file_index] {
+      if may_be_settings(earlier.path, marks) { marked.has(earlier.path) }
+    }
+
+    if marked.has(entry.path) { continue }
+    covering = marks_covering(spelling.key(entry.path))
+    for tried, key in covering {
+      invariant every other in covering[..tried] { not index_by_key.has(other) }
+
+      if index_by_key.get(key) is some(mark_index) { return LookAlike { file_index, mark_index } }
+    }
+
+    prove every other: Text {
+      if covers(other.bytes, entry.path.bytes) and spelling.key(other) returns key {
+        covering.has(key)
+      }
+    } by {
+      if other != entry.path and covers(other.bytes, entry.path.bytes) {
+        spelling.keys_keep_folders(other, entry.path)
+      }
+    }
+  }
+
+  none
+}
+
 fn marks_covering(path: Str) -> List<Text> {
   claim every mark: Text { result.has(mark) == covers(mark.bytes, path.bytes) }
 

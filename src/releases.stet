@@ -81,10 +81,20 @@ fn create(
     settings_paths.has(entry.path) == marks.is_marked(entry.path.bytes, new.settings)
   }
 
+  look_alike = request.compute(() => marks.find_look_alike(new.files, new.settings, settings_paths))
+  prove if look_alike is none {
+    every entry in new.files {
+      if marks.may_be_settings(entry.path, new.settings) { settings_paths.has(entry.path) }
+    }
+  }
+
   database.write(request, caller, (state, tx) => {
     if state.releases.has((product, version)) {
       fail error.conflict("that release already exists", code: "release_exists")
     }
+
+    // This is refused here, since a release that already exists is reported first.
+    if look_alike is some(found) { fail found.refusal() }
 
     release = Release { id: tx.new_id(), created_by: tx.user_id, created_at: tx.now }
     state.add_release((product, version), release, new.files, settings_paths)

@@ -17,3 +17,33 @@ fn part_key(part: Str) -> Text {
 pub spec fn look_alike(a: Str, b: Str) -> Bool {
   key(a) returns _ and key(b) returns _ and key(a) == key(b)
 }
+
+// If a path is in a folder, which has its final slash, then its key is in the folder's.
+pub proof fn keys_keep_folders(folder: Str, path: Str) {
+  require folder.bytes.last() == some('/'), folder.bytes.is_prefix_of(path.bytes)
+  claim if key(folder) returns folder_key and key(path) returns path_key {
+    folder_key.bytes.last() == some('/') and folder_key.bytes.is_prefix_of(path_key.bytes)
+  }
+
+  name = folder.bytes[..folder.size - 1]
+  prove folder.bytes == name + ['/'] + []
+  prove path.bytes == name + ['/'] + path.bytes[folder.size..]
+  parts_join(name, '/', [])
+  parts_join(name, '/', path.bytes[folder.size..])
+  if part_keys(folder) returns outer and part_keys(path) returns inner {
+    depth = name.parts('/').size
+    prove outer.size == depth + 1 and inner.size > depth and depth > 0
+    prove outer[depth] == ""
+    prove every at in 0..depth { outer[at] == inner[at] }
+    prove outer == outer[..depth] + outer[depth..] and inner == outer[..depth] + inner[depth..]
+    join_both(outer[..depth], outer[depth..])
+    join_both(outer[..depth], inner[depth..])
+  }
+}
+
+proof fn join_both(first: [Text], second: [Text]) {
+  require first.size > 0, second.size > 0
+  claim (first + second).join("/") == first.join("/") + "/" + second.join("/")
+
+  if second.size > 1 { join_both(first, second[..second.size - 1]) }
+}
