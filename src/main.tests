@@ -304,13 +304,15 @@ test "there are no kits until all of the release is uploaded" {
   })
 }
 
+fn download(kit: Reply, number: Int) -> Reply { support().get(kit.text_at("files.{number}.url")) }
+
 // Downloads each of a kit's files.
 fn unpack(kit: Reply) -> List<Sample> {
   var files = List<Sample>()
   for at in 0..kit.int_at("files.size") {
-    download = support().get(kit.text_at("files.{at}.url"))
-    expect download.status() == 200
-    files.push(file(kit.text_at("files.{at}.path"), download.body))
+    reply = download(kit, at)
+    expect reply.status() == 200
+    files.push(file(kit.text_at("files.{at}.path"), reply.body))
   }
 
   files
@@ -335,6 +337,77 @@ test "files with odd names come back as they were uploaded" {
   with_server(() => {
     publish(oddly_named())
     expect unpack(submit(sketch_of([]))) == oddly_named().sorted_by(sample => sample.path[..])
+  })
+}
+
+// The files on the server's disk that hold these contents. The server adds a checksum after them.
+fn stored_copies(contents: Str) -> List<Text> {
+  scenarios.main_host().edit_disk(disk => disk.files.filter_map((path, bytes) => {
+    if path.contains("/blobs/") and bytes.starts_with(contents) { some(copy path) } else { none }
+  }))
+}
+
+type Damage = one_byte_changed | emptied | deleted
+
+fn damage_copies(contents: Str, damage: Damage) {
+  for path in stored_copies(contents) {
+    var bytes = scenarios.read_file_bytes(path) else panic("it was just found")
+    bytes[0] ^= 1
+    match damage {
+      :one_byte_changed => scenarios.write_file(path, bytes)
+      :emptied => scenarios.write_file(path, "")
+      :deleted => scenarios.remove_file(path)
+    }
+  }
+}
+
+test "uploading a file again mends its stored copy, for the kits that already exist" {
+  with_server(() => {
+    files: List<Sample> = [file("bin/editor", "program"), file("manual", "manual")]
+    publish(files)
+    kit = submit(sketch_of([]))
+    damage_copies("program", :one_byte_changed)
+    damage_copies("manual", :deleted)
+    expect download(kit, 0).status() == 503 and download(kit, 1).status() == 503
+
+    for sample in files { expect upload(sample).status() == 204 }
+    expect support().get("/kits/{kit.text_at("id")}").body == kit.body and unpack(kit) == files
+
+    scenarios.power_loss()
+    start([])
+    expect support().get("/kits/{kit.text_at("id")}").body == kit.body and unpack(kit) == files
+  })
+}
+
+test "an upload mends its file even if it repeats an idempotency key" {
+  with_server(() => {
+    (manual, client) = (file("manual", "manual"), staff().with_header("idempotency-key", "k"))
+    _ = create_release([manual])
+    expect upload(manual, client).status() == 204
+    kit = submit(sketch_of([]))
+    damage_copies("manual", :deleted)
+    expect upload(manual, client).status() == 204
+    expect unpack(kit) == [manual]
+  })
+}
+
+test "an upload that's wrong or cut short leaves a sound copy alone" {
+  with_server(() => {
+    manual = file("manual", "manual")
+    publish([manual])
+    (kit, copies) = (submit(sketch_of([])), stored_copies("manual"))
+    refusal = upload(file("manual", "virus"))
+    expect refusal.status() == 422 and refusal.text_at("error") == "wrong_content"
+
+    scenarios.connect_to("uploader", scenarios.port)
+    head = "PUT {release_url}/files/manual HTTP/1.1\r\nhost: localhost\r\ncontent-length: 6\r\n"
+    token = "authorization: Bearer [REDACTED]\r\n"
+    expect scenarios.write_bytes("uploader", "{head}{token}\r\nman", 1s).bytes().is_empty()
+    scenarios.close("uploader")
+
+    wait(1m)
+    expect unpack(kit) == [manual] and awaited_count() == 0
+    expect copies.size == 1 and stored_copies("man") == copies
   })
 }
 
