@@ -750,6 +750,7 @@ table Mark | mark: Str    | covered: [Str] {
 }
 
 type Slot = Int where 0 <= it < 3
+type PathNumber = Int where 0 <= it < 4
 type Contents = first | second | absent
 type Folder = [Contents; 4]
 
@@ -758,12 +759,18 @@ type Action =
   | list_only(Slot, Folder)
   | remove(Slot)
   | submit(Slot, Folder)
+  | upload(Slot, PathNumber, is_right: Bool, has_key: Bool)
+  | damage(Contents, Damage)
   | wait_four_days
   | crash
 
 type Actions = List<Action> where it.size <= 12
 
-data ModelRelease { files: List<Sample>, settings: List<Text>, is_uploaded: Bool }
+data ModelRelease {
+  files: List<Sample>,
+  settings: List<Text>,
+  is_sound: Map<Text, Bool> = Map(),  // for each path that's been uploaded
+}
 
 data ModelKit {
   slot: Slot,
@@ -794,10 +801,31 @@ fn Model.create(edit self, slot: Slot, files: List<Sample>, mark: Mark?, is_uplo
   expect status == if is_bad { 400 } else if @releases.has(slot) { 409 } else { 201 }
   if status != 201 { return }
 
-  @releases[slot] = ModelRelease { files, settings, is_uploaded }
+  @releases[slot] = ModelRelease { files, settings }
   for sample in files[if is_uploaded { 0 } else { 1 }..] {
-    url = "{release_urls[slot]}/files/{sample.path.percent_encode()}"
-    expect staff().call_with_bytes("PUT", url, sample.contents).status() == 204
+    @upload(slot, sample.path, true, has_key: true)
+  }
+}
+
+// A key is the same each time that a file is sent, as it would be from a release script.
+fn Model.upload(edit self, slot: Slot, path: Str, is_right: Bool, has_key: Bool) {
+  listed = @releases.get(slot)?.files.first_where(sample => sample.path == path)
+  contents = if is_right and listed is some(sample) { copy sample.contents } else { "wrong" }
+  url = "{release_urls[slot]}/files/{path.percent_encode()}"
+  client = if has_key { staff().with_header("idempotency-key", url) } else { staff() }
+  status = client.call_with_bytes("PUT", url, contents).status()
+  expect status == if listed is none { 404 } else if is_right { 204 } else { 422 }
+  if status == 204 and edit @releases.get(slot) is some(release) { release.is_sound[path] = true }
+}
+
+fn Model.damage(edit self, contents: Str, damage: Damage) {
+  damage_copies(contents, damage)
+  for _, edit release in @releases {
+    for sample in release.files {
+      if sample.contents == contents and release.is_sound.has(sample.path) {
+        release.is_sound[sample.path] = false
+      }
+    }
   }
 }
 
@@ -809,8 +837,9 @@ fn Model.submit(edit self, slot: Slot, installed: [Sample]) {
     return
   }
 
-  expect reply.status() == if release.is_uploaded { 201 } else { 409 }
-  if not release.is_uploaded { return }
+  is_uploaded = release.is_sound.size == release.files.size
+  expect reply.status() == if is_uploaded { 201 } else { 409 }
+  if not is_uploaded { return }
 
   wrong = release.files.filter(sample => not installed.has(sample))
   files = wrong.filter(sample => not release.settings.has(sample.path))
@@ -831,6 +860,9 @@ fn Model.perform(edit self, action: Action) {
     :publish(slot, folder, mark) => @create(slot, files_in(folder), mark, true)
     :list_only(slot, folder) => @create(slot, files_in(folder), none, false)
     :submit(slot, folder) => @submit(slot, files_in(folder))
+    :upload(slot, number, is_right, has_key) =>
+      @upload(slot, model_paths[number], is_right, has_key)
+    :damage(contents, damage) => @damage(contents.name, damage)
     :remove(slot) => {
       existed = @releases.swap_remove(slot) is not none
       expect staff().delete(release_urls[slot]).status() == if existed { 204 } else { 404 }
@@ -854,13 +886,23 @@ fn Model.check_kits(self) {
     shown = support().get("/kits/{kit.reply.text_at("id")}")
     if kit.is_gone or kit.age_in_days >= 7 {
       expect shown.status() == 404
-    } else {
-      expect shown.body == kit.reply.body and unpack(shown) == kit.files
+      continue
+    }
+
+    expect shown.body == kit.reply.body and shown.int_at("files.size") == kit.files.size
+    for number, sample in kit.files {
+      expect shown.text_at("files.{number}.path") == sample.path
+      reply = download(shown, number)
+      if @releases.get(kit.slot)?.is_sound.get(sample.path) == some(true) {
+        expect reply.status() == 200 and reply.body == sample.contents
+      } else {
+        expect reply.status() == 503
+      }
     }
   }
 }
 
-test "the server agrees with a plain model of releases and kits" (actions: Actions) {
+fn compare_with_model(actions: [Action]) {
   // Two releases begin with a kit, so that the actions have something to disturb.
   var opening = List<Action>()
   for slot, mark in [Mark.folder, :config] {
@@ -876,6 +918,21 @@ test "the server agrees with a plain model of releases and kits" (actions: Actio
       model.check_kits()
     }
   })
+}
+
+test "the server agrees with a plain model of releases and kits" (actions: Actions) {
+  compare_with_model(actions)
+}
+
+// Drawn actions seldom damage a kit's file and then upload that same one.
+test "it agrees after a damaged file is sent again, whatever came before and between" (
+  before: Actions,
+  damage: Damage,
+  between: Action,
+  has_key: Bool,
+) {
+  mending: List<Action> = [:damage(:first, damage), between, :upload(0, 0, true, has_key), :crash]
+  compare_with_model(before + mending)
 }
 
 // The search starts from these requests, and replays them with other values and callers.

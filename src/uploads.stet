@@ -78,6 +78,10 @@ pub proof fn each_release_has_its_own_quota(
 
 // A repeated upload succeeds and changes nothing, so a client that got no reply can try again.
 fn attach(edit state: State, key: FileKey, content: attachments.File) {
+  // Just the listed bytes are taken, and the copy that's served is then the one that just arrived.
+  claim succeeds == ((old state).files.row(key)?.sha256 == some(content.sha256))
+  claim if succeeds { identical(state.files.row(key)?.content, some(content)) }
+
   file = listed_file(state, key)
   if content.sha256 != file.sha256 {
     fail error.new(422, "these bytes don't have the listed SHA-256", code: "wrong_content")
