@@ -5,16 +5,16 @@
 - **How should an extra file be named?** A sketch is too small to hold paths, and the release has never seen this one. So a kit gives the hash of its path, which the agent can match. A kit never says to delete it, since it may be the customer's own. That's so even if it's in a replacement's way, as a file `lib` is for `lib/a`. The customer's own files in a settings folder are extras too, so a large cache there takes a large sketch.
 - **What if the largest sketch doesn't decode?** There's no larger one to ask for, so the answer is `too_many_differences`, with no kit. The largest has room for a release of the largest size in which every file is altered.
 - **Should a missing settings file be restored?** The spec leaves out "any path marked as customer settings", so it isn't. The kit reports it.
-- **Should uploading a file again mend a stored copy that's been lost or damaged?** It doesn't, since an uploaded file is never replaced. The download gets 503 and the log says why, but the new upload gets 204 and is thrown away, and kits go on listing the file. Today the cure is a backup, or creating the release again, which removes its kits. The alternative is to keep the newest upload, which may break downloads that are under way.
 
 ## Rules that must always hold
 1. I never get a kit from a sketch that didn't decode completely. I'm asked for a larger one.
 2. My kit has every file that's missing or altered on my machine, and no other.
 3. A repair never touches my settings. Unless a release was stored before look-alikes were refused, no kit of it has a file that a look-alike of one of its marks would cover.
-4. The bytes that I download are the ones that release staff listed, and a release doesn't change under my kit.
+4. The bytes that I download are the ones that release staff listed, however often they were uploaded, and a release doesn't change under my kit. An uploaded file is only ever replaced by bytes with the listed hash, and never goes back to being awaited.
 5. I never get a kit from a release that's only partly uploaded.
 6. Only release staff can add, change or remove a release.
 7. No path in a kit leads out of the product's folder.
+8. An upload that's answered 204 leaves that file ready to download.
 
 ## Other rules
 - A product's name or a version has 1 to 100 letters, digits and `.-_+`, and doesn't begin with a dot. Any other gets 404.
@@ -26,7 +26,10 @@
 - A listing can't have a path twice, or as both a file and a folder. A release has at least one file.
 - A release has to give `settings`, even if it's empty. A mark that covers no file is refused, since it's probably mistyped.
 - A release can't be edited. To correct one, remove it and create it again. An upload that's under way across that gets 503, and has to be sent again.
-- Uploading a file again changes nothing. Bytes that don't have the listed hash get 422.
+- A download whose stored copy is damaged or lost gets 503, or is cut off. Uploading the file again replaces that copy, and takes no more of the release's room. Kits read as before, and keep their links.
+- Bytes that don't have the listed hash get 422. Neither they nor an upload that's cut short disturb the stored copy.
+- A download that's under way during a repeated upload may fail, and then works when it's tried again.
+- An upload ignores an `idempotency-key` header, and is stored every time.
 - Only a file's path and bytes count. Permissions, links and empty folders aren't recorded.
 - A sketch that was copied wrongly gets 400, and not a request for a larger one. One that decodes to something that no folder could hold, such as two files at one path, gets 422 `impossible_sketch`.
 - The size that's asked for is at least double the last, up to the largest, and more if the sketch shows many differences. It's an estimate, so now and then it takes another try.

@@ -49,7 +49,7 @@ token, and those marked * need one of release staff.
 | Route | What it does |
 |-|-|
 | `PUT RELEASE` * | Lists a new release: `{"files": [{"path", "sha256"}], "settings": [mark]}`. A mark is a file's path, or a folder's with a final `/` |
-| `PUT RELEASE/files/:path` * | Uploads a listed file. The path is percent-encoded, slashes included |
+| `PUT RELEASE/files/:path` * | Uploads a listed file. The path is percent-encoded, slashes included. Send it again to mend a stored copy that's damaged or lost |
 | `DELETE RELEASE` * | Removes a release, with its files and kits |
 | `GET RELEASE` | Shows a release. It gives kits once its `awaited_count` is 0 |
 | `GET RELEASE/files`, `GET /releases` | List a page of up to `?limit=` items. Pass a reply's `next` as `?from=` |
@@ -111,6 +111,9 @@ reading a sketch's text, are only tested too.
 - If a look-alike of a mark would cover one of a new release's files, that file is flagged as
   settings, so no kit has it. Which spellings look alike, and that a listing with no such look-alike
   is accepted, are only tested.
+- An upload that has all arrived is taken exactly if it has its file's listed hash, and then it's
+  that file's stored copy. That every 204 means this, even under a repeated idempotency key, is only
+  tested.
 - A sketch is compared with all the files that its release had when it arrived, and no others.
 - Any size that's asked for is larger than the sketch that was sent.
 - The saved kit is that whole repair. Quota and disk permitting, it's saved exactly if the release
@@ -127,7 +130,8 @@ and hex, hashing and sending an upload's bytes, and which error a refusal gets, 
 **What's stored.** Proved for every route and job, including later ones, and checked on every change:
 - Only release staff add, change or remove a release.
 - While a release exists, its listed paths, hashes and settings flags never change, and an uploaded
-  file is never replaced. An upload is saved only if its SHA-256 is the listed one.
+  file never goes back to being awaited. An upload, whether it's the first or replaces another, is
+  saved only if its SHA-256 is the listed one.
 - A stored path can't lead out of the product's folder by `..`, a root, a drive letter, a backslash
   or a zero byte. That leaves out links on the customer's machine, and Windows' device names.
 - A kit comes from a release that's all uploaded, has only that release's files and none of its

@@ -216,7 +216,9 @@ pub State is saved_state.Stored {
           not before.releases.has((product, version)) and releases.has((product, version))
         (_, none) => not releases.has((product, version))
         (some(was), some(file)) => {
-          was.content is none and file.sha256 == was.sha256 and file.is_settings == was.is_settings
+          file.content is not none
+            and file.sha256 == was.sha256
+            and file.is_settings == was.is_settings
         }
       }
     })

@@ -58,6 +58,20 @@ test "a release's files change only by being uploaded" {
   expect broken_by(state => state.files.put(awaited, as_settings)) == rule
 }
 
+test "an uploaded file is replaced only by bytes with the listed hash" {
+  done: FileKey = ("app", "1", "done")
+  fixed_rule = "a release's files change only by being uploaded"
+  expect broken_by(state => state.files.put(done, uploaded("a"))) == ""
+  expect broken_by(state => state.files.put(done, uploaded("c"))) == fixed_rule
+
+  as_settings = ReleaseFile { ..uploaded("a"), is_settings: true }
+  expect broken_by(state => state.files.put(done, as_settings)) == fixed_rule
+
+  wrong = ReleaseFile { ..listed("a"), content: attachments.fake_file("c") }
+  hash_rule = "a file's bytes have the hash that was listed"
+  expect broken_by(state => state.files.put(done, wrong)) == hash_rule
+}
+
 test "a file's path is inside the product's folder" {
   expect broken_by(state => {
     add_release(edit state, "2")

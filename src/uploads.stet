@@ -2,7 +2,9 @@
 import error
 import server/attachments
 import server/http { Request, Staff }
+import server/rules
 import server/verbs { Verbs }
+import ./access
 import ./limits
 import ./listing { Entry }
 import ./state { database, FileKey, Name, ReleaseFile, ReleaseKey, State }
@@ -42,7 +44,8 @@ fn upload(
   key: FileKey = (product, version, path.text)
   attachments.receive(
     request,
-    caller,  // With `rules.staff(caller)`, a proof wouldn't know the role.
+    // A repeat has to run too, since a stored 204 says nothing of what's on the disk now.
+    rules.staff(caller).ignore_idempotency_key(),
     database.upload_folder(),
     limits.max_file_bytes,
     edit out,
@@ -51,7 +54,9 @@ fn upload(
       _ = listed_file(state, key)
       quota_owner(state, (product, version))
     },
-    (state, _, content) => {
+    (state, tx, content) => {
+      // The route has checked this, but a proof can't see the role through `rules.staff`.
+      if tx.role < access.release_role { fail error.forbidden() }
       attach(edit state, key, content)
       http.empty(204)
     },
@@ -76,7 +81,7 @@ pub proof fn each_release_has_its_own_quota(
     == (earlier.releases.row(first)?.id == later.releases.row(second)?.id)
 }
 
-// A repeated upload succeeds and changes nothing, so a client that got no reply can try again.
+// A repeated upload replaces the stored copy, which may be damaged, and the store then frees it.
 fn attach(edit state: State, key: FileKey, content: attachments.File) {
   // Just the listed bytes are taken, and the copy that's served is then the one that just arrived.
   claim succeeds == ((old state).files.row(key)?.sha256 == some(content.sha256))
@@ -87,7 +92,7 @@ fn attach(edit state: State, key: FileKey, content: attachments.File) {
     fail error.new(422, "these bytes don't have the listed SHA-256", code: "wrong_content")
   }
 
-  if file.content is none { state.files.put(key, ReleaseFile { ..file, content }) }
+  state.files.put(key, ReleaseFile { ..file, content })
 }
 
 fn listed_file(state: State, key: FileKey) -> ReleaseFile {
