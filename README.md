@@ -146,5 +146,6 @@ on every change.
 
 **Also only tested:** that good requests succeed from end to end, for which the server is compared
 with a plain model; reading and verifying tokens; refusing a listing whose paths clash; that every
-listed path can be uploaded; the size that's asked for being enough; example sketches; expiry; and
-recovery from crashes and disk faults.
+listed path can be uploaded; the size that's asked for being enough; example sketches; expiry; that
+an upload mends a damaged copy and frees the old one; and recovery from crashes and disk faults.
+slow/upload_twice.py sends all of the largest release a second time, and is run by hand.

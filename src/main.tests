@@ -411,6 +411,40 @@ test "an upload that's wrong or cut short leaves a sound copy alone" {
   })
 }
 
+test "downloads and sketches that race with repeated uploads never get a wrong answer" {
+  with_server(() => {
+    manual = file("manual", "manual")
+    publish([manual])
+    sketch = sketch_of([])
+    kit = submit(sketch)
+    replies = simulate(only: [], () => tasks.map_index(4, i => match i {
+      0 => download(kit, 0)
+      1 => submit(sketch)
+      else => upload(manual)
+    }))
+
+    expect replies[0].status() == 503 or (replies[0].status(), replies[0].body) == (200, "manual")
+    expect replies[1..].map(reply => reply.status()) == [201, 204, 204]
+    expect unpack(kit) == [manual] and unpack(replies[1]) == [manual]
+    expect scenarios.becomes_true(1m, () => stored_copies("manual").size == 1)
+  })
+}
+
+test "whatever fails, a repeated upload loses no sound copy, and its 204 means a mended one" {
+  is_damaged = each(false, true)
+  with_server(() => {
+    manual = file("manual", "manual")
+    publish([manual])
+    kit = submit(sketch_of([]))
+    if is_damaged { damage_copies("manual", :one_byte_changed) }
+    reply = simulate(() => upload(manual))
+    if is_damaged and reply.end is not :status(204) { expect upload(manual).status() == 204 }
+
+    wait(1m)  // so that whatever is going to be freed has been
+    expect unpack(kit) == [manual] and awaited_count() == 0
+  })
+}
+
 fn files_at(paths: [Str]) -> List<Sample> { paths.map(path => file(path, path)) }
 
 fn is_look_alike_refusal(reply: Reply, file_index: Int, mark_index: Int) -> Bool {

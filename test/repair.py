@@ -1,5 +1,6 @@
 #!/usr/bin/env python3
-"""Repairs a real folder through the built server, and then tries the largest requests.
+"""Mends stored files and repairs a real folder through the built server, and then tries the largest
+requests.
 
 The agent here follows README.md's description of a sketch, and shares no code with the server.
 It starts in an empty folder, with the server's path in PROGRAM and a free port in PORT.
@@ -13,6 +14,7 @@ import random
 import shutil
 import struct
 import subprocess
+import time
 import urllib.parse
 import zlib
 from concurrent.futures import ThreadPoolExecutor
@@ -90,16 +92,64 @@ def write_file(file, content):
     file.write_bytes(content)
 
 
-def publish(release, files, settings, uploaders=32):
+def upload(release, files, uploaders=32):
     def upload_share(first):
         connection = connect()
         for path in list(files)[first::uploaders]:
             url = f"{release}/files/{urllib.parse.quote(path, safe='')}"
             call(STAFF, "PUT", url, files[path], 204, connection)
 
-    call(STAFF, "PUT", release, {"files": listing(files), "settings": settings}, 201)
     with ThreadPoolExecutor(uploaders) as pool:
         list(pool.map(upload_share, range(uploaders)))
+
+
+def publish(release, files, settings):
+    call(STAFF, "PUT", release, {"files": listing(files), "settings": settings}, 201)
+    upload(release, files)
+
+
+def stored_copies():
+    return set(Path("data/blobs").glob("[0-9a-f]*"))
+
+
+def wait_for_copies(count):
+    deadline = time.monotonic() + 60
+    while len(stored_copies()) != count:
+        assert time.monotonic() < deadline, (len(stored_copies()), count)
+        time.sleep(0.1)
+
+
+def upload_again_and_again():
+    """Mends two files on a real disk, while a large download is under way and across a restart."""
+    release, rng = "/products/mended/releases/1", random.Random(2)
+    shipped = {"large": rng.randbytes(50 << 20), "small": rng.randbytes(1 << 20)}
+    with running_server():
+        publish(release, shipped, [])
+        kit = call(SUPPORT, "POST", f"{release}/kits", {"sketch": sketch({}, 32)}, 201)
+        large_url, small_url = (file["url"] for file in kit["files"])
+        small_copy, large_copy = sorted(stored_copies(), key=lambda copy: copy.stat().st_size)
+        small_copy.write_bytes(bytes([shipped["small"][0] ^ 1]) + small_copy.read_bytes()[1:])
+        large_copy.unlink()
+        for url in large_url, small_url:
+            call(SUPPORT, "GET", url, status=503)
+        upload(release, shipped)
+
+        reader = connect()
+        reader.request("GET", large_url, headers={"authorization": f"Bearer {SUPPORT}"})
+        under_way = reader.getresponse()
+        beginning = under_way.read(1000)
+        upload(release, shipped)
+        for _ in range(200):
+            call(STAFF, "PUT", f"{release}/files/small", shipped["small"], 204)
+        wait_for_copies(2)
+        try:
+            assert beginning + under_way.read() == shipped["large"]
+        except http.client.IncompleteRead as cut:
+            assert shipped["large"].startswith(beginning + cut.partial)
+
+    with running_server():
+        assert call(SUPPORT, "GET", f"/kits/{kit['id']}") == kit
+        assert [call(SUPPORT, "GET", url) for url in (large_url, small_url)] == [*shipped.values()]
 
 
 def repair_a_folder():
@@ -141,6 +191,10 @@ def try_the_largest():
         assert example["sketch"] == sketch(shipped, 200_000)
         call(SUPPORT, "POST", "/sketches", {"files": listing(shipped | {"one more": b""})}, 400)
 
+        one_alike = listing(dict.fromkeys([*paths[:-1], paths[0].upper()], b""))
+        body = {"files": one_alike, "settings": [paths[0]]}
+        assert "files[49999]" in call(STAFF, "PUT", release, body, 400)["message"]
+
         publish(release, shipped, [])
         all_altered = sketch(dict.fromkeys(paths, b"old"), 200_000)
         kit = call(SUPPORT, "POST", f"{release}/kits", {"sketch": all_altered}, 201)
@@ -150,5 +204,7 @@ def try_the_largest():
         call(STAFF, "DELETE", release, status=204)
 
 
-repair_a_folder()
-try_the_largest()
+if __name__ == "__main__":
+    upload_again_and_again()
+    repair_a_folder()
+    try_the_largest()
