@@ -1,10 +1,7 @@
 # Notes
 
 ## Open questions
-- **Should a kit be one archive?** The spec doesn't give it a form. Here it's a list of files, each with a link that serves its bytes.
-- **How should an extra file be named?** A sketch is too small to hold paths, and the release has never seen this one. So a kit gives the hash of its path, which the agent can match. A kit never says to delete it, since it may be the customer's own. That's so even if it's in a replacement's way, as a file `lib` is for `lib/a`. The customer's own files in a settings folder are extras too, so a large cache there takes a large sketch.
-- **What if the largest sketch doesn't decode?** There's no larger one to ask for, so the answer is `too_many_differences`, with no kit. The largest has room for a release of the largest size in which every file is altered.
-- **Should a missing settings file be restored?** The spec leaves out "any path marked as customer settings", so it isn't. The kit reports it.
+None.
 
 ## Rules that must always hold
 1. I never get a kit from a sketch that didn't decode completely. I'm asked for a larger one.
@@ -29,10 +26,15 @@
 - A download whose stored copy is damaged or lost gets 503, or is cut off. Uploading the file again replaces that copy, and takes no more of the release's room. Kits read as before, and keep their links.
 - Bytes that don't have the listed hash get 422. Neither they nor an upload that's cut short disturb the stored copy.
 - A download that's under way during a repeated upload may fail, and then works when it's tried again.
+- An upload waits while more than four of its release's replaced copies are still to be deleted, and gets 503 after 20 s. The log names any that can't be.
 - An upload ignores an `idempotency-key` header, and is stored every time.
 - Only a file's path and bytes count. Permissions, links and empty folders aren't recorded.
 - A sketch that was copied wrongly gets 400, and not a request for a larger one. One that decodes to something that no folder could hold, such as two files at one path, gets 422 `impossible_sketch`.
 - The size that's asked for is at least double the last, up to the largest, and more if the sketch shows many differences. It's an estimate, so now and then it takes another try.
+- The largest sketch has room for a release of the largest size in which every file is altered. If it doesn't decode, the answer is 422 `too_many_differences`, with no kit.
+- A kit is a list of files, each with a link that serves its bytes, and not an archive.
+- An extra file is given by its path id. A kit never says to delete it, even if it's in a replacement's way, as a file `lib` is for `lib/a`. The customer's own files in a settings folder are extras too, so a large cache there takes a large sketch.
+- A missing settings file is reported, and not restored.
 - A sketch doesn't name its release, so it can be submitted to any.
 - Every token can see every release, and any kit whose id it has. The server doesn't start if release staff and support share a name or a token.
 - A kit is removed after 7 days. A caller's kits can have 1,000,000 lines between them, where a kit counts as 100 and each file that it reports as one. Past that, a new kit gets 409.
