@@ -110,10 +110,6 @@ pub fn find_look_alike(entries: [Entry], marks: [Text], marked: Set<Text>) -> Lo
   }
 
   for file_index, entry in entries {
-    invariant every earlier in entries[..file_index] {
-      if may_be_settings(earlier.path, marks) { marked.has(earlier.path) }
-    }
-
     if marked.has(entry.path) { continue }
     covering = marks_covering(spelling.key(entry.path))
     for tried, key in covering {
@@ -122,6 +118,7 @@ pub fn find_look_alike(entries: [Entry], marks: [Text], marked: Set<Text>) -> Lo
       if index_by_key.get(key) is some(mark_index) { return LookAlike { file_index, mark_index } }
     }
 
+    // Whatever covers the path has a key that covers the path's key, and so it has been tried.
     prove every other: Text {
       if covers(other.bytes, entry.path.bytes) and spelling.key(other) returns key {
         covering.has(key)

@@ -14,6 +14,7 @@ fn part_key(part: Str) -> Text {
   unicode.nfd(unicode.fold_simple(unicode.nfd(part.trim_end_chars(dropped_at_end))))
 }
 
+// A proof has to be told that `key` returns, since it could run out of memory.
 pub spec fn look_alike(a: Str, b: Str) -> Bool {
   key(a) returns _ and key(b) returns _ and key(a) == key(b)
 }
@@ -25,6 +26,7 @@ pub proof fn keys_keep_folders(folder: Str, path: Str) {
     folder_key.bytes.last() == some('/') and folder_key.bytes.is_prefix_of(path_key.bytes)
   }
 
+  // Both begin with the same parts, and the folder then has an empty one.
   name = folder.bytes[..folder.size - 1]
   prove folder.bytes == name + ['/'] + []
   prove path.bytes == name + ['/'] + path.bytes[folder.size..]
