@@ -470,10 +470,13 @@ test "a release can't list a file that's settings under another spelling" {
   })
 }
 
-test "the refusal names the first look-alike, and a mark that it resembles" {
+test "the refusal names the first look-alike, and the first mark that it resembles" {
   with_server(() => {
     files = files_at(["a", "b/x", "c", "B/y", "A"])
     expect is_look_alike_refusal(create_release(files, ["a", "a", "b/", "c"]), 3, 2)
+
+    nested = files_at(["a/b", "a/c", "A/b"])
+    expect is_look_alike_refusal(create_release(nested, each(["a/b", "a/"], ["a/", "a/b"])), 2, 0)
   })
 }
 

@@ -112,11 +112,8 @@ pub fn find_look_alike(entries: [Entry], marks: [Text], marked: Set<Text>) -> Lo
   for file_index, entry in entries {
     if marked.has(entry.path) { continue }
     covering = marks_covering(spelling.key(entry.path))
-    for tried, key in covering {
-      invariant every other in covering[..tried] { not index_by_key.has(other) }
-
-      if index_by_key.get(key) is some(mark_index) { return LookAlike { file_index, mark_index } }
-    }
+    alike = covering.filter_map(key => index_by_key.get(key))
+    if alike.min() is some(mark_index) { return LookAlike { file_index, mark_index } }
 
     // Whatever covers the path has a key that covers the path's key, and so it has been tried.
     prove every other: Text {
