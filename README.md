@@ -111,9 +111,9 @@ reading a sketch's text, are only tested too.
 - If a look-alike of a mark would cover one of a new release's files, that file is flagged as
   settings, so no kit has it. Which spellings look alike, and that a listing with no such look-alike
   is accepted, are only tested.
-- An upload that has all arrived is taken exactly if it has its file's listed hash, and then it's
-  that file's stored copy. That every 204 means this, even under a repeated idempotency key, is only
-  tested.
+- Once the server library hands an upload over, it's taken exactly if it has its file's listed hash,
+  and then it's that file's stored copy. That every 204 means this, even under a repeated
+  idempotency key, is only tested.
 - A sketch is compared with all the files that its release had when it arrived, and no others.
 - Any size that's asked for is larger than the sketch that was sent.
 - The saved kit is that whole repair. Quota and disk permitting, it's saved exactly if the release
