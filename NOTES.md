@@ -4,14 +4,15 @@
 None.
 
 ## Rules that must always hold
-1. I never get a kit from a sketch that didn't decode completely. I'm asked for a larger one.
-2. My kit has every file that's missing or altered on my machine, and no other.
-3. A repair never touches my settings. Unless a release was stored before look-alikes were refused, no kit of it has a file that a look-alike of one of its marks would cover.
+1. I never get a kit from a sketch that didn't decode completely, against the release that it was sent to, or against at least one release of the product that it was sent to. I'm asked for a larger one.
+2. My kit has every file of its release that's missing or altered on my machine, less its settings, and no other. That holds even if my sketch only decoded against another release.
+3. A repair never touches my settings, which are the files that the kit's release marks. Unless a release was stored before look-alikes were refused, no kit of it has a file that a look-alike of one of its marks would cover.
 4. The bytes that I download are the ones that release staff listed, however often they were uploaded, and a release doesn't change under my kit. An uploaded file is only ever replaced by bytes with the listed hash, and never goes back to being awaited.
 5. I never get a kit from a release that's only partly uploaded.
 6. Only release staff can add, change or remove a release.
 7. No path in a kit leads out of the product's folder.
 8. An upload that's answered 204 leaves that file ready to download.
+9. Unless I name a version, I only get a kit for a release that beats every other release that the product had when my sketch arrived. None is ever skipped.
 
 ## Other rules
 - A product's name or a version has 1 to 100 letters, digits and `.-_+`, and doesn't begin with a dot. Any other gets 404.
@@ -36,6 +37,12 @@ None.
 - An extra file is given by its path id. A kit never says to delete it, even if it's in a replacement's way, as a file `lib` is for `lib/a`. The customer's own files in a settings folder are extras too, so a large cache there takes a large sketch.
 - A missing settings file is reported, and not restored.
 - A sketch doesn't name its release, so it can be submitted to any.
+- A path that another release marks as settings is still replaced, if the kit's release lists it and doesn't mark it. If the kit's release doesn't list it, it's in `extra_paths`, though no count has it.
+- The counts skip only settings files that some release lists. A customer's own file in a settings folder is `extra` for every release.
+- Releases with the same counts don't beat each other, so they're both likely or neither is.
+- A `to` of null is the same as none. Any text that isn't one of the product's versions gets 404, even an empty one.
+- A product's sketch gets `impossible_sketch` if it decodes against some release, but against none to something that a folder could hold.
+- A sketch that's repeated under an `idempotency-key` is judged again. It gets the first kit, unless the product's releases have changed so that it's now refused.
 - Every token can see every release, and any kit whose id it has. The server doesn't start if release staff and support share a name or a token.
-- A kit is removed after 7 days. A caller's kits can have 1,000,000 lines between them, where a kit counts as 100 and each file that it reports as one. Past that, a new kit gets 409.
+- A kit is removed after 7 days. A caller's kits can have 1,000,000 lines between them, where a kit counts as 100, and each file that it reports as one, as does each entry of `likely` and `extra_paths`. Past that, a new kit gets 409.
 - A release or a listing has at most 50,000 files, a file 4 GiB, and a release 256 GiB. A listing's JSON, with its marks and escapes, has at most 64 MiB, or gets 413.
