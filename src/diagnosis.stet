@@ -27,11 +27,16 @@ pub data Repair {
   extra_path_ids: List<u64>,
 }
 
-pub type Diagnosis =
-  | decoded(Repair)
+// What's learned from a sketch, or why nothing is.
+pub type Decoding<T> =
+  | decoded(T)
   | needs_cells(CellCount)
   | too_many_differences  // for even the largest sketch
   | impossible            // It decodes, but no folder of files has this sketch.
+
+pub type Diagnosis = Decoding<Repair>
+
+fn prints_of(files: [Shipped]) -> List<Fingerprint> { files.map(file => file.print) }
 
 // Whether the release's files, changed by the difference, have exactly the submitted sketch.
 spec fn explains(files: [Shipped], difference: Difference, submitted: Sketch) -> Bool {
@@ -93,16 +98,13 @@ spec fn mends(repair: Repair, files: [Shipped], difference: Difference) -> Bool 
 
 // Whether some folder differs from the release in this way. It can lack only files that the release
 // has, each once, and it has one file at each path.
-spec fn fits_a_folder(files: [Shipped], difference: Difference) -> Bool {
+pub spec fn fits_a_folder(shipped: [Fingerprint], difference: Difference) -> Bool {
   Difference { added, removed } = difference
-  lacks_only_shipped = removed.all_distinct(print => print) and every print in removed {
-    any file in files { file.print == print }
-  }
+  lacks_only_shipped = removed.all_distinct(print => print)
+    and every print in removed { shipped.has(print) }
 
   has_one_at_each_path = added.all_distinct(print => print.path_id) and every print in added {
-    every file in files {
-      removed.has(file.print) or file.print.path_id != print.path_id
-    }
+    every other in shipped { removed.has(other) or other.path_id != print.path_id }
   }
 
   lacks_only_shipped and has_one_at_each_path and every print in added { not removed.has(print) }
@@ -115,7 +117,7 @@ spec fn follows(
   submitted: Sketch,
 ) -> Bool {
   explains(files, difference, submitted)
-    and fits_a_folder(files, difference)
+    and fits_a_folder(prints_of(files), difference)
     and mends(repair, files, difference)
 }
 
@@ -127,16 +129,16 @@ pub spec fn answers(repair: Repair, files: [Shipped], submitted: Sketch) -> Bool
 
 pub fn diagnose(files: [Shipped], submitted: Sketch) -> Diagnosis {
   claim (result is :needs_cells(_) | :too_many_differences)
-    == (without_release(submitted, files).decode() is none)
+    == (without_release(submitted, prints_of(files)).decode() is none)
   claim if result is :decoded(repair) {
-    without_release(submitted, files).decode() is some(found)
+    without_release(submitted, prints_of(files)).decode() is some(found)
       and follows(repair, found, files, submitted)
   }
 
   claim if result is :decoded(repair) { answers(repair, files, submitted) }
   claim (result is :impossible)
-    == (without_release(submitted, files).decode() is some(found)
-      and not fits_a_folder(files, found))
+    == (without_release(submitted, prints_of(files)).decode() is some(found)
+      and not fits_a_folder(prints_of(files), found))
 
   claim if result is :needs_cells(size) { size > submitted.cells.size }
   claim if result is :too_many_differences { submitted.cells.size == max_cells }
@@ -148,7 +150,8 @@ pub fn diagnose(files: [Shipped], submitted: Sketch) -> Diagnosis {
     }
   }
 
-  rest = without_release(submitted, files)
+  shipped = prints_of(files)
+  rest = without_release(submitted, shipped)
   difference = rest.decode() else {
     return if sizing.larger_size(rest) is some(size) {
       :needs_cells(size)
@@ -158,7 +161,11 @@ pub fn diagnose(files: [Shipped], submitted: Sketch) -> Diagnosis {
   }
 
   prove explains(files, difference, submitted)
-  if is_possible(files, difference) { :decoded(repair_for(files, difference)) } else { :impossible }
+  if is_possible(shipped, difference) {
+    :decoded(repair_for(files, difference))
+  } else {
+    :impossible
+  }
 }
 
 // Whether the difference is the one between the release and the files that are installed.
@@ -177,7 +184,7 @@ spec fn is_true_of(installed: [Fingerprint], files: [Shipped], difference: Diffe
 // I'm not refused, and I get every file that I lack apart from my settings, and no other.
 pub proof fn mends_the_machine(installed: [Fingerprint], files: [Shipped], submitted: Sketch) {
   require installed.all_distinct(print => print.path_id), files.all_distinct(file => file.path)
-  claim if without_release(submitted, files).decode() is some(found)
+  claim if without_release(submitted, prints_of(files)).decode() is some(found)
       and is_true_of(installed, files, found) {
     diagnose(files, submitted) is :decoded(repair) and every file in files {
       is_replaced = any finding in repair.replacements { finding.path == file.path }
@@ -185,7 +192,7 @@ pub proof fn mends_the_machine(installed: [Fingerprint], files: [Shipped], submi
     }
   }
 
-  if without_release(submitted, files).decode() is some(found)
+  if without_release(submitted, prints_of(files)).decode() is some(found)
       and is_true_of(installed, files, found) {
     true_difference_fits(installed, files, found)
   }
@@ -193,24 +200,24 @@ pub proof fn mends_the_machine(installed: [Fingerprint], files: [Shipped], submi
 
 proof fn true_difference_fits(installed: [Fingerprint], files: [Shipped], difference: Difference) {
   require installed.all_distinct(print => print.path_id), is_true_of(installed, files, difference)
-  claim fits_a_folder(files, difference)
+  claim fits_a_folder(prints_of(files), difference)
   claim every file in files {
     difference.removed.has(file.print) == not installed.has(file.print)
   }
 }
 
-fn without_release(submitted: Sketch, files: [Shipped]) -> Sketch {
-  submitted.minus(Sketch.of_fingerprints(files.map(file => file.print), submitted.size()))
+pub fn without_release(submitted: Sketch, shipped: [Fingerprint]) -> Sketch {
+  submitted.minus(Sketch.of_fingerprints(shipped, submitted.size()))
 }
 
 // An agent that counts a file twice, say, sends a sketch that isn't possible.
-fn is_possible(files: [Shipped], difference: Difference) -> Bool {
-  claim result == fits_a_folder(files, difference)
+pub fn is_possible(shipped: [Fingerprint], difference: Difference) -> Bool {
+  claim result == fits_a_folder(shipped, difference)
 
   removed = Set.of(difference.removed)
   if difference.added.any(print => removed.has(print)) { return false }
 
-  lacked = Set.of(files.map(file => file.print).filter(print => removed.has(print)))
+  lacked = Set.of(shipped.filter(print => removed.has(print)))
   if not difference.removed.all(print => lacked.has(print)) { return false }
   if has_repeats(difference.removed) { return false }
 
@@ -218,7 +225,7 @@ fn is_possible(files: [Shipped], difference: Difference) -> Bool {
   if has_repeats(added_paths) { return false }
 
   taken = Set.of(added_paths)
-  files.all(file => removed.has(file.print) or not taken.has(file.print.path_id))
+  shipped.all(print => removed.has(print) or not taken.has(print.path_id))
 }
 
 fn has_repeats<T: Key + Copy + Equal>(items: [T]) -> Bool {

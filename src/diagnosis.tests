@@ -92,11 +92,11 @@ test "when the largest sketch doesn't decode, no larger one is asked for" {
 test "a sketch that takes one of the release's files away twice gets no repair" {
   release = release_of([file("a", "1"), file("b", "2")])
   prints: List<Fingerprint> = [release[0].print, release[0].print]
-  expect not is_possible(release, Difference { removed: prints })
+  expect not is_possible(prints_of(release), Difference { removed: prints })
 }
 
 test "a file can't be both gone and there" {
   release = release_of([file("a", "1")])
   prints: List<Fingerprint> = [release[0].print]
-  expect not is_possible(release, Difference { added: prints, removed: prints })
+  expect not is_possible(prints_of(release), Difference { added: prints, removed: prints })
 }
