@@ -2,7 +2,7 @@
 // change without a new version of the sketch's text.
 import codec
 import sha256
-import ./listing { Entry }
+import ./listing { Digest, Entry }
 
 // A sketch's cells are in this many groups, and a fingerprint lands in one cell of each.
 pub const group_count = 4
@@ -26,10 +26,14 @@ pub fn Fingerprint.new(path_id: u64, content_id: u64) -> Fingerprint {
   Fingerprint { path_id, content_id, checksum: word(hash, 0), draws }
 }
 
-pub fn of(entry: Entry) -> Fingerprint {
-  content_hash = codec.from_hex(entry.sha256) else panic("a Digest is in hex")
-  Fingerprint(short_id(sha256.sha256(entry.path)), short_id(content_hash))
+pub fn of(entry: Entry) -> Fingerprint { of_file(entry.path, entry.sha256) }
+
+pub fn of_file(path: Str, digest: Digest) -> Fingerprint {
+  content_hash = codec.from_hex(digest) else panic("a Digest is in hex")
+  Fingerprint(path_id_of(path), short_id(content_hash))
 }
+
+pub fn path_id_of(path: Str) -> u64 { short_id(sha256.sha256(path)) }
 
 fn short_id(hash: [u8]) -> u64 { hash.be64(0) else panic("a hash has 32 bytes") }
 
