@@ -68,6 +68,14 @@ test "they do so too when hundreds of files are wrong" {
   expect repair_by_sketches(shipped, installed) == repair_by_looking(shipped, installed)
 }
 
+test "known files get the same repair, however small their sketch is" (spots: List<Spot>) {
+  shipped = files_at(spots, spot => spot.shipped)
+  installed = files_at(spots, spot => spot.installed)
+  prints = installed.map(sample => print_of(sample))
+  expect diagnose_known(release_of(shipped), prints, sketch_of(installed, 16))
+    == :decoded(repair_by_looking(shipped, installed))
+}
+
 test "two files whose contents are swapped are both altered" {
   repair = repair_by_sketches([file("a", "1"), file("b", "2")], [file("a", "2"), file("b", "1")])
   expect repair.replacements.map(finding => finding.fault) == [:altered, :altered]

@@ -1,9 +1,9 @@
 // Works out which files a machine has, from its sketch and any release that's close enough to it.
 import ./catalogs { Candidate }
-import ./diagnosis { Decoding, is_possible, without_release }
+import ./diagnosis { Decoding, is_possible, only_in, without_release }
 import ./fingerprint { Fingerprint }
 import ./sizing
-import ./sketch { CellCount, Difference, Sketch }
+import ./sketch { CellCount, Sketch }
 
 // Returns the fingerprints of all of the machine's files.
 pub fn recover(releases: [Candidate], submitted: Sketch) -> Decoding<List<Fingerprint>> {
@@ -14,7 +14,7 @@ pub fn recover(releases: [Candidate], submitted: Sketch) -> Decoding<List<Finger
     rest = without_release(submitted, release.prints)
     if rest.decode() is some(difference) {
       if is_possible(release.prints, difference) {
-        return :decoded(changed_by(release.prints, difference))
+        return :decoded(only_in(release.prints, difference.removed) + difference.added)
       }
 
       // The rest are still tried, so that the kind of answer doesn't depend on their order.
@@ -26,9 +26,4 @@ pub fn recover(releases: [Candidate], submitted: Sketch) -> Decoding<List<Finger
 
   if has_decoded { return :impossible }
   if smallest is some(size) { :needs_cells(size) } else { :too_many_differences }
-}
-
-fn changed_by(shipped: [Fingerprint], difference: Difference) -> List<Fingerprint> {
-  removed = Set.of(difference.removed)
-  shipped.filter(print => not removed.has(print)) + difference.added
 }
