@@ -5,25 +5,33 @@ import ./diagnosis { Repair, Shipped }
 import ./sketch { Sketch }
 import ./snapshots { Snapshot, is_stored }
 import ./state { ReleaseKey, State }
+import ./versions { Comparison }
 
 pub type Draft {
   pub readonly release: ReleaseKey,
   pub readonly release_id: Text,
   pub readonly repair: Repair,
   pub readonly replaced: List<Shipped>,  // the replacements, as the snapshot had them
+  pub readonly comparison: Comparison?,
 }
   claim every finding in @repair.replacements {
     any file in @replaced { file.path == finding.path and not file.is_settings }
   }
 
-pub fn Draft.new(snapshot: Snapshot, take repair: Repair, submitted: ProofOnly<Sketch>) -> Draft {
+pub fn Draft.new(
+  snapshot: Snapshot,
+  take repair: Repair,
+  submitted: ProofOnly<Sketch>,
+  take comparison: Comparison? = none,
+) -> Draft {
   proved require diagnosis.answers(repair, snapshot.files, submitted)
   claim result.release == snapshot.key and result.release_id == snapshot.id
   claim result.repair == old repair and every file in result.replaced { snapshot.files.has(file) }
+  claim result.comparison == old comparison
 
   paths = Set.of(repair.replacements.map(finding => finding.path))
   replaced = snapshot.files.filter(file => paths.has(file.path))
-  Draft { release: snapshot.key, release_id: snapshot.id, repair, replaced }
+  Draft { release: snapshot.key, release_id: snapshot.id, repair, replaced, comparison }
 }
 
 // Whether the store still has what the draft was made from. The id shows that the release wasn't

@@ -5,6 +5,7 @@ import json { Json }
 import server/attachments
 import ./diagnosis { Fault, Finding, Repair }
 import ./state { Kit, ReleaseKey, State }
+import ./versions { Score }
 
 pub data KitView is Json {
   id: Text,
@@ -14,6 +15,8 @@ pub data KitView is Json {
   files: List<Replacement>,
   settings_left_out: List<Finding>,
   extra_path_ids: List<Text>,
+  likely: List<Score>?,  // These two are left out of a kit from a release's own route.
+  extra_paths: List<Text>?,
 }
 
 pub data Replacement is Json { path: Text, fault: Fault, sha256: Text, size: Int, url: Text }
@@ -34,6 +37,8 @@ pub spec fn shows(view: KitView, state: State, kit: Kit) -> Bool {
     and view.expires_at == kit.expires_at
     and view.settings_left_out == left_out
     and view.extra_path_ids == extra_path_ids.map(path_id => in_hex(path_id))
+    and view.likely == kit.comparison?.likely
+    and view.extra_paths == kit.comparison?.extra_paths
 }
 
 spec fn shows_file(
@@ -99,6 +104,8 @@ fn describe(state: State, id: Str, kit: Kit) -> KitView {
     files,
     settings_left_out: kit.repair.left_out,
     extra_path_ids: kit.repair.extra_path_ids.map(path_id => in_hex(path_id)),
+    likely: kit.comparison?.likely,
+    extra_paths: kit.comparison?.extra_paths,
   }
 }
 

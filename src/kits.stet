@@ -39,10 +39,12 @@ fn submit(
   submission: Submission,
 ) -> Response {
   // What's saved answers the sketch that was sent, for the release that it was sent to.
-  claim before Draft.new(snapshot, _, table) {
-    any Snapshot.of(_, key) returned taken {
-      key == (product, version) and identical(taken, snapshot)
-    } and any sketch_text.read(text) returned sent { text == submission.sketch and sent == table }
+  claim before Draft.new(snapshot, _, table, comparison) {
+    comparison is none
+      and any Snapshot.of(_, key) returned taken {
+        key == (product, version) and identical(taken, snapshot)
+      }
+      and any sketch_text.read(text) returned sent { text == submission.sketch and sent == table }
   }
 
   claim before State.add_kit(_, _, saved, _, _) {
@@ -105,6 +107,7 @@ fn add_kit(edit state: State, edit tx: Tx, draft: Draft) -> KitView {
     state.kits.row(result.id) is some(kit)
       and kit.release == draft.release
       and kit.repair == draft.repair
+      and kit.comparison == draft.comparison
       and shows(result, state, kit)
   }
 

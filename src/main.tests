@@ -235,6 +235,7 @@ test "a kit has the missing and altered files, and only reports the settings and
       and kit.text_at("files.1.fault") == "missing"
     expect kit.json_at("settings_left_out") == `[{"path":"config/user.ini","fault":"altered"}]`
     expect kit.json_at("extra_path_ids") == `["ba7816bf8f01cfea"]`  // how SHA-256("abc") begins
+    expect not kit.contains("likely") and not kit.contains("extra_paths")
 
     kill()
     start([])

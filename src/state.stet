@@ -7,6 +7,7 @@ import ./diagnosis { Repair }
 import ./drafts { Draft }
 import ./limits
 import ./listing { Digest, Entry }
+import ./versions { Comparison }
 
 // A product's name or a version. It needs no escaping in a URL.
 pub type Name = Text where is_name(it)
@@ -34,7 +35,13 @@ FileIndexes is store.Indexes<FileKey, ReleaseFile> {
   }
 }
 
-pub data Kit { release: ReleaseKey, repair: Repair, requested_by: Text, expires_at: Moment }
+pub data Kit {
+  release: ReleaseKey,
+  repair: Repair,
+  requested_by: Text,
+  expires_at: Moment,
+  comparison: Comparison? = none,  // none if it came from its release's own route
+}
 
 pub data KitIndexes {
   pub expiry: store.Due,
@@ -50,10 +57,11 @@ KitIndexes is store.Indexes<Text, Kit> {
   }
 }
 
-// What a kit counts for in its requester's quota: a line for each finding, and 100 for itself,
-// since empty kits also take memory, and time to remove.
+// What a kit counts for in its requester's quota: a line for each entry of its lists, and 100 for
+// itself, since empty kits also take memory, and time to remove.
 fn Kit.line_count(self) -> Size {
-  100 + @repair.replacements.size + @repair.left_out.size + @repair.extra_path_ids.size
+  compared = if @comparison is some(it) { it.likely.size + it.extra_paths.size } else { 0 }
+  100 + @repair.replacements.size + @repair.left_out.size + @repair.extra_path_ids.size + compared
 }
 
 pub type State {
@@ -188,11 +196,20 @@ pub fn State.remove_release(edit self, key: ReleaseKey) {
 pub fn State.add_kit(edit self, id: Str, draft: Draft, requested_by: Str, expires_at: Moment) {
   claim succeeds == draft.is_current(old self)
   claim if succeeds {
-    @kits.row(id) is some(kit) and kit.release == draft.release and kit.repair == draft.repair
+    @kits.row(id) is some(kit)
+      and kit.release == draft.release
+      and kit.repair == draft.repair
+      and kit.comparison == draft.comparison
   }
 
   draft.check_current(self)
-  @kits.insert(id, Kit { release: draft.release, repair: draft.repair, requested_by, expires_at })
+  @kits.insert(id, Kit {
+    release: draft.release,
+    repair: draft.repair,
+    requested_by,
+    expires_at,
+    comparison: draft.comparison,
+  })
 }
 
 pub fn State.remove_kit(edit self, id: Str) { @kits.remove(id) }

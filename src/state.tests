@@ -1,6 +1,7 @@
 // These tests break each rule in `State.rules` on purpose. The routes never do, so nothing else
 // would notice if a rule were weakened.
 import ./diagnosis { Finding }
+import ./versions { Score }
 
 // Release 1 of "app" lists "done", which is uploaded, and "awaited", which isn't.
 fn sample_state() -> State {
@@ -119,7 +120,7 @@ test "a kit is never edited" {
 }
 
 // Sam has a kit of 101 lines, and `caller` adds one of `lines`.
-fn add_large_kit(edit state: State, caller: Str, lines: Int) {
+fn add_large_kit(edit state: State, caller: Str, lines: Int, comparison: Comparison? = none) {
   add_release_and_kit(edit state, "program")
   repair = Repair {
     replacements: [],
@@ -127,13 +128,26 @@ fn add_large_kit(edit state: State, caller: Str, lines: Int) {
     extra_path_ids: List.filled(lines - 100, u64(0)),
   }
 
-  state.kits.insert("large", Kit { ..kit_of("2", "program"), repair, requested_by: caller })
+  state.kits.insert("large", Kit {
+    ..kit_of("2", "program"),
+    repair,
+    requested_by: caller,
+    comparison,
+  })
 }
 
 test "a caller's kits fit in their quota" {
   expect broken_by(state => add_large_kit(edit state, "sam", 999_899)) == ""
   expect broken_by(state => add_large_kit(edit state, "sam", 999_900)).contains("too many kits")
   expect broken_by(state => add_large_kit(edit state, "sue", 999_900)) == ""
+}
+
+test "each likely release and each extra path is a line of the quota" {
+  likely = List.filled(2, Score { version: "2", wrong: 0, extra: 0 })
+  five_more = Comparison { likely, extra_paths: ["a", "b", "c"] }
+  expect broken_by(state => add_large_kit(edit state, "sam", 999_894, five_more)) == ""
+  expect broken_by(state => add_large_kit(edit state, "sam", 999_895, five_more))
+    .contains("too many kits")
 }
 
 fn remove_release(edit state: State) {

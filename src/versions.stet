@@ -8,6 +8,12 @@ pub data Score {
   extra: Int,  // the machine's files at paths that the release doesn't list
 }
 
+// What a kit also reports if its sketch was compared with all of the product's releases.
+pub data Comparison {
+  likely: List<Score>,
+  extra_paths: List<Text>,  // of the kit's extra files that another release lists
+}
+
 // Scores each release, in the catalog's order. Customers keep their settings through upgrades, so
 // those say nothing about the version.
 pub fn scores(catalog: Catalog, installed: [Fingerprint]) -> List<Score> {
