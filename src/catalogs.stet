@@ -28,3 +28,17 @@ fn Catalog.add(edit self, state: State, key: ReleaseKey) {
 
   @releases.push(Candidate { version: key.1, prints })
 }
+
+// Returns the paths with these ids that any of the product's releases lists, in byte order.
+pub fn listed_paths(state: State, product: Str, path_ids: [u64]) -> List<Text> {
+  if path_ids.is_empty() { return [] }
+
+  wanted = Set.of(path_ids)
+  var paths = Set<Text>()
+  for row in state.files.all().under(product) {
+    path = row.key().2
+    if wanted.has(fingerprint.path_id_of(path)) { paths.add(path) }
+  }
+
+  paths.keys().sorted()
+}

@@ -206,22 +206,23 @@ proof fn true_difference_fits(installed: [Fingerprint], files: [Shipped], differ
   }
 }
 
-// Gives what `diagnose` would for a large enough sketch, once the machine's files are known.
-pub fn diagnose_known(files: [Shipped], installed: [Fingerprint], submitted: Sketch) -> Diagnosis {
+// The repair that `diagnose` would give for a large enough sketch, once the machine's files are
+// known. It's none if that would be `impossible`.
+pub fn repair_known(files: [Shipped], installed: [Fingerprint], submitted: Sketch) -> Repair? {
   shipped = prints_of(files)
   difference = Difference {
     added: only_in(installed, shipped),
     removed: only_in(shipped, installed),
   }
 
-  if not is_possible(shipped, difference) { return :impossible }
+  if not is_possible(shipped, difference) { return none }
 
   added = Sketch.of_fingerprints(difference.added, submitted.size())
   if without_release(added, difference.removed) != without_release(submitted, shipped) {
     panic("the installed files are the sketch's, and no two files have the same fingerprint")
   }
 
-  :decoded(repair_for(files, difference))
+  repair_for(files, difference)
 }
 
 pub fn only_in(prints: [Fingerprint], others: [Fingerprint]) -> List<Fingerprint> {

@@ -72,8 +72,8 @@ test "known files get the same repair, however small their sketch is" (spots: Li
   shipped = files_at(spots, spot => spot.shipped)
   installed = files_at(spots, spot => spot.installed)
   prints = installed.map(sample => print_of(sample))
-  expect diagnose_known(release_of(shipped), prints, sketch_of(installed, 16))
-    == :decoded(repair_by_looking(shipped, installed))
+  expect repair_known(release_of(shipped), prints, sketch_of(installed, 16))
+    == repair_by_looking(shipped, installed)
 }
 
 test "two files whose contents are swapped are both altered" {

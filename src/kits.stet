@@ -6,6 +6,7 @@ import server/http { Created, Reply, Request, Response, SignedIn }
 import server/jobs
 import server/saved_state { Tx }
 import server/verbs { Verbs }
+import ./choices
 import ./diagnosis
 import ./drafts { Draft }
 import ./kit_views { KitView, find_file, find_kit, shows }
@@ -14,10 +15,12 @@ import ./sketch { CellCount, Sketch }
 import ./sketch_text
 import ./snapshots { Snapshot }
 import ./state { database, Name, State }
+import ./versions { Score }
 
 pub fn add_routes(edit router: http.Router<Text>) {
   router.with(limits.whole_release, group => {
     group.write("POST /products/:product/releases/:version/kits", submit)
+    group.write("POST /products/:product/kits", submit_to_product)
     group.read("GET /kits/:id", show)
   })
 
@@ -76,17 +79,56 @@ fn submit(
       })
     }
     :needs_cells(cells) => ask_for_larger(cells)
-    :too_many_differences => fail error.new(
-      422,
-      "even the largest sketch can't hold the differences, so install the release afresh",
-      code: "too_many_differences",
-    )
-    :impossible => fail error.new(
-      422,
-      "no folder of files has this sketch, so the agent that made it is at fault",
-      code: "impossible_sketch",
-    )
+    :too_many_differences => fail too_many_differences()
+    :impossible => fail impossible_sketch()
   }
+}
+
+data ProductSubmission is Json { sketch: Text, to: Text? }
+
+fn submit_to_product(
+  caller: SignedIn<Text>,
+  request: Request,
+  product: Name,
+  submission: ProductSubmission,
+) -> Response {
+  // This is one read, so that the choice and its kit come from the same releases.
+  found = database.read(request, state => {
+    choices.check_open(state, product, submission.to)
+    choices.choose(state, product, submission.to, read_sketch(submission.sketch))
+  })
+
+  match found {
+    :decoded(:kit(draft)) => database.write(request, caller, (state, tx) => {
+      Created(add_kit(edit state, edit tx, draft)).respond()
+    })
+    :decoded(:several(likely)) =>
+      ask_for_version("which_version", "several releases are likely, so name one as `to`", likely)
+    :decoded(:incomplete(likely)) => ask_for_version(
+      "release_incomplete",
+      "some of the likely release's files aren't uploaded yet",
+      likely,
+    )
+    :needs_cells(cells) => ask_for_larger(cells)
+    :too_many_differences => fail too_many_differences()
+    :impossible => fail impossible_sketch()
+  }
+}
+
+fn too_many_differences() -> error.Error {
+  error.new(
+    422,
+    "even the largest sketch can't hold the differences, so install the release afresh",
+    code: "too_many_differences",
+  )
+}
+
+fn impossible_sketch() -> error.Error {
+  error.new(
+    422,
+    "no folder of files has this sketch, so the agent that made it is at fault",
+    code: "impossible_sketch",
+  )
 }
 
 fn read_sketch(text: Str) -> Sketch {
@@ -99,6 +141,12 @@ data LargerSketchRequest is Json { error: Text, message: Text, cells: Int }
 fn ask_for_larger(cells: CellCount) -> Response {
   message = "the sketch didn't decode completely, so send one of {cells} cells"
   http.json(422, json.encode(LargerSketchRequest { error: "sketch_too_small", message, cells }))
+}
+
+data VersionRequest is Json { error: Text, message: Text, likely: List<Score> }
+
+fn ask_for_version(code: Str, message: Str, likely: [Score]) -> Response {
+  http.json(409, json.encode(VersionRequest { error: code, message, likely }))
 }
 
 fn add_kit(edit state: State, edit tx: Tx, draft: Draft) -> KitView {

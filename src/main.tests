@@ -772,6 +772,135 @@ test "a sketch that races with its release's replacement never gets a mix of the
   })
 }
 
+fn list_version(version: Str, files: [Sample], marks: List<Text> = []) {
+  expect staff().put("/products/ed/releases/{version}", release_body(files, marks)).status() == 201
+}
+
+fn publish_version(version: Str, files: [Sample], marks: List<Text> = []) {
+  list_version(version, files, marks)
+  for sample in files {
+    url = "/products/ed/releases/{version}/files/{sample.path.percent_encode()}"
+    expect staff().call_with_bytes("PUT", url, sample.contents).status() == 204
+  }
+}
+
+fn remove_version(version: Str) {
+  expect staff().delete("/products/ed/releases/{version}").status() == 204
+}
+
+fn submit_to_product(sketch: Str, to: Str? = none, client: TestClient = support()) -> Reply {
+  var body = json.object().put("sketch", sketch)
+  if to is some(version) { body = body.put("to", version) }
+  client.post("/products/ed/kits", body.finish())
+}
+
+fn submit_to_version(version: Str, sketch: Str) -> Reply {
+  support()
+    .post("/products/ed/releases/{version}/kits", json.object().put("sketch", sketch).finish())
+}
+
+// A reply's `likely`, as the ticket writes it.
+fn likely(reply: Reply) -> Text {
+  List
+    .filled_by(reply.int_at("likely.size"), at => {
+      (wrong, extra) = (reply.int_at("likely.{at}.wrong"), reply.int_at("likely.{at}.extra"))
+      "({reply.text_at("likely.{at}.version")}, {wrong}, {extra})"
+    })
+    .join(", ")
+}
+
+fn is_kit_for(reply: Reply, version: Str) -> Bool {
+  reply.status() == 201 and reply.text_at("version") == version
+}
+
+fn is_refusal(reply: Reply, status: Int, code: Str) -> Bool {
+  reply.status() == status and reply.text_at("error") == code
+}
+
+// The files that one of a kit's lists has with this fault.
+fn paths_with(kit: Reply, fault: Str, list: Str = "files") -> List<Text> {
+  List
+    .filled_by(kit.int_at("{list}.size"), at => at)
+    .filter(at => kit.text_at("{list}.{at}.fault") == fault)
+    .map(at => kit.text_at("{list}.{at}.path"))
+}
+
+fn libraries(contents: Str) -> List<Sample> {
+  List.filled_by(100, at => file("lib/{at}", contents))
+}
+
+fn ed_1() -> List<Sample> {
+  libraries("1") + [file("old", "x"), file("config/user.ini", "light")]
+}
+
+fn ed_2() -> List<Sample> {
+  libraries("2") + [file("new", "x"), file("config/user.ini", "dark")]
+}
+
+fn with_ed(scene: fn()) {
+  with_server(() => {
+    publish_version("1", ed_1(), ["config/"])
+    publish_version("2", ed_2(), ["config/"])
+    scene()
+  })
+}
+
+// The files, with the changed ones in place of any at the same paths.
+fn but(files: [Sample], changed: [Sample]) -> List<Sample> {
+  files.filter(sample => changed.all(other => other.path != sample.path)) + changed
+}
+
+fn by_path(files: [Sample]) -> List<Sample> { files.sorted_by(sample => sample.path[..]) }
+
+test "a product's sketch gets a kit for the version that the machine has" {
+  with_ed(() => {
+    sketch = sketch_of(but(ed_2(), [file("lib/7", "junk")]))
+    kit = submit_to_product(sketch)
+    expect is_kit_for(kit, "2") and unpack(kit) == [file("lib/7", "2")]
+    expect paths_with(kit, "altered") == ["lib/7"] and kit.json_at("extra_paths") == "[]"
+    expect kit.json_at("likely") == `[{"version":"2","wrong":1,"extra":0}]`
+    expect is_refusal(submit_to_version("1", sketch), 422, "sketch_too_small")
+  })
+}
+
+test "the same sketch upgrades a machine, and the kit outlasts every release but its own" {
+  with_ed(() => {
+    installed = but(ed_1(), [file("config/user.ini", "mine"), file("notes", "x")])
+    kit = submit_to_product(sketch_of(installed), to: "2")
+    expect is_kit_for(kit, "2") and likely(kit) == "(1, 0, 1)"
+    expect paths_with(kit, "altered").size == 100 and paths_with(kit, "missing") == ["new"]
+    expect kit.json_at("settings_left_out") == `[{"path":"config/user.ini","fault":"altered"}]`
+
+    // notes and old
+    expect kit.json_at("extra_path_ids") == `["ab5aa97074c454a0","cba06b5736faf67e"]`
+    expect kit.json_at("extra_paths") == `["old"]`
+
+    remove_version("1")
+    list_version("3", installed)
+    kill()
+    start([])
+    expect support().get("/kits/{kit.text_at("id")}").body == kit.body
+    expect unpack(kit) == by_path(libraries("2") + [file("new", "x")])
+
+    remove_version("2")
+    expect support().get("/kits/{kit.text_at("id")}").status() == 404
+  })
+}
+
+test "a release is judged and repaired even if the sketch only decodes against another" {
+  with_server(() => {
+    publish_version("1", ["a", "b", "c", "d"].map(path => file(path, "x")))
+    publish_version("2", ["a", "f2", "f9"].map(path => file(path, "x")))
+    sketch = sketch_of([file("a", "x")], 16)
+    expect submit_to_version("1", sketch).status() == 201
+    expect submit_to_version("2", sketch).status() == 422
+
+    kit = submit_to_product(sketch)
+    expect is_kit_for(kit, "2") and likely(kit) == "(2, 2, 0)"
+    expect kit.int_at("files.size") == 2 and paths_with(kit, "missing") == ["f2", "f9"]
+  })
+}
+
 // These names and paths begin alike, so that a slip in a prefix mixes them up.
 const release_urls: List<Text> = [
   "/products/app/releases/1", "/products/app/releases/1.0", "/products/app1/releases/1",

@@ -2,7 +2,7 @@
 import error
 import ./diagnosis { Shipped }
 import ./listing { Entry }
-import ./state { ReleaseKey, State }
+import ./state { Release, ReleaseKey, State }
 
 pub type Snapshot {
   pub readonly key: ReleaseKey,
@@ -35,9 +35,7 @@ pub fn Snapshot.of(state: State, key: ReleaseKey) -> Snapshot {
     result.key == key and state.releases.row(key)?.id == some(result.id) and result.matches(state)
   }
 
-  release = error.found(state.releases.get(key))
-  check_uploaded(state, key)
-
+  release = uploaded_release(state, key)
   var files = List<Shipped>()
   for row in state.files.all().under(key) {
     invariant every file in files {
@@ -58,11 +56,14 @@ pub fn Snapshot.of(state: State, key: ReleaseKey) -> Snapshot {
   Snapshot { key, id: release.id, files }
 }
 
-fn check_uploaded(state: State, key: ReleaseKey) {
+pub fn uploaded_release(state: State, key: ReleaseKey) -> Release {
+  release = error.found(state.releases.get(key))
   if state.awaited_count(key) > 0 {
     fail error.conflict(
       "some of the release's files aren't uploaded yet",
       code: "release_incomplete",
     )
   }
+
+  release
 }

@@ -1,0 +1,44 @@
+// Chooses the release that a product's sketch gets a kit for, and works that kit out.
+import error
+import ./catalogs { Catalog }
+import ./diagnosis { Decoding }
+import ./drafts { Draft }
+import ./installations
+import ./sketch { Sketch }
+import ./snapshots { Snapshot }
+import ./state { State }
+import ./versions { Comparison, Score }
+
+pub type Choice =
+  | kit(Draft)
+  | several(likely: List<Score>)
+  | incomplete(likely: List<Score>)  // The one likely release isn't all uploaded.
+
+// Fails if no sketch could get a kit.
+pub fn check_open(state: State, product: Str, to: Text?) {
+  if state.releases.count_under(product) == 0 { fail error.not_found() }
+  if to is some(version) { _ = snapshots.uploaded_release(state, (product, version)) }
+}
+
+pub fn choose(state: State, product: Str, to: Text?, submitted: Sketch) -> Decoding<Choice> {
+  catalog = Catalog.of(state, product)
+  installed = match installations.recover(catalog.releases, submitted) {
+    :decoded(prints) => prints
+    :needs_cells(size) => return :needs_cells(size)
+    :too_many_differences => return :too_many_differences
+    :impossible => return :impossible
+  }
+
+  likely = versions.unbeaten(versions.scores(catalog, installed))
+  if to is none {
+    if likely.size > 1 { return :decoded(:several(likely)) }
+    if state.awaited_count((product, likely[0].version)) > 0 {
+      return :decoded(:incomplete(likely))
+    }
+  }
+
+  release = Snapshot.of(state, (product, to else likely[0].version))
+  repair = diagnosis.repair_known(release.files, installed, submitted) else return :impossible
+  extra_paths = catalogs.listed_paths(state, product, repair.extra_path_ids)
+  :decoded(:kit(Draft(release, repair, proof_only(submitted), Comparison { likely, extra_paths })))
+}
