@@ -901,6 +901,122 @@ test "a release is judged and repaired even if the sketch only decodes against a
   })
 }
 
+test "a sketch that decodes against no release is asked for the smallest size that any wants" {
+  with_ed(() => {
+    installed = but(ed_2(), libraries("junk")[..30])
+    sketch = sketch_of(installed)
+    refusal = submit_to_product(sketch, to: each(none, some("1")))
+    expect is_refusal(refusal, 422, "sketch_too_small") and not refusal.contains("likely")
+    expect refusal.int_at("cells") == 108 and refusal.body == submit_to_version("2", sketch).body
+    expect submit_to_version("1", sketch).int_at("cells") == 708
+    expect scenarios.stored_rows("kits").is_empty()
+
+    kit = submit_to_product(sketch_of(installed, 108))
+    expect unpack(kit) == by_path(libraries("2")[..30]) and likely(kit) == "(2, 30, 0)"
+  })
+}
+
+test "a release that's only listed can be the likely one, but gives no kit" {
+  with_ed(() => {
+    installed = but(ed_2(), libraries("3"))
+    list_version("3", installed, ["config/"])
+    sketch = sketch_of(installed)
+    refusal = submit_to_product(sketch)
+    expect is_refusal(refusal, 409, "release_incomplete") and likely(refusal) == "(3, 0, 0)"
+
+    kit = submit_to_product(sketch, to: "2")
+    expect is_kit_for(kit, "2") and likely(kit) == "(3, 0, 0)"
+    expect unpack(kit) == by_path(libraries("2"))
+    expect is_refusal(submit_to_product(sketch, to: "3"), 409, "release_incomplete")
+    expect submit_to_product(sketch, to: "9").status() == 404
+  })
+}
+
+test "settings that were kept through an upgrade don't count toward the version" {
+  with_server(() => {
+    for version in ["1", "2"] {
+      publish_version(version, ["a", "c/x", "c/y"].map(path => file(path, version)), ["c/"])
+    }
+
+    kept = [file("c/x", "1"), file("c/y", "1")]
+    kit = submit_to_product(sketch_of(but(kept, [file("a", "2")])))
+    expect is_kit_for(kit, "2") and likely(kit) == "(2, 0, 0)" and kit.int_at("files.size") == 0
+    expect paths_with(kit, "altered", "settings_left_out") == ["c/x", "c/y"]
+
+    refusal = submit_to_product(sketch_of(but(kept, [file("a", "junk")])))
+    expect is_refusal(refusal, 409, "which_version") and likely(refusal) == "(1, 1, 0), (2, 1, 0)"
+  })
+}
+
+test "a machine that's between two releases gets a kit only once a version is named" {
+  with_server(() => {
+    files = ["a", "b", "c"].map(path => file(path, "x"))
+    publish_version("1", files[..1])
+    publish_version("2", files)
+    refusal = submit_to_product(sketch_of(files[..2]))
+    expect is_refusal(refusal, 409, "which_version") and likely(refusal) == "(1, 0, 1), (2, 1, 0)"
+    expect scenarios.stored_rows("kits").is_empty()
+
+    kit = submit_to_product(sketch_of(files[..2]), to: "2")
+    expect is_kit_for(kit, "2") and likely(kit) == likely(refusal)
+    expect kit.int_at("files.size") == 1 and paths_with(kit, "missing") == ["c"]
+
+    sound = submit_to_product(sketch_of(files))
+    expect is_kit_for(sound, "2") and likely(sound) == "(2, 0, 0)"
+  })
+}
+
+test "another release's marks keep a path out of the counts, but not out of the kit" {
+  with_server(() => {
+    list_version(
+      "1",
+      [file("a", "1"), file("both", "1"), file("dropped", "1")],
+      ["both", "dropped"],
+    )
+    publish_version("2", [file("a", "2"), file("both", "2")])
+    kit = submit_to_product(sketch_of([file("a", "2"), file("both", "1"), file("dropped", "1")]))
+    expect is_kit_for(kit, "2") and likely(kit) == "(2, 0, 0)"
+    expect unpack(kit) == [file("both", "2")] and kit.json_at("extra_paths") == `["dropped"]`
+  })
+}
+
+test "a product or a version that can't give a kit is refused before the sketch is read" {
+  with_server(() => {
+    publish(shipped())  // as "editor", which begins like "ed"
+    expect submit_to_product("hello").status() == 404
+
+    publish_version("1", [file("a", "1")])
+    list_version("2", [file("a", "2")])
+    for other in ["9", "", "1/", "1\0", "1".repeat(100_000)] {
+      expect submit_to_product("hello", to: other).status() == 404
+    }
+
+    expect is_refusal(submit_to_product("hello", to: "2"), 409, "release_incomplete")
+    expect is_refusal(submit_to_product("hello", to: "1"), 400, "not_a_sketch")
+    expect submit_to_product(sketch_of([]), client: anonymous()).status() == 401
+
+    unnamed = `{"sketch":"SKETCH","to":null}`.replace("SKETCH", sketch_of([file("a", "1")]))
+    expect is_kit_for(staff().post("/products/ed/kits", unnamed), "1")
+  })
+}
+
+test "a product's sketch that a larger one wouldn't help gets the release's own error" {
+  with_server(() => {
+    for version in ["1", "2"] { publish_version(version, [file("a", version)]) }
+    print = fingerprint.of(file("a", "2").entry())
+    var largest = Sketch.of_fingerprints([], max_cells)
+    largest.cells[0].checksums = 1
+    (sketch, status, code) = each(
+      (copy sketch_of([])[..900], 400, "damaged_sketch"),
+      (sketch_text.write(Sketch.of_fingerprints([print, print], 16)), 422, "impossible_sketch"),
+      (sketch_text.write(largest), 422, "too_many_differences"),
+    )
+
+    refusal = submit_to_product(sketch)
+    expect is_refusal(refusal, status, code) and refusal.body == submit_to_version("2", sketch).body
+  })
+}
+
 // These names and paths begin alike, so that a slip in a prefix mixes them up.
 const release_urls: List<Text> = [
   "/products/app/releases/1", "/products/app/releases/1.0", "/products/app1/releases/1",
