@@ -19,6 +19,7 @@ pub fn Catalog.of(state: State, product: Str) -> Catalog {
 
 fn Catalog.add(edit self, state: State, key: ReleaseKey) {
   var prints = List<Fingerprint>()
+  prints.reserve(state.files.count_under(key))
   for row in state.files.all().under(key) {
     file = row.value()
     print = fingerprint.of_file(row.key().2, file.sha256)

@@ -4,6 +4,7 @@ import ./catalogs { Catalog }
 import ./diagnosis { Decoding }
 import ./drafts { Draft }
 import ./installations
+import ./limits
 import ./sketch { Sketch }
 import ./snapshots { Snapshot }
 import ./state { State }
@@ -15,9 +16,20 @@ pub type Choice =
   | incomplete(likely: List<Score>)  // The one likely release isn't all uploaded.
 
 // Fails if no sketch could get a kit.
-pub fn check_open(state: State, product: Str, to: Text?) {
+pub fn check_open(
+  state: State,
+  product: Str,
+  to: Text?,
+  max_files: Int = limits.max_compared_files,
+) {
   if state.releases.count_under(product) == 0 { fail error.not_found() }
   if to is some(version) { _ = snapshots.uploaded_release(state, (product, version)) }
+  if state.files.count_under(product) > max_files {
+    fail error.conflict(
+      "the product's releases list too many files to compare, so use a release's own route",
+      code: "product_too_large",
+    )
+  }
 }
 
 pub fn choose(state: State, product: Str, to: Text?, submitted: Sketch) -> Decoding<Choice> {

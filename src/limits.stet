@@ -6,6 +6,10 @@ import server/saved_state
 pub const max_file_bytes = 4 << 30
 const max_release_bytes = 256 << 30
 
+// The most that a product's releases can list between them, for a sketch to be compared with all.
+// Their fingerprints then take under half of the request's memory.
+pub const max_compared_files = 10_000_000
+
 pub const kit_lifetime = 7 * 24h
 pub const max_kit_lines_per_caller = 1_000_000
 
