@@ -37,8 +37,8 @@ pub spec fn shows(view: KitView, state: State, kit: Kit) -> Bool {
     and view.expires_at == kit.expires_at
     and view.settings_left_out == left_out
     and view.extra_path_ids == extra_path_ids.map(path_id => in_hex(path_id))
-    and view.likely == kit.comparison?.likely
-    and view.extra_paths == kit.comparison?.extra_paths
+    and view.likely == state.comparisons.row(view.id)?.likely
+    and view.extra_paths == state.comparisons.row(view.id)?.extra_paths
 }
 
 spec fn shows_file(
@@ -96,6 +96,7 @@ fn describe(state: State, id: Str, kit: Kit) -> KitView {
     })
   }
 
+  comparison = state.comparisons.get(id)
   KitView {
     id,
     product: kit.release.0,
@@ -104,8 +105,8 @@ fn describe(state: State, id: Str, kit: Kit) -> KitView {
     files,
     settings_left_out: kit.repair.left_out,
     extra_path_ids: kit.repair.extra_path_ids.map(path_id => in_hex(path_id)),
-    likely: kit.comparison?.likely,
-    extra_paths: kit.comparison?.extra_paths,
+    likely: comparison?.likely,
+    extra_paths: comparison?.extra_paths,
   }
 }
 

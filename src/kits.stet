@@ -155,7 +155,7 @@ fn add_kit(edit state: State, edit tx: Tx, draft: Draft) -> KitView {
     state.kits.row(result.id) is some(kit)
       and kit.release == draft.release
       and kit.repair == draft.repair
-      and kit.comparison == draft.comparison
+      and state.comparisons.row(result.id) == draft.comparison
       and shows(result, state, kit)
   }
 

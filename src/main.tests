@@ -884,6 +884,7 @@ test "the same sketch upgrades a machine, and the kit outlasts every release but
 
     remove_version("2")
     expect support().get("/kits/{kit.text_at("id")}").status() == 404
+    expect scenarios.stored_rows("comparisons").is_empty()
   })
 }
 

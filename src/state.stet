@@ -40,7 +40,7 @@ pub data Kit {
   repair: Repair,
   requested_by: Text,
   expires_at: Moment,
-  comparison: Comparison? = none,  // none if it came from its release's own route
+  comparison_lines: Size = 0,  // in its row of `comparisons`, if it has one
 }
 
 pub data KitIndexes {
@@ -60,14 +60,21 @@ KitIndexes is store.Indexes<Text, Kit> {
 // What a kit counts for in its requester's quota: a line for each entry of its lists, and 100 for
 // itself, since empty kits also take memory, and time to remove.
 fn Kit.line_count(self) -> Size {
-  compared = if @comparison is some(it) { it.likely.size + it.extra_paths.size } else { 0 }
-  100 + @repair.replacements.size + @repair.left_out.size + @repair.extra_path_ids.size + compared
+  100
+    + @repair.replacements.size
+    + @repair.left_out.size
+    + @repair.extra_path_ids.size
+    + @comparison_lines
 }
 
 pub type State {
   pub releases: store.Table<ReleaseKey, Release> = store.Table(),
   pub files: store.Table<FileKey, ReleaseFile, store.InMemory, FileIndexes> = store.Table(),
   pub readonly kits: store.Table<Text, Kit, store.InMemory, KitIndexes> = store.Table(),
+
+  // For each kit that came from its product's route, under the kit's id. It's apart because a row
+  // holds 64 MiB, and a repair and its extra paths can each have a whole release's paths.
+  pub readonly comparisons: store.Table<Text, Comparison> = store.Table(),
 }
 
 pub State is store.Tables
@@ -186,7 +193,7 @@ pub fn State.remove_release(edit self, key: ReleaseKey) {
       identical(@kits.row(other), if ids[..done].has(other) { none } else { was })
     }
 
-    @kits.remove(id)
+    @remove_kit(id)
   }
 
   prove every id: Text { not @kits.rows_with(it => it.release, key).has(id) }
@@ -196,29 +203,33 @@ pub fn State.remove_release(edit self, key: ReleaseKey) {
 pub fn State.add_kit(edit self, id: Str, draft: Draft, requested_by: Str, expires_at: Moment) {
   claim succeeds == draft.is_current(old self)
   claim if succeeds {
-    @kits.row(id) is some(kit)
-      and kit.release == draft.release
-      and kit.repair == draft.repair
-      and kit.comparison == draft.comparison
+    @kits.row(id) is some(kit) and kit.release == draft.release and kit.repair == draft.repair
   }
 
+  claim if succeeds { @comparisons.row(id) == draft.comparison }
+
   draft.check_current(self)
+  if @comparisons.has(id) { panic("a new kit's id is unused") }
+  if draft.comparison is some(comparison) { @comparisons.insert(id, comparison) }
   @kits.insert(id, Kit {
     release: draft.release,
     repair: draft.repair,
     requested_by,
     expires_at,
-    comparison: draft.comparison,
+    comparison_lines: draft.comparison?.line_count() else 0,
   })
 }
 
-pub fn State.remove_kit(edit self, id: Str) { @kits.remove(id) }
+pub fn State.remove_kit(edit self, id: Str) {
+  @kits.remove(id)
+  @comparisons.remove(id)
+}
 
 pub State is saved_state.Stored {
   keeps_files = true
 
   fn rules(before: State, after: State, edit tx: Tx) {
-    State { releases, files, kits } = after
+    State { releases, files, kits, comparisons } = after
 
     untouched = releases.all_changes(before.releases, (_, _, _) => false)
       and files.all_changes(before.files, (_, _, _) => false)
@@ -296,6 +307,18 @@ pub State is saved_state.Stored {
 
     kept_kits_fixed = tx.keeps_rule("a kit is never edited", kits_fixed)
     proved require kept_kits_fixed
+
+    with_its_kit = comparisons.all_changes(before.comparisons, (id, _, new_row) => {
+      comparison = new_row else return not kits.has(id)
+      not before.kits.has(id) and kits.get(id)?.comparison_lines == some(comparison.line_count())
+    })
+
+    none_left = kits.all_changes(before.kits, (id, _, _) => kits.has(id) or not comparisons.has(id))
+    kept_with_its_kit = tx.keeps_rule(
+      "a comparison is saved, counted and removed with its kit",
+      with_its_kit and none_left,
+    )
+    proved require kept_with_its_kit
 
     within_quota = kits.all_new_values(
       before.kits,

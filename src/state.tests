@@ -120,7 +120,7 @@ test "a kit is never edited" {
 }
 
 // Sam has a kit of 101 lines, and `caller` adds one of `lines`.
-fn add_large_kit(edit state: State, caller: Str, lines: Int, comparison: Comparison? = none) {
+fn add_large_kit(edit state: State, caller: Str, lines: Int) {
   add_release_and_kit(edit state, "program")
   repair = Repair {
     replacements: [],
@@ -128,12 +128,7 @@ fn add_large_kit(edit state: State, caller: Str, lines: Int, comparison: Compari
     extra_path_ids: List.filled(lines - 100, u64(0)),
   }
 
-  state.kits.insert("large", Kit {
-    ..kit_of("2", "program"),
-    repair,
-    requested_by: caller,
-    comparison,
-  })
+  state.kits.insert("large", Kit { ..kit_of("2", "program"), repair, requested_by: caller })
 }
 
 test "a caller's kits fit in their quota" {
@@ -142,12 +137,49 @@ test "a caller's kits fit in their quota" {
   expect broken_by(state => add_large_kit(edit state, "sue", 999_900)) == ""
 }
 
-test "each likely release and each extra path is a line of the quota" {
+fn five_lines() -> Comparison {
   likely = List.filled(2, Score { version: "2", wrong: 0, extra: 0 })
-  five_more = Comparison { likely, extra_paths: ["a", "b", "c"] }
-  expect broken_by(state => add_large_kit(edit state, "sam", 999_894, five_more)) == ""
-  expect broken_by(state => add_large_kit(edit state, "sam", 999_895, five_more))
-    .contains("too many kits")
+  Comparison { likely, extra_paths: ["a", "b", "c"] }
+}
+
+fn add_comparison(edit state: State, id: Str, counted_as: Size = 5) {
+  state.comparisons.insert(id, five_lines())
+  _ = state.kits.update(id, kit => kit.comparison_lines = counted_as)
+}
+
+test "each likely release and each extra path is a line of the quota" {
+  (lines, is_over) = each((999_894, false), (999_895, true))
+  broken = broken_by(state => {
+    add_large_kit(edit state, "sam", lines)
+    add_comparison(edit state, "large")
+  })
+
+  expect if is_over { broken.contains("too many kits") } else { broken == "" }
+}
+
+const comparison_rule = "a comparison is saved, counted and removed with its kit"
+
+test "a comparison is saved only with a kit that counts its lines" {
+  (id, counted_as) = each(("no kit", 5), ("k", 4))
+  expect broken_by(state => {
+    add_release_and_kit(edit state, "program")
+    add_comparison(edit state, id, counted_as)
+  }) == comparison_rule
+}
+
+test "a comparison is never edited, and is removed only with its kit" {
+  var before = State {}, tx = saved_state.fake_tx("sam", Moment.epoch())
+  add_release_and_kit(edit before, "program")
+  add_comparison(edit before, "k")
+  var after = copy before
+  match each(0..3) {
+    0 => after.comparisons.put("k", Comparison { ..five_lines(), extra_paths: ["x", "y", "z"] })
+    1 => after.comparisons.remove("k")
+    else => after.kits.remove("k")
+  }
+
+  saved_state.run_rules(before, after, edit tx)
+  expect (tx.broken_rule?.text() else "") == comparison_rule
 }
 
 fn remove_release(edit state: State) {

@@ -14,6 +14,8 @@ pub data Comparison {
   extra_paths: List<Text>,  // of the kit's extra files that another release lists
 }
 
+pub fn Comparison.line_count(self) -> Size { @likely.size + @extra_paths.size }
+
 // Scores each release, in the catalog's order. Customers keep their settings through upgrades, so
 // those say nothing about the version.
 pub fn scores(catalog: Catalog, installed: [Fingerprint]) -> List<Score> {
