@@ -1018,6 +1018,48 @@ test "a product's sketch that a larger one wouldn't help gets the release's own 
   })
 }
 
+test "an upgrade's kit is saved once whatever fails, and all of it expires" {
+  with_server(() => {
+    list_version("1", [file("old", "")])
+    publish_version("2", [file("new", "")])
+    (sketch, client) = (sketch_of([file("old", "")]), support().with_header("idempotency-key", "k"))
+    reply = simulate(() => submit_to_product(sketch, "2", client))
+    retry = submit_to_product(sketch, "2", client)
+    if reply.end is :status(201) { expect retry.body == reply.body }
+    expect unpack(retry) == [file("new", "")] and retry.json_at("extra_paths") == `["old"]`
+    expect support().get("/kits/{retry.text_at("id")}").body == retry.body
+    expect scenarios.stored_rows("comparisons").size == 1
+
+    wait(7 * day + 1m)
+    expect support().get("/kits/{retry.text_at("id")}").status() == 404
+    expect scenarios.stored_rows("comparisons").is_empty()
+  })
+}
+
+test "sketches that race with changes to the product are judged by its releases at one moment" {
+  with_server(() => {
+    publish_version("1", [file("a", "1")])
+    sketch = sketch_of([file("a", "2"), file("b", "2")])
+    replies = simulate(only: [], () => tasks.map_index(3, i => {
+      if i < 2 { return some(submit_to_product(sketch)) }
+      publish_version("2", [file("a", "2"), file("b", "1")])
+      remove_version("1")
+      none
+    }))
+
+    for reply in replies.filter_map(it => it) {
+      if is_kit_for(reply, "1") {
+        expect likely(reply) == "(1, 1, 1)" and reply.json_at("extra_paths") == "[]"
+        expect support().get("/kits/{reply.text_at("id")}").status() == 404
+      } else if is_kit_for(reply, "2") {
+        expect likely(reply) == "(2, 1, 0)" and unpack(reply) == [file("b", "1")]
+      } else if not is_refusal(reply, 409, "release_removed") {
+        expect is_refusal(reply, 409, "release_incomplete") and likely(reply) == "(2, 1, 0)"
+      }
+    }
+  })
+}
+
 // These names and paths begin alike, so that a slip in a prefix mixes them up.
 const release_urls: List<Text> = [
   "/products/app/releases/1", "/products/app/releases/1.0", "/products/app1/releases/1",
@@ -1219,6 +1261,106 @@ test "it agrees after a damaged file is sent again, whatever came before and bet
   compare_with_model(before + mending)
 }
 
+// Two of these with different `bulk` are usually too far apart for a sketch of 32 cells.
+data Tree { folder: Folder, bulk: Contents }
+data DrawnRelease { tree: Tree, mark: Mark?, is_uploaded: Bool }
+type DrawnReleases = List<DrawnRelease> where 1 <= it.size <= 4
+type ReleaseNumber = Int where 0 <= it < 4
+
+const model_versions: List<Text> = ["1", "1.0", "10", "2"]
+
+fn Tree.files(self) -> List<Sample> {
+  count = if @bulk is :absent { 0 } else { 16 }
+  by_path(
+    files_in(@folder) + List.filled_by(count, at => file("z{at}", @bulk.name)) + [file("x", "")]
+  )
+}
+
+fn has_path(files: [Sample], path: Str) -> Bool { files.any(sample => sample.path == path) }
+
+fn DrawnRelease.has_as_settings(self, path: Str) -> Bool {
+  has_path(@tree.files(), path) and @mark is some(mark) and mark.covered.has(path)
+}
+
+// The position and the counts of each likely release, for someone who can see all of the files.
+fn likely_by_looking(releases: [DrawnRelease], installed: [Sample]) -> List<(Int, Int, Int)> {
+  skipped = model_paths.filter(path => releases.any(release => release.has_as_settings(path)))
+  all = List.filled_by(releases.size, at => {
+    files = releases[at].tree.files()
+    wrong = files.count(it => not installed.has(it) and not skipped.has(it.path))
+    extra = installed.count(it => not has_path(files, it.path) and not skipped.has(it.path))
+    (at, wrong, extra)
+  })
+
+  all.filter(mine => all.all(other => {
+    other.1 > mine.1 or other.2 > mine.2 or (other.1, other.2) == (mine.1, mine.2)
+  }))
+}
+
+test "a product's answer agrees with a plain look at the files, and with its releases' own routes" (
+  releases: DrawnReleases,
+  machine: Tree,
+  to: ReleaseNumber?,
+) {
+  with_server(() => {
+    (installed, sketch) = (machine.files(), sketch_of(machine.files()))
+    named = to.map(number => number % releases.size)
+    for at, release in releases {
+      marks: List<Text> = if release.mark is some(given)
+          and given.covered.any(path => release.has_as_settings(path)) {
+        [given.mark]
+      } else {
+        []
+      }
+
+      if release.is_uploaded or named == some(at) {
+        publish_version(model_versions[at], release.tree.files(), marks)
+      } else {
+        list_version(model_versions[at], release.tree.files(), marks)
+      }
+    }
+
+    reply = submit_to_product(sketch, named.map(at => model_versions[at][..]))
+    decodes = releases.any(release => {
+      shipped = sketch_text.read(sketch_of(release.tree.files()))
+      sketch_text.read(sketch).minus(shipped).decode() is not none
+    })
+
+    expect is_refusal(reply, 422, "sketch_too_small") == not decodes
+    if not decodes { return }
+
+    best = likely_by_looking(releases, installed)
+    expect likely(reply) == best.map(it => "({model_versions[it.0]}, {it.1}, {it.2})").join(", ")
+    if named is none and (best.size > 1 or not releases[best[0].0].is_uploaded) {
+      expect is_refusal(
+        reply,
+        409,
+        if best.size > 1 { "which_version" } else { "release_incomplete" },
+      )
+      return
+    }
+
+    chosen = named else best[0].0
+    (release, files) = (releases[chosen], releases[chosen].tree.files())
+    expect is_kit_for(reply, model_versions[chosen])
+    expect unpack(reply)
+      == files.filter(it => not installed.has(it) and not release.has_as_settings(it.path))
+
+    extra_paths = installed.map(it => copy it.path).filter(path => {
+      not has_path(files, path) and releases.any(other => has_path(other.tree.files(), path))
+    })
+
+    expect reply.json_at("extra_paths") == json.encode(extra_paths)
+
+    own = submit_to_version(model_versions[chosen], sketch_of(installed, 1000))
+    for list in ["settings_left_out", "extra_path_ids"] {
+      expect reply.json_at(list) == own.json_at(list)
+    }
+
+    expect paths_with(reply, "altered") == paths_with(own, "altered")
+  })
+}
+
 // The search starts from these requests, and replays them with other values and callers.
 fn set_up(name: Str) -> Customer {
   url = "/products/{name}/releases/1"
@@ -1227,6 +1369,8 @@ fn set_up(name: Str) -> Customer {
   _ = staff().put("{url}/files/b", "2", :text)
   kit = support().post("{url}/kits", json.object().put("sketch", sketch_of([], 16)).finish())
   expect unpack(kit) == [file("a", "1")]
+  upgrade = json.object().put("sketch", sketch_of([], 16)).put("to", "1").finish()
+  expect support().post("/products/{name}/kits", upgrade).status() == 201
   Customer { people: [staff(), support()] }
 }
 
