@@ -11,16 +11,109 @@ pub data Catalog {
   settings_ids: Set<u64> = Set(),  // of each path that's a settings file in any of them
 }
 
+// Whether the fingerprints are those of the release's stored files, and no others.
+spec fn are_stored(prints: [Fingerprint], state: State, key: ReleaseKey) -> Bool {
+  has_all = every path: Text {
+    if state.files.row((key.0, key.1, path)) is some(file) {
+      prints.has(fingerprint.of_file(path, file.sha256))
+    }
+  }
+
+  has_all and every print in prints {
+    any path: Text {
+      state.files.row((key.0, key.1, path)) is some(file)
+        and print == fingerprint.of_file(path, file.sha256)
+    }
+  }
+}
+
+spec fn has_as_settings(state: State, key: ReleaseKey, path_id: u64) -> Bool {
+  any path: Text {
+    state.files.row((key.0, key.1, path))?.is_settings == some(true)
+      and fingerprint.path_id_of(path) == path_id
+  }
+}
+
 pub fn Catalog.of(state: State, product: Str) -> Catalog {
+  // No release is skipped.
+  claim every version: Text {
+    state.releases.has((product, version))
+      == any release in result.releases { release.version == version }
+  }
+
+  claim result.releases.all_distinct(release => release.version)
+  claim every release in result.releases {
+    are_stored(release.prints, state, (product, release.version))
+  }
+
+  claim every id: u64 {
+    result.settings_ids.has(id)
+      == any release in result.releases { has_as_settings(state, (product, release.version), id) }
+  }
+
   var catalog = Catalog {}
-  for key in state.releases.all().under(product).keys() { catalog.add(state, key) }
+  keys = state.releases.all().under(product).keys()
+  for done, key in keys {
+    invariant catalog.releases.size == done and every at, release in catalog.releases {
+      release.version == keys[at].1 and are_stored(release.prints, state, keys[at])
+    }
+
+    invariant every id: u64 {
+      catalog.settings_ids.has(id) == any release in catalog.releases {
+        has_as_settings(state, (product, release.version), id)
+      }
+    }
+
+    catalog.add(state, key)
+  }
+
   catalog
 }
 
 fn Catalog.add(edit self, state: State, key: ReleaseKey) {
+  claim @releases.last() is some(added)
+    and @releases == old @releases + [added]
+    and added.version == key.1
+    and are_stored(added.prints, state, key)
+
+  claim every id: u64 {
+    @settings_ids.has(id) == ((old @settings_ids).has(id) or has_as_settings(state, key, id))
+  }
+
   var prints = List<Fingerprint>()
   prints.reserve(state.files.count_under(key))
   for row in state.files.all().under(key) {
+    invariant every path: Text {
+      if state.files.row((key.0, key.1, path)) is some(file) {
+        _rest.rows_left().has((key.0, key.1, path))
+          or prints.has(fingerprint.of_file(path, file.sha256))
+      }
+    }
+
+    invariant every print in prints {
+      any path: Text {
+        state.files.row((key.0, key.1, path)) is some(file)
+          and print == fingerprint.of_file(path, file.sha256)
+      }
+    }
+
+    invariant every id: u64 {
+      if (old @settings_ids).has(id) { @settings_ids.has(id) }
+    }
+
+    invariant every id: u64 {
+      if @settings_ids.has(id) {
+        (old @settings_ids).has(id) or has_as_settings(state, key, id)
+      }
+    }
+
+    invariant every path: Text {
+      if state.files.row((key.0, key.1, path))?.is_settings == some(true) {
+        _rest.rows_left().has((key.0, key.1, path))
+          or @settings_ids.has(fingerprint.path_id_of(path))
+      }
+    }
+
     file = row.value()
     print = fingerprint.of_file(row.key().2, file.sha256)
     if file.is_settings { @settings_ids.add(print.path_id) }

@@ -32,7 +32,40 @@ pub fn check_open(
   }
 }
 
+spec fn beats_the_rest(version: Text, scores: [Score]) -> Bool {
+  any own in scores {
+    own.version == version
+      and every other in scores { other.version == version or versions.is_better(own, other) }
+  }
+}
+
 pub fn choose(state: State, product: Str, to: Text?, submitted: Sketch) -> Decoding<Choice> {
+  // A kit is the one that was drafted here, for the named release if there is one.
+  claim if succeeds and result is :decoded(:kit(draft)) {
+    any Draft.new returned made { identical(made, draft) }
+      and draft.release.0 == product
+      and (to is none or to == some(draft.release.1))
+  }
+
+  // It comes from a sketch that decoded, and mends that machine. Unless its release was named, that
+  // beats every other.
+  claim before Draft.new(release, repair, table, comparison) {
+    any Catalog.of(_, listed) returned catalog {
+      listed == product and any installations.recover(releases, sent) returned found {
+        releases == catalog.releases
+          and sent == submitted
+          and table == submitted
+          and found is :decoded(installed)
+          and release.matches(state)
+          and diagnosis.restores(repair, release.files, installed)
+          and comparison?.likely == some(versions.unbeaten(versions.scores(catalog, installed)))
+          and (to is not none or beats_the_rest(release.key.1, versions.scores(catalog, installed)))
+      }
+    }
+  }
+
+  claim if succeeds and result is :needs_cells(size) { size > submitted.cells.size }
+
   catalog = Catalog.of(state, product)
   installed = match installations.recover(catalog.releases, submitted) {
     :decoded(prints) => prints

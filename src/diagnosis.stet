@@ -206,9 +206,37 @@ proof fn true_difference_fits(installed: [Fingerprint], files: [Shipped], differ
   }
 }
 
+// Whether the repair has every file that the machine lacks, apart from settings, and no other.
+pub spec fn restores(repair: Repair, files: [Shipped], installed: [Fingerprint]) -> Bool {
+  has_no_stranger = every finding in repair.replacements {
+    any file in files { file.path == finding.path }
+  }
+
+  has_no_stranger and every file in files {
+    is_replaced = any finding in repair.replacements { finding.path == file.path }
+    is_replaced == (not installed.has(file.print) and not file.is_settings)
+  }
+}
+
 // The repair that `diagnose` would give for a large enough sketch, once the machine's files are
 // known. It's none if that would be `impossible`.
 pub fn repair_known(files: [Shipped], installed: [Fingerprint], submitted: Sketch) -> Repair? {
+  claim if result is some(repair) { answers(repair, files, submitted) }
+  claim if result is some(repair) {
+    any difference: Difference {
+      is_true_of(installed, files, difference) and mends(repair, files, difference)
+    }
+  }
+
+  claim if result is some(repair) and files.all_distinct(file => file.path) {
+    restores(repair, files, installed)
+  }
+
+  claim if installed.all_distinct(print => print.path_id)
+      and files.all_distinct(file => file.print) {
+    result is not none
+  }
+
   shipped = prints_of(files)
   difference = Difference {
     added: only_in(installed, shipped),
@@ -222,10 +250,23 @@ pub fn repair_known(files: [Shipped], installed: [Fingerprint], submitted: Sketc
     panic("the installed files are the sketch's, and no two files have the same fingerprint")
   }
 
-  repair_for(files, difference)
+  prove explains(files, difference, submitted)
+  prove is_true_of(installed, files, difference)
+  repair = repair_for(files, difference)
+  prove follows(repair, difference, files, submitted)
+  repair
 }
 
 pub fn only_in(prints: [Fingerprint], others: [Fingerprint]) -> List<Fingerprint> {
+  claim every print: Fingerprint {
+    result.has(print) == (prints.has(print) and not others.has(print))
+  }
+
+  claim if prints.all_distinct(print => print) { result.all_distinct(print => print) }
+  claim if prints.all_distinct(print => print.path_id) {
+    result.all_distinct(print => print.path_id)
+  }
+
   left_out = Set.of(others)
   prints.filter(print => not left_out.has(print))
 }

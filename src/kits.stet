@@ -92,6 +92,27 @@ fn submit_to_product(
   product: Name,
   submission: ProductSubmission,
 ) -> Response {
+  // What's saved is the kit that was chosen for this product, this version and this sketch.
+  claim before State.add_kit(_, _, saved, _, _) {
+    any choices.choose(_, asked, to, table) returned chosen {
+      chosen is :decoded(:kit(draft))
+        and identical(draft, saved)
+        and asked == product
+        and to == submission.to
+        and any sketch_text.read(text) returned sent { text == submission.sketch and sent == table }
+    }
+  }
+
+  claim before Created<KitView>.new(sent) {
+    any add_kit returned view { view == sent }
+  }
+
+  claim before ask_for_larger(size) {
+    any sketch_text.read(text) returned sent {
+      text == submission.sketch and size > sent.cells.size
+    }
+  }
+
   // This is one read, so that the choice and its kit come from the same releases.
   found = database.read(request, state => {
     choices.check_open(state, product, submission.to)

@@ -181,6 +181,11 @@ pub fn State.remove_release(edit self, key: ReleaseKey) {
     identical(@kits.row(id), if was?.release == some(key) { none } else { was })
   }
 
+  claim every id: Text {
+    is_removed = (old @kits).row(id)?.release == some(key)
+    identical(@comparisons.row(id), if is_removed { none } else { (old @comparisons).row(id) })
+  }
+
   claim @kits.count_by(it => it.release, key) == 0
 
   @releases.remove(key)
@@ -191,6 +196,11 @@ pub fn State.remove_release(edit self, key: ReleaseKey) {
     invariant every other: Text {
       was = (old @kits).row(other)
       identical(@kits.row(other), if ids[..done].has(other) { none } else { was })
+    }
+
+    invariant every other: Text {
+      was = (old @comparisons).row(other)
+      identical(@comparisons.row(other), if ids[..done].has(other) { none } else { was })
     }
 
     @remove_kit(id)
