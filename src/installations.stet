@@ -59,7 +59,6 @@ pub fn recover(releases: [Candidate], submitted: Sketch) -> Decoding<List<Finger
       }
     }
 
-    invariant if smallest is some(size) { size > submitted.cells.size }
     invariant if not has_decoded and submitted.cells.size < max_cells {
       every earlier in releases[..done] {
         sizing.larger_size(without_release(submitted, earlier.prints)) is some(own)

@@ -69,6 +69,8 @@ proof fn part_is_a_name(path: [u8], from: Int, to: Int) {
   if from > 0 {
     // Cutting the path at the slash before `from` leaves the later parts as they were.
     prove path == path[..from - 1] + ['/'] + path[from..]
+
+    // So the parts of the whole are those before the slash, and then those after it.
     parts_join(path[..from - 1], '/', path[from..])
   }
 }
