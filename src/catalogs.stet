@@ -11,7 +11,7 @@ pub data Catalog {
   settings_ids: Set<u64> = Set(),  // of each path that's a settings file in any of them
 }
 
-// Whether the fingerprints are those of the release's stored files, and no others.
+// Whether the fingerprints are those of the release's stored files, one for each.
 spec fn are_stored(prints: [Fingerprint], state: State, key: ReleaseKey) -> Bool {
   has_all = every path: Text {
     if state.files.row((key.0, key.1, path)) is some(file) {
@@ -19,7 +19,7 @@ spec fn are_stored(prints: [Fingerprint], state: State, key: ReleaseKey) -> Bool
     }
   }
 
-  has_all and every print in prints {
+  has_all and prints.size == state.files.count_under(key) and every print in prints {
     any path: Text {
       state.files.row((key.0, key.1, path)) is some(file)
         and print == fingerprint.of_file(path, file.sha256)
@@ -83,6 +83,7 @@ fn Catalog.add(edit self, state: State, key: ReleaseKey) {
   var prints = List<Fingerprint>()
   prints.reserve(state.files.count_under(key))
   for row in state.files.all().under(key) {
+    invariant prints.size + _rest.rows_left().size() == state.files.count_under(key)
     invariant every path: Text {
       if state.files.row((key.0, key.1, path)) is some(file) {
         _rest.rows_left().has((key.0, key.1, path))
