@@ -55,6 +55,7 @@ token, and those marked * need one of release staff.
 | `GET RELEASE/files`, `GET /releases` | List a page of up to `?limit=` items. Pass a reply's `next` as `?from=` |
 | `POST /sketches` | Builds an example sketch from `{"files": [{"path", "sha256"}], "cells": 32}` |
 | `POST RELEASE/kits` | Answers `{"sketch": text}` with a kit (201), or with 422 and `{"error": "sketch_too_small", "cells": 96}`, the size to send next |
+| `POST /products/:product/kits` | The same, but finds the machine's version. Add `"to": version` to upgrade it, or to settle a doubt |
 | `GET /kits/:id` | Shows a kit again, until its `expires_at` |
 | `GET /kits/:id/files/:number` | Downloads one of a kit's files |
 
@@ -68,6 +69,36 @@ check ignores case, Unicode form, and dots and spaces at the end of a name. It d
 short names (`CONFIG~1`), stream names (with a `:`) or device names (`NUL`). Those are accepted and
 come in kits, and the first two can reach a customer's settings. Releases that were stored before
 the check was added haven't been through it.
+
+## Finding the version
+
+`POST /products/:product/kits` compares a sketch with all of the product's releases, even those that
+are only listed. The sketch only has to decode against one of them, so the usual size also does for
+an upgrade that changes every file.
+
+Each release gets two counts. `wrong` is its files that are missing or altered, and `extra` is the
+machine's files at paths that it doesn't list. Both skip every path that's a settings file in any of
+the releases. A release *beats* another if neither of its counts is larger, and one is smaller.
+`likely` lists those that no other beats, as `{"version", "wrong", "extra"}`, in byte order of
+version. **This judges by files alone, so a half-finished update may be taken for either version.**
+
+The kit is for `to`, or else for the one likely release, and only that release's marks decide what's
+left out. It also has `likely`, and `extra_paths`, the paths of those of its extra files that another
+release lists. It doesn't say to delete them.
+
+| Refusal | When |
+|-|-|
+| 404 | The product has no releases, or `to` isn't one |
+| 409 `release_incomplete` | `to` isn't all uploaded. Or there's no `to`, and the one likely release isn't, and then the reply has `likely` |
+| 409 `product_too_large` | The product's releases list over 10,000,000 files between them |
+| 422 `sketch_too_small` | The sketch decodes against no release. `cells` is the smallest size that any asks for |
+| 409 `which_version` | There's no `to`, and the reply's `likely` has several releases |
+
+On four cores, 200 releases of 5,000 files took 0.3 s, or up to 3 s with the longest paths and the
+largest sketch. 10,000,000 files took about 3 s and 400 MB. There are two more limits, and no release
+is skipped to meet any of them. A release's own route has none of the three.
+- A comparison gets 503 after 30 s. With the largest sketch, 2,000 releases took 16 s.
+- A kit whose `extra_paths` are over 64 MiB gets 413. Those of any one release are less.
 
 ## Making a sketch
 
@@ -105,6 +136,20 @@ plain look at both sets of files. It rests on 64-bit hashes not colliding, so it
 no defense against someone who forges a file or a sketch. Hashing files into fingerprints, and
 reading a sketch's text, are only tested too.
 
+**Finding the version.** Proved for every sketch and every product:
+- The sketch is compared with every release that the product has, each with one fingerprint for each
+  of its stored files and no others.
+- A kit only comes from a sketch that decodes completely against one of them, and the machine's
+  files are taken to be that release's, changed by the differences. A larger sketch is only asked
+  for if it decodes against none, and the size is no more than any release would ask for.
+- The kit has exactly the files of its release that aren't among those, less that release's settings.
+- A kit's `likely` has the releases and the counts that are described above. The kit is for `to`, or
+  else for a release that beats every other.
+
+That the kit's own differences account for the whole sketch is checked on every call. These are only
+tested, against a plain look at all of the files: `extra_paths`, the order of `likely`, which refusal
+is given and what it says, and that a kit is given when it should be.
+
 **From the request to the download.** Proved of the routes that do these things today:
 - A new release's files are stored with the paths and hashes that were sent, and flagged as settings
   exactly if a mark covers them. Its marks are refused exactly if one of them covers no file.
@@ -135,7 +180,8 @@ and hex, hashing and sending an upload's bytes, and which error a refusal gets, 
 - A stored path can't lead out of the product's folder by `..`, a root, a drive letter, a backslash
   or a zero byte. That leaves out links on the customer's machine, and Windows' device names.
 - A kit comes from a release that's all uploaded, has only that release's files and none of its
-  settings, is never edited, and is removed with its release.
+  settings, is never edited, and is removed with its release. Its `likely` and `extra_paths` are
+  saved and removed with it, and never edited either.
 
 It's also proved that, starting from an empty store, every file of every saved kit goes on having
 such a path, not being settings, and having an upload with the listed hash.
@@ -148,4 +194,5 @@ on every change.
 with a plain model; reading and verifying tokens; refusing a listing whose paths clash; that every
 listed path can be uploaded; the size that's asked for being enough; example sketches; expiry; that
 an upload mends a damaged copy and frees the old one; and recovery from crashes and disk faults.
-slow/upload_twice.py sends all of the largest release a second time, and is run by hand.
+Two scripts are run by hand: slow/upload_twice.py sends all of the largest release a second time, and
+slow/largest_product.py tries the largest product and the largest upgrade.
