@@ -778,10 +778,12 @@ fn list_version(version: Str, files: [Sample], marks: List<Text> = []) {
 
 fn publish_version(version: Str, files: [Sample], marks: List<Text> = []) {
   list_version(version, files, marks)
-  for sample in files {
-    url = "/products/ed/releases/{version}/files/{sample.path.percent_encode()}"
-    expect staff().call_with_bytes("PUT", url, sample.contents).status() == 204
-  }
+  for sample in files { upload_to_version(version, sample) }
+}
+
+fn upload_to_version(version: Str, sample: Sample) {
+  url = "/products/ed/releases/{version}/files/{sample.path.percent_encode()}"
+  expect staff().call_with_bytes("PUT", url, sample.contents).status() == 204
 }
 
 fn remove_version(version: Str) {
@@ -1036,14 +1038,25 @@ test "an upgrade's kit is saved once whatever fails, and all of it expires" {
   })
 }
 
+// Takes one of the four steps that put release 2 in place of release 1.
+fn supersede(step: Int) {
+  files = [file("a", "2"), file("b", "1")]
+  match step {
+    0 => list_version("2", files)
+    3 => remove_version("1")
+    else => upload_to_version("2", files[step - 1])
+  }
+}
+
 test "sketches that race with changes to the product are judged by its releases at one moment" {
+  steps_before = each(0..4)
   with_server(() => {
     publish_version("1", [file("a", "1")])
     sketch = sketch_of([file("a", "2"), file("b", "2")])
+    for step in 0..steps_before { supersede(step) }
     replies = simulate(only: [], () => tasks.map_index(3, i => {
       if i < 2 { return some(submit_to_product(sketch)) }
-      publish_version("2", [file("a", "2"), file("b", "1")])
-      remove_version("1")
+      for step in steps_before..4 { supersede(step) }
       none
     }))
 
