@@ -115,8 +115,13 @@ fn Catalog.add(edit self, state: State, key: ReleaseKey) {
       }
     }
 
-    file = row.value()
-    print = fingerprint.of_file(row.key().2, file.sha256)
+    (path, file) = (row.key().2, row.value())
+    print = fingerprint.of_file(path, file.sha256)
+
+    // This row's path is the one that the invariant asks for, which is slow to find unaided.
+    prove state.files.row((key.0, key.1, path))?.is_settings == some(file.is_settings)
+    prove fingerprint.path_id_of(path) == print.path_id
+    prove if file.is_settings { has_as_settings(state, key, print.path_id) }
     if file.is_settings { @settings_ids.add(print.path_id) }
     prints.push(print)
   }

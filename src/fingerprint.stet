@@ -29,6 +29,8 @@ pub fn Fingerprint.new(path_id: u64, content_id: u64) -> Fingerprint {
 pub fn of(entry: Entry) -> Fingerprint { of_file(entry.path, entry.sha256) }
 
 pub fn of_file(path: Str, digest: Digest) -> Fingerprint {
+  claim result.path_id == path_id_of(path)
+
   content_hash = codec.from_hex(digest) else panic("a Digest is in hex")
   Fingerprint(path_id_of(path), short_id(content_hash))
 }
