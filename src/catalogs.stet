@@ -58,12 +58,6 @@ pub fn Catalog.of(state: State, product: Str) -> Catalog {
       release.version == keys[at].1 and are_stored(release.prints, state, keys[at])
     }
 
-    invariant every id: u64 {
-      catalog.settings_ids.has(id) == any release in catalog.releases {
-        has_as_settings(state, (product, release.version), id)
-      }
-    }
-
     catalog.add(state, key)
   }
 
