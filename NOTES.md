@@ -1,7 +1,7 @@
 # Notes
 
 ## Open questions
-None.
+- What should become of a saved kit when one of its files is marked as settings afterwards? The request for adding marks didn't say. Rules 2 to 4 forbid serving it, and refusing the mark would leave the settings in danger, so that kit is removed and support has to send the sketch again. The release's other kits stay, since the mark changes nothing in their repairs.
 
 ## Rules that must always hold
 1. I never get a kit from a sketch that didn't decode completely, against the release that it was sent to, or against at least one release of the product that it was sent to. I'm asked for a larger one.
@@ -13,6 +13,9 @@ None.
 7. No path in a kit leads out of the product's folder.
 8. An upload that's answered 204 leaves that file ready to download.
 9. Unless I name a version, I only get a kit for a release that beats every other release that the product had when my sketch arrived. None is ever skipped.
+10. After my added marks get 204, the release's settings are exactly the files that were settings before, and those that my marks cover. A file never stops being settings.
+11. Adding marks never changes a path, a hash or an upload, or any other release.
+12. A request that's refused adds none of its marks.
 
 ## Other rules
 - A product's name or a version has 1 to 100 letters, digits and `.-_+`, and doesn't begin with a dot. Any other gets 404.
@@ -23,12 +26,15 @@ None.
 - Otherwise paths and marks are compared byte for byte, so an agent has to use the release's case and Unicode form, and a release can have both `README` and `readme`.
 - A listing can't have a path twice, or as both a file and a folder. A release has at least one file.
 - A release has to give `settings`, even if it's empty. A mark that covers no file is refused, since it's probably mistyped.
-- A release can't be edited. To correct one, remove it and create it again. An upload that's under way across that gets 503, and has to be sent again.
+- A release can't be edited, except by adding marks. To correct anything else, remove it and create it again. An upload that's under way across that gets 503, and marks get 404. Both have to be sent again.
+- Added marks get 400 `settings_look_alike` if a look-alike of one would cover a file that still wouldn't be settings (rule 3). That holds even if they only cover files that are settings already, and however old the release is. `unused_mark` comes first.
+- Adding marks removes each of the release's kits that has a newly marked file, in the same change. That kit and its links then get 404, though a download that has begun may finish. Other kits read as before, with the `likely` that they were given.
+- A sketch gets 409 `settings_changed` if one of its kit's files is marked while the kit is being worked out. It has to be sent again.
 - A download whose stored copy is damaged or lost gets 503, or is cut off. Uploading the file again replaces that copy, and takes no more of the release's room. Kits read as before, and keep their links.
 - Bytes that don't have the listed hash get 422. Neither they nor an upload that's cut short disturb the stored copy.
 - A download that's under way during a repeated upload may fail, and then works when it's tried again.
 - An upload waits while more than four of its release's replaced copies are still to be deleted, and gets 503 after 20 s. The log names any that can't be.
-- An upload ignores an `idempotency-key` header, and is stored every time.
+- An upload, or a request to add marks, ignores an `idempotency-key` header, and is carried out every time.
 - Only a file's path and bytes count. Permissions, links and empty folders aren't recorded.
 - A sketch that was copied wrongly gets 400, and not a request for a larger one. One that decodes to something that no folder could hold, such as two files at one path, gets 422 `impossible_sketch`.
 - The size that's asked for is at least double the last, up to the largest, and more if the sketch shows many differences. It's an estimate, so now and then it takes another try.
@@ -42,7 +48,7 @@ None.
 - Releases with the same counts don't beat each other, so they're both likely or neither is.
 - A `to` of null is the same as none. Any text that isn't one of the product's versions gets 404, even an empty one.
 - A product's sketch gets `impossible_sketch` if it decodes against some release, but against none to something that a folder could hold.
-- A sketch that's repeated under an `idempotency-key` is judged again. It gets the first kit, unless the product's releases have changed so that it's now refused.
+- A sketch that's repeated under an `idempotency-key` is judged again. It gets the first kit, unless the product's releases have changed so that it's now refused. If the first kit has a file that's now settings, each repeat gets a new kit instead.
 - Every token can see every release, and any kit whose id it has. The server doesn't start if release staff and support share a name or a token.
 - A kit is removed after 7 days. A caller's kits can have 1,000,000 lines between them, where a kit counts as 100, and each file that it reports as one, as does each entry of `likely` and `extra_paths`. Past that, a new kit gets 409.
 - A release or a listing has at most 50,000 files, a file 4 GiB, and a release 256 GiB. A listing's JSON, with its marks and escapes, has at most 64 MiB, or gets 413.
