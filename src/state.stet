@@ -210,6 +210,35 @@ pub fn State.remove_release(edit self, key: ReleaseKey) {
   prove @kits.rows_with(it => it.release, key).size() == 0
 }
 
+// Makes these files settings. A kit that has one is removed, or it would overwrite the customer's.
+pub fn State.add_settings(edit self, key: ReleaseKey, paths: Set<Text>) {
+  for id in @kits_replacing(key, paths) { @remove_kit(id) }
+  for path in paths {
+    _ = @files.update((key.0, key.1, path), file => { file.is_settings = true })
+  }
+}
+
+// The ids of the release's kits that have any of these files.
+fn State.kits_replacing(self, key: ReleaseKey, paths: Set<Text>) -> List<Text> {
+  @kits.all_with_key(it => it.release, key).keys().filter(id => {
+    @kits.read(id, kit => kit.repair.replacements.any(it => paths.has(it.path))) == some(true)
+  })
+}
+
+// For each release, the paths of the files that a change turned into settings.
+fn newly_marked(before: State, after: State) -> Map<ReleaseKey, Set<Text>> {
+  var marked = Map<ReleaseKey, Set<Text>>()
+  _ = after.files.all_changes(before.files, ((product, version, path), old_file, new_file) => {
+    if old_file?.is_settings == false and new_file?.is_settings == true {
+      marked.get_or_insert((product, version), Set()).add(path)
+    }
+
+    true
+  })
+
+  marked
+}
+
 pub fn State.add_kit(edit self, id: Str, draft: Draft, requested_by: Str, expires_at: Moment) {
   claim succeeds == draft.is_current(old self)
   claim if succeeds {
@@ -254,15 +283,15 @@ pub State is saved_state.Stored {
           not before.releases.has((product, version)) and releases.has((product, version))
         (_, none) => not releases.has((product, version))
         (some(was), some(file)) => {
-          file.content is not none
+          (file.content is not none or was.content is none)
             and file.sha256 == was.sha256
-            and file.is_settings == was.is_settings
+            and (file.is_settings or not was.is_settings)
         }
       }
     })
 
     kept_listing_fixed =
-      tx.keeps_rule("a release's files change only by being uploaded", listing_fixed)
+      tx.keeps_rule("a release's files change only by being uploaded or marked", listing_fixed)
     proved require kept_listing_fixed
 
     // A stored path is plain text, since a narrower key would take an upgrade that can't be undone.
@@ -311,6 +340,12 @@ pub State is saved_state.Stored {
     kept_spares_settings =
       tx.keeps_rule("a kit has only its release's files, and none of its settings", spares_settings)
     proved require kept_spares_settings
+
+    // The rule above only looks at new kits. This one is proved as part of `is_valid`.
+    tx.guard_rule(
+      "a kit is removed when one of its files is marked",
+      newly_marked(before, after).all((key, paths) => after.kits_replacing(key, paths).is_empty()),
+    )
 
     kits_fixed =
       kits.all_changes(before.kits, (_, old_kit, new_kit) => { old_kit is none or new_kit is none })

@@ -30,12 +30,17 @@ fn uploaded(contents: Str) -> ReleaseFile {
 
 // Returns the name of the rule that the edit breaks, or "".
 fn broken_by(make_edit: fn(edit State), role: Int = access.release_role) -> Text {
-  before = sample_state()
+  broken_in(sample_state(), make_edit, role)
+}
+
+fn broken_in(before: State, make_edit: fn(edit State), role: Int = access.release_role) -> Text {
   var after = copy before, tx = saved_state.fake_tx("rita", Moment.epoch(), role: role)
   make_edit(edit after)
   saved_state.run_rules(before, after, edit tx)
   tx.broken_rule?.text() else ""
 }
+
+fn only(path: Text) -> Set<Text> { Set.of([path]) }
 
 const awaited: FileKey = ("app", "1", "awaited")
 
@@ -45,10 +50,11 @@ test "only release staff change releases" {
   expect broken_by(state => state.files.put(awaited, uploaded("b")), role: 0) == rule
   expect broken_by(state => add_release(edit state, "2"), role: 0) == rule
   expect broken_by(remove_release, role: 0) == rule
+  expect broken_by(state => state.add_settings(("app", "1"), only("done")), role: 0) == rule
 }
 
-test "a release's files change only by being uploaded" {
-  rule = "a release's files change only by being uploaded"
+test "a release's files change only by being uploaded or marked" {
+  rule = "a release's files change only by being uploaded or marked"
   expect broken_by(state => state.files.put(("app", "1", "late"), listed("c"))) == rule
   expect broken_by(state => state.files.put(("app", "2", "stray"), listed("c"))) == rule
   expect broken_by(state => state.files.remove(awaited)) == rule
@@ -56,17 +62,23 @@ test "a release's files change only by being uploaded" {
   expect broken_by(state => state.files.put(("app", "1", "done"), listed("a"))) == rule
 
   as_settings = ReleaseFile { ..listed("b"), is_settings: true }
-  expect broken_by(state => state.files.put(awaited, as_settings)) == rule
+  expect broken_by(state => state.files.put(awaited, as_settings)) == ""
+
+  rehashed = ReleaseFile { ..listed("c"), is_settings: each(false, true) }
+  expect broken_by(state => state.files.put(awaited, rehashed)) == rule
+
+  emptied = ReleaseFile { ..listed("a"), is_settings: true }
+  expect broken_by(state => state.files.put(("app", "1", "done"), emptied)) == rule
 }
 
 test "an uploaded file is replaced only by bytes with the listed hash" {
   done: FileKey = ("app", "1", "done")
-  fixed_rule = "a release's files change only by being uploaded"
+  fixed_rule = "a release's files change only by being uploaded or marked"
   expect broken_by(state => state.files.put(done, uploaded("a"))) == ""
   expect broken_by(state => state.files.put(done, uploaded("c"))) == fixed_rule
 
   as_settings = ReleaseFile { ..uploaded("a"), is_settings: true }
-  expect broken_by(state => state.files.put(done, as_settings)) == fixed_rule
+  expect broken_by(state => state.files.put(done, as_settings)) == ""
 
   wrong = ReleaseFile { ..listed("a"), content: attachments.fake_file("c") }
   hash_rule = "a file's bytes have the hash that was listed"
@@ -108,6 +120,25 @@ test "a kit has only its release's files, and none of its settings" {
   rule = "a kit has only its release's files, and none of its settings"
   expect broken_by(state => add_release_and_kit(edit state, "program")) == ""
   expect broken_by(state => add_release_and_kit(edit state, each("user.ini", "done"))) == rule
+}
+
+test "a file never stops being settings" {
+  var before = sample_state()
+  path = each("done", "awaited")
+  before.add_settings(("app", "1"), only(path))
+  expect broken_in(before, state => {
+    _ = state.files.update(("app", "1", path), file => file.is_settings = false)
+  }) == "a release's files change only by being uploaded or marked"
+}
+
+test "a kit is removed when one of its files is marked" {
+  var before = State {}
+  add_release_and_kit(edit before, "program")
+  add_comparison(edit before, "k")
+  expect broken_in(before, state => state.add_settings(("app", "2"), only("program"))) == ""
+  expect broken_in(before, state => {
+    _ = state.files.update(("app", "2", "program"), file => file.is_settings = true)
+  }) == "a kit is removed when one of its files is marked"
 }
 
 test "a kit is never edited" {
