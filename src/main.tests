@@ -1073,6 +1073,157 @@ test "sketches that race with changes to the product are judged by its releases 
   })
 }
 
+fn marks_body(marks: List<Text>) -> Text { json.object().put("settings", marks).finish() }
+
+fn add_marks(version: Str, marks: List<Text>, client: TestClient = staff()) -> Reply {
+  client.post("/products/ed/releases/{version}/settings", marks_body(marks))
+}
+
+fn list_files(version: Str) -> Reply { support().get("/products/ed/releases/{version}/files") }
+
+fn settings_in(page: Reply) -> List<Text> {
+  List
+    .filled_by(page.int_at("files.size"), at => at)
+    .filter(at => page.json_at("files.{at}.is_settings") == "true")
+    .map(at => page.text_at("files.{at}.path"))
+}
+
+fn settings_of(version: Str) -> List<Text> { settings_in(list_files(version)) }
+
+fn configured(app: Str, user_ini: Str = "light") -> List<Sample> {
+  [file("app", app), file("config/keys", "k"), file("config/user.ini", user_ini)]
+}
+
+// Release 2 should have had release 1's mark.
+fn with_forgotten_mark(scene: fn()) {
+  with_server(() => {
+    publish_version("1", configured("1"), ["config/"])
+    publish_version("2", configured("2") + [file("configure", "x")])
+    scene()
+  })
+}
+
+test "an added mark makes its files settings, and changes nothing else" {
+  with_forgotten_mark(() => {
+    (summary, files) = (support().get("/products/ed/releases/2"), list_files("2"))
+    expect add_marks("2", ["config/"]).status() == 204
+    if each(false, true) {
+      scenarios.power_loss()
+      start([])
+    }
+
+    expect settings_of("2") == ["config/keys", "config/user.ini"]
+    expect list_files("2").body.replace(`"is_settings":true`, `"is_settings":false`) == files.body
+    expect support().get("/products/ed/releases/2").body == summary.body
+  })
+}
+
+test "both routes leave out the files that an added mark covers" {
+  with_forgotten_mark(() => {
+    expect add_marks("2", ["config/"]).status() == 204
+    sketch = sketch_of(configured("1", "mine"))
+    upgrade = submit_to_product(sketch, to: "2")
+    expect likely(upgrade) == "(1, 0, 0)"
+    for kit in [upgrade, submit_to_version("2", sketch)] {
+      expect is_kit_for(kit, "2")
+      expect paths_with(kit, "altered") == ["app"] and paths_with(kit, "missing") == ["configure"]
+      expect kit.json_at("settings_left_out") == `[{"path":"config/user.ini","fault":"altered"}]`
+    }
+  })
+}
+
+test "marks only add, to one release, and can be repeated" {
+  with_forgotten_mark(() => {
+    requests: List<List<Text>> = [["config/user.ini"], ["config/user.ini"], []]
+    for marks in requests {
+      expect add_marks("2", marks).status() == 204 and settings_of("2") == ["config/user.ini"]
+    }
+
+    expect add_marks("1", ["app"]).status() == 204
+    expect settings_of("1") == ["app", "config/keys", "config/user.ini"]
+    expect settings_of("2") == ["config/user.ini"]
+  })
+}
+
+test "a request that's refused adds none of its marks" {
+  with_forgotten_mark(() => {
+    expect is_refusal(add_marks("2", ["config/", "confg/"]), 400, "unused_mark")
+    expect is_refusal(add_marks("2", ["config"]), 400, "unused_mark")
+    expect staff().post("/products/ed/releases/2/settings", `{}`).status() == 400
+    expect add_marks("2", ["config/"], support()).status() == 403
+    expect add_marks("2", ["config/"], anonymous()).status() == 401
+    expect add_marks("9", ["config/"]).status() == 404 and add_marks("9", []).status() == 404
+    expect settings_of("2") == []
+  })
+}
+
+test "the counts in `likely` skip the files that an added mark covers" {
+  with_server(() => {
+    for version in ["1", "2"] {
+      publish_version(version, [file("a", version), file("prefs", version)])
+    }
+
+    sketch = sketch_of([file("a", "2"), file("prefs", "1")])
+    refusal = submit_to_product(sketch)
+    expect is_refusal(refusal, 409, "which_version") and likely(refusal) == "(1, 1, 0), (2, 1, 0)"
+
+    expect add_marks("2", ["prefs"]).status() == 204
+    kit = submit_to_product(sketch)
+    expect is_kit_for(kit, "2") and likely(kit) == "(2, 0, 0)" and kit.int_at("files.size") == 0
+    expect kit.json_at("settings_left_out") == `[{"path":"prefs","fault":"altered"}]`
+  })
+}
+
+test "an added mark is refused while a look-alike of its files would stay in kits" {
+  with_server(() => {
+    list_version("1", files_at(["config/a", "app", "Config/b"]), each([], ["config/a"]))
+    before = settings_of("1")
+    expect is_look_alike_refusal(add_marks("1", ["app", "config/"]), 0, 1)
+    expect is_refusal(add_marks("1", ["config/", "confg/"]), 400, "unused_mark")
+    expect settings_of("1") == before
+
+    // The look-alike can be marked along with it, or earlier.
+    expect add_marks("1", each(["config/", "Config/b"], ["Config/b"])).status() == 204
+    expect add_marks("1", ["config/"]).status() == 204
+    expect settings_of("1") == ["Config/b", "config/a"]
+  })
+}
+
+test "an added mark removes the kits that have its files, and no others" {
+  with_forgotten_mark(() => {
+    publish_version("2.1", configured("3"))
+    (edited, unedited) = (sketch_of(configured("1", "mine")), sketch_of(configured("1")))
+    harmful = [submit_to_product(edited, to: "2"), submit_to_version("2", edited)]
+    harmless = [submit_to_product(unedited, to: "2"), submit_to_version("2.1", edited)]
+    expect add_marks("2", ["config/", "confg/"]).status() == 400
+    expect add_marks("2", ["config/keys"]).status() == 204
+    for kit in harmful { expect unpack(kit).has(file("config/user.ini", "light")) }
+
+    expect add_marks("2", ["config/"]).status() == 204
+    for kit in harmful {
+      expect support().get("/kits/{kit.text_at("id")}").status() == 404
+      for number in 0..3 { expect download(kit, number).status() == 404 }
+    }
+
+    for kit in harmless {
+      expect support().get("/kits/{kit.text_at("id")}").body == kit.body and unpack(kit).size == 2
+    }
+
+    expect scenarios.stored_rows("comparisons").size == 1
+  })
+}
+
+test "marks are added even if they repeat an idempotency key" {
+  with_server(() => {
+    client = staff().with_header("idempotency-key", "k")
+    for _ in 0..2 {
+      list_version("1", configured("1"))
+      expect add_marks("1", ["app"], client).status() == 204 and settings_of("1") == ["app"]
+      remove_version("1")
+    }
+  })
+}
+
 // These names and paths begin alike, so that a slip in a prefix mixes them up.
 const release_urls: List<Text> = [
   "/products/app/releases/1", "/products/app/releases/1.0", "/products/app1/releases/1",

@@ -2,11 +2,15 @@
 import error
 import json { Json }
 import server/http { Created, Reply, Request, Response, SignedIn, Staff }
+import server/rules
 import server/saved_state { Tx }
 import server/verbs { Verbs }
+import ./access
 import ./limits
 import ./listing { Listing }
+import ./markings { Marking }
 import ./marks
+import ./snapshots { Snapshot }
 import ./state { database, Name, Release, ReleaseFile, ReleaseKey, State }
 import ./uploads
 
@@ -16,6 +20,7 @@ pub fn add_routes(edit router: http.Router<Text>) {
   router.read("GET /products/:product/releases/:version/files", list_files)
   router.with(limits.whole_release, group => {
     group.write("PUT /products/:product/releases/:version", create)
+    group.write("POST /products/:product/releases/:version/settings", add_marks)
     group.write("DELETE /products/:product/releases/:version", remove)
   })
 }
@@ -99,6 +104,28 @@ fn create(
     release = Release { id: tx.new_id(), created_by: tx.user_id, created_at: tx.now }
     state.add_release((product, version), release, new.files, settings_paths)
     Created(summarize(state, (product, version))).respond()
+  })
+}
+
+data NewMarks is Json { settings: List<Text> }
+
+fn add_marks(
+  caller: Staff<Text>,
+  request: Request,
+  product: Name,
+  version: Name,
+  new: NewMarks,
+) -> Response {
+  release =
+    database.read(request, state => Frozen.of(Snapshot.as_listed(state, (product, version))))
+  marking = request.compute(() => Frozen.of(Marking(release, new.settings)))
+
+  // A repeat has to run too, since a stored 204 may be for a release that has since been replaced.
+  database.write(request, rules.staff(caller).ignore_idempotency_key(), (state, tx) => {
+    // The route has checked this, but a proof can't see the role through `rules.staff`.
+    if tx.role < access.release_role { fail error.forbidden() }
+    marking.save(edit state)
+    http.empty(204)
   })
 }
 

@@ -1,4 +1,4 @@
-// A release as it was when a sketch arrived. Decoding is done on this, so that writers don't wait.
+// A release as it was when a request arrived. Long work is done on this, so writers don't wait.
 import error
 import ./diagnosis { Shipped }
 import ./listing { Entry }
@@ -35,7 +35,18 @@ pub fn Snapshot.of(state: State, key: ReleaseKey) -> Snapshot {
     result.key == key and state.releases.row(key)?.id == some(result.id) and result.matches(state)
   }
 
-  release = uploaded_release(state, key)
+  _ = uploaded_release(state, key)
+  Snapshot.as_listed(state, key)
+}
+
+// The same, whether or not the release is all uploaded.
+pub fn Snapshot.as_listed(state: State, key: ReleaseKey) -> Snapshot {
+  claim succeeds == state.releases.has(key)
+  claim if succeeds {
+    result.key == key and state.releases.row(key)?.id == some(result.id) and result.matches(state)
+  }
+
+  release = error.found(state.releases.get(key))
   var files = List<Shipped>()
   for row in state.files.all().under(key) {
     invariant every file in files {
