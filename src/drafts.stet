@@ -45,15 +45,21 @@ pub spec fn Draft.is_current(self, state: State) -> Bool {
 pub fn Draft.check_current(self, state: State) {
   claim succeeds == @is_current(state)
 
-  is_same = state.releases.get(@release)?.id == some(@release_id)
-    and state.awaited_count(@release) == 0
-    and @replaced.all(file => {
-      state.files.get((@release.0, @release.1, file.path)) is some(row)
-        and row.sha256 == file.sha256
-        and row.is_settings == file.is_settings
-    })
+  if state.releases.get(@release)?.id != some(@release_id) or state.awaited_count(@release) != 0 {
+    fail error.conflict("the release was removed meanwhile", code: "release_removed")
+  }
+
+  // In the same release, only an added mark can make a file differ.
+  is_same = @replaced.all(file => {
+    state.files.get((@release.0, @release.1, file.path)) is some(row)
+      and row.sha256 == file.sha256
+      and row.is_settings == file.is_settings
+  })
 
   if not is_same {
-    fail error.conflict("the release was removed meanwhile", code: "release_removed")
+    fail error.conflict(
+      "a file was marked as settings meanwhile, so send the sketch again",
+      code: "settings_changed",
+    )
   }
 }

@@ -72,12 +72,7 @@ fn submit(
   prove found == diagnosis.diagnose(release.files, submitted)
   prove if found is :decoded(repair) { diagnosis.answers(repair, release.files, submitted) }
   match found {
-    :decoded(repair) => {
-      draft = Draft(release, repair, proof_only(submitted))
-      database.write(request, caller, (state, tx) => {
-        Created(add_kit(edit state, edit tx, draft)).respond()
-      })
-    }
+    :decoded(repair) => give_kit(caller, request, Draft(release, repair, proof_only(submitted)))
     :needs_cells(cells) => ask_for_larger(cells)
     :too_many_differences => fail too_many_differences()
     :impossible => fail impossible_sketch()
@@ -120,9 +115,7 @@ fn submit_to_product(
   })
 
   match found {
-    :decoded(:kit(draft)) => database.write(request, caller, (state, tx) => {
-      Created(add_kit(edit state, edit tx, draft)).respond()
-    })
+    :decoded(:kit(draft)) => give_kit(caller, request, draft)
     :decoded(:several(likely)) =>
       ask_for_version("which_version", "several releases are likely, so name one as `to`", likely)
     :decoded(:incomplete(likely)) => ask_for_version(
@@ -168,6 +161,20 @@ data VersionRequest is Json { error: Text, message: Text, likely: List<Score> }
 
 fn ask_for_version(code: Str, message: Str, likely: [Score]) -> Response {
   http.json(409, json.encode(VersionRequest { error: code, message, likely }))
+}
+
+fn give_kit(caller: SignedIn<Text>, request: Request, draft: Draft) -> Response {
+  response = database.write(request, caller, (state, tx) => {
+    Created(add_kit(edit state, edit tx, draft)).respond()
+  })
+
+  if not response.is_repeat { return response }
+
+  // The reply that's stored under an idempotency key may be older than one of its release's marks.
+  stored = response.bytes()?.utf8() else panic("a stored reply is text")
+  first = json.try_decode<KitView>(stored) else panic("a stored reply is a kit")
+  if not database.read(request, state => first.has_settings(state)) { return response }
+  Created(database.change(caller, (state, tx) => add_kit(edit state, edit tx, draft))).respond()
 }
 
 fn add_kit(edit state: State, edit tx: Tx, draft: Draft) -> KitView {

@@ -1224,6 +1224,45 @@ test "marks are added even if they repeat an idempotency key" {
   })
 }
 
+test "a repeated sketch gets its first kit, until one of that kit's files is marked" {
+  url = each("/products/ed/kits", "/products/ed/releases/1/kits")
+  with_server(() => {
+    publish_version("1", configured("1"))
+    client = support().with_header("idempotency-key", "k")
+    body = json.object().put("sketch", sketch_of(configured("junk", "mine"))).finish()
+    first = client.post(url, body)
+    expect add_marks("1", ["config/keys"]).status() == 204
+    expect client.post(url, body).body == first.body and unpack(first).size == 2
+
+    expect add_marks("1", ["config/"]).status() == 204
+    retry = client.post(url, body)
+    expect is_kit_for(retry, "1") and unpack(retry) == [file("app", "1")]
+  })
+}
+
+test "sketches that race with a mark leave no kit that has its file" {
+  with_server(() => {
+    publish_version("1", files_at(["app", "prefs"]))
+    sketch = sketch_of([])
+    replies = simulate(only: [], () => tasks.map_index(3, i => match i {
+      0 => add_marks("1", ["prefs"])
+      1 => submit_to_version("1", sketch)
+      else => submit_to_product(sketch)
+    }))
+
+    expect replies[0].status() == 204
+    for reply in replies[1..] {
+      if reply.status() != 201 {
+        expect is_refusal(reply, 409, "settings_changed")
+      } else if paths_with(reply, "missing").has("prefs") {
+        expect download(reply, 1).status() == 404
+      } else {
+        expect unpack(reply) == files_at(["app"])
+      }
+    }
+  })
+}
+
 // These names and paths begin alike, so that a slip in a prefix mixes them up.
 const release_urls: List<Text> = [
   "/products/app/releases/1", "/products/app/releases/1.0", "/products/app1/releases/1",
