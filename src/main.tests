@@ -1263,6 +1263,35 @@ test "sketches that race with a mark leave no kit that has its file" {
   })
 }
 
+test "marks and an upload at the same time all count" {
+  with_server(() => {
+    list_version("1", files_at(["a", "b", "c"]))
+    simulate(only: [], () => {
+      _ = tasks.map_index(3, i => match i {
+        0 => upload_to_version("1", file("a", "a"))
+        1 => expect add_marks("1", ["a"]).status() == 204
+        else => expect add_marks("1", ["b"]).status() == 204
+      })
+    })
+
+    expect settings_of("1") == ["a", "b"]
+    expect list_files("1").json_at("files.0.is_uploaded") == "true"
+  })
+}
+
+test "whatever fails, marks are added and their kits removed together, or not at all" {
+  with_server(() => {
+    publish_version("1", files_at(["a", "b"]))
+    kit = submit_to_product(sketch_of([]))
+    reply = simulate(() => add_marks("1", ["a", "b"]))
+    if reply.end is :status(204) or settings_of("1") != [] {
+      expect settings_of("1") == ["a", "b"] and download(kit, 0).status() == 404
+    } else {
+      expect unpack(kit) == files_at(["a", "b"])
+    }
+  })
+}
+
 // These names and paths begin alike, so that a slip in a prefix mixes them up.
 const release_urls: List<Text> = [
   "/products/app/releases/1", "/products/app/releases/1.0", "/products/app1/releases/1",
@@ -1286,6 +1315,7 @@ type Folder = [Contents; 4]
 type Action =
   | publish(Slot, Folder, Mark?)
   | list_only(Slot, Folder)
+  | add_marks(Slot, Mark, Mark?)
   | remove(Slot)
   | submit(Slot, Folder)
   | upload(Slot, PathNumber, is_right: Bool, has_key: Bool)
@@ -1347,6 +1377,28 @@ fn Model.upload(edit self, slot: Slot, path: Str, is_right: Bool, has_key: Bool)
   if status == 204 and edit @releases.get(slot) is some(release) { release.is_sound[path] = true }
 }
 
+fn Model.add_marks(edit self, slot: Slot, marks: [Mark]) {
+  body = marks_body(marks.map(it => copy it.mark))
+  status = staff().post("{release_urls[slot]}/settings", body).status()
+  edit release = @releases.get(slot) else {
+    expect status == 404
+    return
+  }
+
+  are_used = marks.all(mark => mark.covered.any(path => has_path(release.files, path)))
+  expect status == if are_used { 204 } else { 400 }
+  if not are_used { return }
+
+  release.settings = release.files
+    .map(sample => copy sample.path)
+    .filter(path => release.settings.has(path) or marks.any(mark => mark.covered.has(path)))
+  for edit kit in @kits {
+    if kit.slot == slot and kit.files.any(it => release.settings.has(it.path)) {
+      kit.is_gone = true
+    }
+  }
+}
+
 fn Model.damage(edit self, contents: Str, damage: Damage) {
   damage_copies(contents, damage)
   for _, edit release in @releases {
@@ -1388,6 +1440,7 @@ fn Model.perform(edit self, action: Action) {
   match action {
     :publish(slot, folder, mark) => @create(slot, files_in(folder), mark, true)
     :list_only(slot, folder) => @create(slot, files_in(folder), none, false)
+    :add_marks(slot, first, second) => @add_marks(slot, [first, second else first])
     :submit(slot, folder) => @submit(slot, files_in(folder))
     :upload(slot, number, is_right, has_key) =>
       @upload(slot, model_paths[number], is_right, has_key)
@@ -1406,6 +1459,18 @@ fn Model.perform(edit self, action: Action) {
     :crash => {
       kill()
       start([])
+    }
+  }
+}
+
+fn Model.check_files(self) {
+  for slot, release in @releases {
+    page = support().get("{release_urls[slot]}/files")
+    expect page.int_at("files.size") == release.files.size and settings_in(page) == release.settings
+    for at, sample in release.files {
+      expect page.text_at("files.{at}.path") == sample.path
+      expect page.text_at("files.{at}.sha256") == sample.entry().sha256
+      expect page.json_at("files.{at}.is_uploaded") == "{release.is_sound.has(sample.path)}"
     }
   }
 }
@@ -1444,6 +1509,7 @@ fn compare_with_model(actions: [Action]) {
     for action in opening { model.perform(action) }
     for action in actions {
       model.perform(action)
+      model.check_files()
       model.check_kits()
     }
   })
@@ -1570,6 +1636,7 @@ fn set_up(name: Str) -> Customer {
   _ = staff().put(url, release_body([file("a", "1"), file("b", "2")], ["b"]))
   _ = staff().put("{url}/files/a", "1", :text)
   _ = staff().put("{url}/files/b", "2", :text)
+  expect staff().post("{url}/settings", marks_body(["b"])).status() == 204
   kit = support().post("{url}/kits", json.object().put("sketch", sketch_of([], 16)).finish())
   expect unpack(kit) == [file("a", "1")]
   upgrade = json.object().put("sketch", sketch_of([], 16)).put("to", "1").finish()
