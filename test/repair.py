@@ -241,8 +241,39 @@ def find_among_many(path_bytes=0):
         assert [score["version"] for score in doubt["likely"]] == sorted(map(str, range(1, 201)))
 
 
+def add_marks(release, marks, status=204):
+    start = time.monotonic()
+    reply = call(STAFF, "POST", f"{release}/settings", {"settings": marks}, status)
+    print(f"{status} for {len(marks)} marks: {time.monotonic() - start:.1f} s")
+    return reply
+
+
+def listed_files(release):
+    files, cursor = [], ""
+    while cursor is not None:
+        page = call(SUPPORT, "GET", f"{release}/files?limit=1000&from={cursor}")
+        files, cursor = files + page["files"], page.get("next")
+    return files
+
+
+def mark_the_most_files():
+    release, data = "/products/marked/releases/1", [f"data/{n}" for n in range(49_999)]
+    with running_server():
+        list_release(release, dict.fromkeys(["app", *data], b"x"))
+        start = time.monotonic()
+        add_marks(release, ["data/"])
+        assert time.monotonic() - start < 5
+        assert call(SUPPORT, "GET", release)["awaited_count"] == 50_000
+
+        upload(release, {"data/0": b"x"})
+        files = listed_files(release)
+        assert [file["path"] for file in files if file["is_settings"]] == sorted(data)
+        assert [file["path"] for file in files if file["is_uploaded"]] == ["data/0"]
+
+
 if __name__ == "__main__":
     upload_again_and_again()
     repair_a_folder()
+    mark_the_most_files()
     try_the_largest()
     find_among_many()
