@@ -116,6 +116,17 @@ fn add_marks(
   version: Name,
   new: NewMarks,
 ) -> Response {
+  // What's saved is the marks that were sent, for the release that they were sent to.
+  claim before Marking.save(saved, _) {
+    any Marking.new(snapshot, added) returned made {
+      identical(made, saved)
+        and added == new.settings
+        and any Snapshot.as_listed(_, key) returned taken {
+          key == (product, version) and identical(taken, snapshot)
+        }
+    }
+  }
+
   release =
     database.read(request, state => Frozen.of(Snapshot.as_listed(state, (product, version))))
   marking = request.compute(() => Frozen.of(Marking(release, new.settings)))

@@ -9,6 +9,7 @@ pub type Snapshot {
   pub readonly id: Text,
   pub readonly files: List<Shipped>,
 }
+  claim @files.all_distinct(file => file.path)
 
 // Whether the release's stored file at this path has this hash and this settings flag.
 pub spec fn is_stored(file: Shipped, state: State, key: ReleaseKey) -> Bool {

@@ -212,14 +212,69 @@ pub fn State.remove_release(edit self, key: ReleaseKey) {
 
 // Makes these files settings. A kit that has one is removed, or it would overwrite the customer's.
 pub fn State.add_settings(edit self, key: ReleaseKey, paths: Set<Text>) {
-  for id in @kits_replacing(key, paths) { @remove_kit(id) }
-  for path in paths {
-    _ = @files.update((key.0, key.1, path), file => { file.is_settings = true })
+  // Of all the releases and their files, only these flags change.
+  claim identical(@releases, old @releases)
+  claim every file: FileKey {
+    is_named = (file.0, file.1) == key and paths.has(file.2)
+    if is_named and (old @files).row(file) is some(was) {
+      identical(@files.row(file), some(ReleaseFile { ..was, is_settings: true }))
+    } else {
+      identical(@files.row(file), (old @files).row(file))
+    }
   }
+
+  claim every id: Text {
+    was = (old @kits).row(id)
+    identical(@kits.row(id), if replaces_any(was, key, paths) { none } else { was })
+  }
+
+  ids = @kits_replacing(key, paths)
+  for done, id in ids {
+    invariant every other: Text {
+      was = (old @kits).row(other)
+      identical(@kits.row(other), if ids[..done].has(other) { none } else { was })
+    }
+
+    invariant every other: Text {
+      was = (old @comparisons).row(other)
+      identical(@comparisons.row(other), if ids[..done].has(other) { none } else { was })
+    }
+
+    @remove_kit(id)
+  }
+
+  for path in paths {
+    invariant every file: FileKey {
+      is_done = (file.0, file.1) == key and paths.has(file.2) and not _rest.has(file.2)
+      if is_done and (old @files).row(file) is some(was) {
+        identical(@files.row(file), some(ReleaseFile { ..was, is_settings: true }))
+          and if was.content is some(content) { content.sha256 == was.sha256 }
+      } else {
+        identical(@files.row(file), (old @files).row(file))
+      }
+    }
+
+    _ = @files.update((key.0, key.1, path), file => {
+      // A proof can't assume that the rows which are already stored obey the rules.
+      if file.content is some(content) and content.sha256 != file.sha256 {
+        panic("a stored upload has its listed hash")
+      }
+
+      file.is_settings = true
+    })
+  }
+}
+
+spec fn replaces_any(row: Kit?, key: ReleaseKey, paths: Set<Text>) -> Bool {
+  row is some(kit)
+    and kit.release == key
+    and any finding in kit.repair.replacements { paths.has(finding.path) }
 }
 
 // The ids of the release's kits that have any of these files.
 fn State.kits_replacing(self, key: ReleaseKey, paths: Set<Text>) -> List<Text> {
+  claim every id: Text { result.has(id) == replaces_any(@kits.row(id), key, paths) }
+
   @kits.all_with_key(it => it.release, key).keys().filter(id => {
     @kits.read(id, kit => kit.repair.replacements.any(it => paths.has(it.path))) == some(true)
   })
