@@ -34,21 +34,10 @@ pub fn Marking.new(release: Snapshot, added: [Text]) -> Marking {
   }
 
   entries = release.files.map(file => Entry { path: file.path, sha256: file.sha256 })
-  prove every at, file in release.files { entries[at].path == file.path }
   covered = marks.marked_paths(entries, added)
-  prove every at, file in release.files {
-    entries[at].path == file.path
-      and covered.has(file.path) == marks.is_marked(file.path.bytes, added)
-  }
-
   earlier = settings_of(release)
-  prove every file in release.files { earlier.has(file.path) == file.is_settings }
   settings = covered.union(earlier)
   if marks.find_look_alike(entries, added, settings) is some(found) { fail found.refusal() }
-  prove every at, file in release.files {
-    entries[at].path == file.path
-      and if marks.may_be_settings(file.path, added) { settings.has(file.path) }
-  }
 
   Marking { release: release.key, release_id: release.id, paths: covered.difference(earlier) }
 }

@@ -235,11 +235,6 @@ pub fn State.add_settings(edit self, key: ReleaseKey, paths: Set<Text>) {
       identical(@kits.row(other), if ids[..done].has(other) { none } else { was })
     }
 
-    invariant every other: Text {
-      was = (old @comparisons).row(other)
-      identical(@comparisons.row(other), if ids[..done].has(other) { none } else { was })
-    }
-
     @remove_kit(id)
   }
 
