@@ -50,6 +50,7 @@ token, and those marked * need one of release staff.
 |-|-|
 | `PUT RELEASE` * | Lists a new release: `{"files": [{"path", "sha256"}], "settings": [mark]}`. A mark is a file's path, or a folder's with a final `/` |
 | `PUT RELEASE/files/:path` * | Uploads a listed file. The path is percent-encoded, slashes included. Send it again to mend a stored copy that's damaged or lost |
+| `POST RELEASE/settings` * | Adds marks that were forgotten: `{"settings": [mark]}`. It answers 204 |
 | `DELETE RELEASE` * | Removes a release, with its files and kits |
 | `GET RELEASE` | Shows a release. It gives kits once its `awaited_count` is 0 |
 | `GET RELEASE/files`, `GET /releases` | List a page of up to `?limit=` items. Pass a reply's `next` as `?from=` |
@@ -69,6 +70,20 @@ check ignores case, Unicode form, and dots and spaces at the end of a name. It d
 short names (`CONFIG~1`), stream names (with a `:`) or device names (`NUL`). Those are accepted and
 come in kits, and the first two can reach a customer's settings. Releases that were stored before
 the check was added haven't been through it.
+
+## Adding a forgotten mark
+
+    staff $release/settings --json '{"settings": ["config/"]}'
+
+The files that the marks cover become settings, whether or not the release is all uploaded. A mark
+can't be taken off, and the request can be repeated. **Any saved kit that has one of those files is
+removed,** so that it can't overwrite a customer's copy. Send its sketch again for a new one.
+
+As in a listing, a mark that covers no file gets 400 `unused_mark`, and one that leaves a look-alike
+unmarked gets 400 `settings_look_alike`. Then none of the request's marks is added. The message's
+`files[N]` counts from 0 in the order of `GET RELEASE/files`.
+
+Marking 50,000 files took up to 3 s, with the longest and deepest paths.
 
 ## Finding the version
 
@@ -172,11 +187,24 @@ is given and what it says, and that a kit is given when it should be.
 These proofs stop at the values that the routes are given and hand back. Reading and writing JSON
 and hex, hashing and sending an upload's bytes, and which error a refusal gets, are only tested.
 
+**Adding marks.** Proved for every release and every list of marks:
+- The marks that were sent are judged against all of the release's stored files. Once they're saved,
+  its settings are the files that were settings before, and those that a mark covers. That includes
+  every file that a look-alike of one of those marks would cover.
+- They're saved only if the release still has the same id, which rules out one that was replaced
+  meanwhile, as it does for a kit.
+- No path, hash, upload or other release changes. Just the release's kits that have a newly marked
+  file are removed.
+
+That a 204 means they were saved, that a refusal adds none, which refusal is given, and that good
+marks are accepted, are only tested. So is that a sketch that's repeated under an idempotency key
+isn't answered with a file that has since been marked.
+
 **What's stored.** Proved for every route and job, including later ones, and checked on every change:
 - Only release staff add, change or remove a release.
-- While a release exists, its listed paths, hashes and settings flags never change, and an uploaded
-  file never goes back to being awaited. An upload, whether it's the first or replaces another, is
-  saved only if its SHA-256 is the listed one.
+- While a release exists, its listed paths and hashes never change, a file never stops being
+  settings, and an uploaded file never goes back to being awaited. An upload, whether it's the first
+  or replaces another, is saved only if its SHA-256 is the listed one.
 - A stored path can't lead out of the product's folder by `..`, a root, a drive letter, a backslash
   or a zero byte. That leaves out links on the customer's machine, and Windows' device names.
 - A kit comes from a release that's all uploaded, has only that release's files and none of its
@@ -184,7 +212,7 @@ and hex, hashing and sending an upload's bytes, and which error a refusal gets, 
   saved and removed with it, and never edited either.
 
 It's also proved that, starting from an empty store, every file of every saved kit goes on having
-such a path, not being settings, and having an upload with the listed hash.
+such a path, not being settings, and having an upload with the listed hash, whatever marks are added.
 
 **Quotas.** It's proved that releases with different ids never share an account for their uploads.
 That the upload route charges that account is only tested. A caller's quota of kits is only checked
@@ -194,5 +222,6 @@ on every change.
 with a plain model; reading and verifying tokens; refusing a listing whose paths clash; that every
 listed path can be uploaded; the size that's asked for being enough; example sketches; expiry; that
 an upload mends a damaged copy and frees the old one; and recovery from crashes and disk faults.
-Two scripts are run by hand: slow/upload_twice.py sends all of the largest release a second time, and
-slow/largest_product.py tries the largest product and the largest upgrade.
+Three scripts are run by hand: slow/upload_twice.py sends all of the largest release a second time,
+slow/largest_product.py tries the largest product and the largest upgrade, and slow/largest_marks.py
+adds marks to the largest releases.
