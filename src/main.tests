@@ -1241,8 +1241,10 @@ test "a repeated sketch gets its first kit, until one of that kit's files is mar
 }
 
 test "sketches that race with a mark leave no kit that has its file" {
+  is_mark_first = each(false, true)
   with_server(() => {
     publish_version("1", files_at(["app", "prefs"]))
+    if is_mark_first { expect add_marks("1", ["prefs"]).status() == 204 }
     sketch = sketch_of([])
     replies = simulate(only: [], () => tasks.map_index(3, i => match i {
       0 => add_marks("1", ["prefs"])
