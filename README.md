@@ -132,7 +132,14 @@ Numbers are unsigned and big-endian.
 
 ## What's proved, and what's only tested
 
-The proofs take the store and the server library to work as documented.
+The proofs take the store and the server library to work as documented. Three gaps apply throughout:
+- **Replies.** It's only tested that a good request is accepted, that a 201 or a 204 means that the
+  change was saved, and which refusal a bad request gets and what that says.
+- **Repeats.** The proofs don't cover a reply that's sent again under an `idempotency-key`. It may
+  show a kit or a release that has since been removed. That such a kit has no file that has since been
+  marked is only tested.
+- **Bytes.** Reading and writing JSON, hex and a sketch's text are only tested. So are hashing files,
+  sending them, and noticing that a stored copy is damaged or lost.
 
 **Working out a repair.** Proved for every sketch and every release:
 - A repair is only worked out from differences that account for the whole sketch: the release's
@@ -141,64 +148,58 @@ The proofs take the store and the server library to work as documented.
 - A sketch that decodes is called impossible exactly if its differences contradict the release or
   each other, as two files at one path do.
 - The repair has every file that those differences show to be missing or altered, once, and labeled
-  as which. It has no other file and no settings. The settings that differ and the extra paths are
-  reported just as exactly.
+  as which. It has no other file and no settings. The settings that differ and the extra files' path
+  ids are reported just as exactly.
 - If the differences are the machine's true ones, and no two of its paths have the same id, the
   sketch does get a repair, with just the files that the machine lacks, less its settings.
 
 That a sketch with enough room does decode, and to the true differences, is only tested, against a
 plain look at both sets of files. It rests on 64-bit hashes not colliding, so it finds damage, and is
-no defense against someone who forges a file or a sketch. Hashing files into fingerprints, and
-reading a sketch's text, are only tested too.
+no defense against someone who forges a file or a sketch.
 
 **Finding the version.** Proved for every sketch and every product:
 - The sketch is compared with every release that the product has, each with one fingerprint for each
   of its stored files and no others.
 - A kit only comes from a sketch that decodes completely against one of them, and the machine's
-  files are taken to be that release's, changed by the differences. A larger sketch is only asked
-  for if it decodes against none, and the size is no more than any release would ask for.
-- The kit has exactly the files of its release that aren't among those, less that release's settings.
-- A kit's `likely` has the releases and the counts that are described above. The kit is for `to`, or
-  else for a release that beats every other.
+  files are taken to be that release's, changed by the differences.
+- The kit has exactly the files of its release that this machine lacks, less that release's settings.
+- The comparison calls for a larger sketch only if this one decodes against no release, and for no
+  more cells than any release would. That the reply passes this on is only tested.
+- A kit's `likely` has the releases that no other beats, each with its `wrong` and `extra` counts.
+  The kit is for `to`, or else for a release that beats every other.
 
 That the kit's own differences account for the whole sketch is checked on every call. These are only
-tested, against a plain look at all of the files: `extra_paths`, the order of `likely`, which refusal
-is given and what it says, and that a kit is given when it should be.
+tested, against a plain look at all of the files: `extra_paths`, the order of `likely`, and the
+`likely` in a refusal.
 
 **From the request to the download.** Proved of the routes that do these things today:
 - A new release's files are stored with the paths and hashes that were sent, and flagged as settings
-  exactly if a mark covers them. Its marks are refused exactly if one of them covers no file.
-- If a look-alike of a mark would cover one of a new release's files, that file is flagged as
-  settings, so no kit has it. Which spellings look alike, and that a listing with no such look-alike
-  is accepted, are only tested.
-- Once the server library hands an upload over, it's taken exactly if it has its file's listed hash,
-  and then it's that file's stored copy. That every 204 means this, even under a repeated
-  idempotency key, is only tested.
+  exactly if a mark covers them.
+- The check for `unused_mark` fails exactly if one of the marks covers no file. That a listing or
+  an added mark is then refused is only tested.
+- A new release isn't stored if it leaves a file unmarked that a look-alike of one of its marks would
+  cover. Which spellings look alike is only tested, and the check misses some (see Routes).
+- Once an upload has arrived, it's taken exactly if it has its file's listed hash, and then it's that
+  file's stored copy.
 - A sketch is compared with all the files that its release had when it arrived, and no others.
 - Any size that's asked for is larger than the sketch that was sent.
-- The saved kit is that whole repair. Quota and disk permitting, it's saved exactly if the release
-  still has the same id, is all uploaded, and has the kit's files as they were. That rules out a
-  release that was replaced meanwhile, assuming that the store never gives the same id twice.
-- A kit's reply has all of the saved kit's repair and no more. Each file's link has its number in
-  the kit, and a download by that number is of that file's stored upload. No other number finds one.
+- The saved kit is the whole of the repair that was worked out. Quota and disk permitting, it's saved
+  exactly if the release wasn't removed or replaced meanwhile, is all uploaded, and has the kit's files
+  as they were. This assumes that the store never gives two releases the same internal id.
+- A kit is shown with all of its saved repair and no more. Each file's link has its number in the
+  kit, and a download by that number is of that file's stored upload. No other number finds one.
 - Removing a release takes its files and kits, and nobody else's.
 - Only a token in release staff's list is given their role.
 
-These proofs stop at the values that the routes are given and hand back. Reading and writing JSON
-and hex, hashing and sending an upload's bytes, and which error a refusal gets, are only tested.
-
 **Adding marks.** Proved for every release and every list of marks:
 - The marks that were sent are judged against all of the release's stored files. Once they're saved,
-  its settings are the files that were settings before, and those that a mark covers. That includes
-  every file that a look-alike of one of those marks would cover.
-- They're saved only if the release still has the same id, which rules out one that was replaced
-  meanwhile, as it does for a kit.
+  its settings are exactly the files that were settings before, and those that a mark covers.
+- They aren't saved if that would leave a file unmarked that a look-alike of one of them would cover.
+- Like a kit, they're saved only if the release wasn't removed or replaced meanwhile.
 - No path, hash, upload or other release changes. Just the release's kits that have a newly marked
   file are removed.
 
-That a 204 means they were saved, that a refusal adds none, which refusal is given, and that good
-marks are accepted, are only tested. So is that a sketch that's repeated under an idempotency key
-isn't answered with a file that has since been marked.
+That a refused request adds none of its marks is only tested.
 
 **What's stored.** Proved for every route and job, including later ones, and checked on every change:
 - Only release staff add, change or remove a release.
@@ -211,17 +212,18 @@ isn't answered with a file that has since been marked.
   settings, is never edited, and is removed with its release. Its `likely` and `extra_paths` are
   saved and removed with it, and never edited either.
 
-It's also proved that, starting from an empty store, every file of every saved kit goes on having
-such a path, not being settings, and having an upload with the listed hash, whatever marks are added.
+It's also proved that a saved kit stays safe, in a store that began empty. Whatever changes follow,
+each of its files has a path inside the product's folder, isn't settings, and was uploaded with the
+listed hash.
 
-**Quotas.** It's proved that releases with different ids never share an account for their uploads.
-That the upload route charges that account is only tested. A caller's quota of kits is only checked
-on every change.
+**Quotas.** It's proved that no two releases share a quota for their uploads, even if one replaced the
+other. That the upload route charges that quota is only tested. A caller's quota of kits isn't
+proved, but is checked on every change.
 
-**Also only tested:** that good requests succeed from end to end, for which the server is compared
-with a plain model; reading and verifying tokens; refusing a listing whose paths clash; that every
-listed path can be uploaded; the size that's asked for being enough; example sketches; expiry; that
-an upload mends a damaged copy and frees the old one; and recovery from crashes and disk faults.
+**Also only tested:** the whole server, against a plain model; reading and verifying tokens; refusing
+a listing whose paths clash; that every listed path can be uploaded; the size that's asked for being
+enough; example sketches; expiry; that an upload mends a damaged copy and frees the old one, even
+under a repeated `idempotency-key`; and recovery from crashes and disk faults.
 Three scripts are run by hand: slow/upload_twice.py sends all of the largest release a second time,
 slow/largest_product.py tries the largest product and the largest upgrade, and slow/largest_marks.py
 adds marks to the largest releases.
