@@ -59,3 +59,44 @@ README.md or NOTES.md allows each of these, but they could hurt a user.
 - A file of 4 GiB. 50,000 paths of about 1,024 bytes in six shapes and scripts, each request under 5 s.
   A mark that removed 297,000 kits, in 2 s. 100 sketches at once for 200 releases of 5,000 files.
 - 32 cells held 16 differences in 191 of 200 tries. With up to 3,000, three sketches were always enough.
+
+## 2027-01-09, a second look, at 5442431
+
+No new bug was found. The code is as it was, so the bug above is still open, as are the seven points.
+All of this was seen on the built server, except expiry, which needs the simulated clock.
+
+### For the owner to decide
+8. **Two kinds of path can lead out of the product's folder on Windows** (rule 7). A release listed
+   `é:/x` and `a/C:/Windows/x`, and a kit had both. By Python's `ntpath.join`, an agent in `D:\ed` would
+   write the first to a drive `é:`. If it joins a path part by part, it would write the second to
+   `C:Windows\x`. README.md allows names with a `:`, but also calls it proved that no path leads out
+   by a drive letter. Only release staff can list such a path, and no Windows disk was at hand.
+9. **README.md's `listing` skips the top folder's hidden files.** I ran its example with a file
+   `shipped/.launcher`, and put junk in the installed copy. The kit didn't mention it, and it stayed
+   junk. The example has no such file, but staff may well copy that line for a real release.
+10. **A journal that's cut short after a crash can take a mark off.** I published 200 files, added a
+    mark, killed the server and cut `data/state.*`'s live file in half, as a bad copy might. It started,
+    with 123 uploads and the mark gone, and logged only that it dropped 20 bytes. Losing just the last
+    60 bytes undid the mark alone. After a clean stop, it refuses to start on such a file. README.md
+    says nothing of how to copy or back up the data.
+11. **A kit outlives its `expires_at` while the disk is full.** A day after it, the kit still got 200.
+    It was gone within two minutes of the disk having room.
+12. **One more spelling passes the look-alike check:** `xI/a` beside the mark `xı/`, with a dotless i,
+    whose upper case is `I`. It's like point 3.
+
+### Tried, and found sound
+- Data that was written by four earlier builds, from e116402 on: its kits, downloads, repeats under a
+  key, new uploads, marks and removals. No stored copy was left behind.
+- The product of 10,000,000 files took 3 s, or 6 s with nearly all of them marked, and 10 s to restart.
+  16 sketches at once all got kits. Of 48, most got the documented 503. 50,000 small releases took 2 s.
+- A mark against 9,120 kits of 5,000 files took 2 s. All of a kit of 50,000 files downloaded in 15 s.
+- Expiry across a power failure and a clock that's set back, and a full quota coming back after a week.
+- Running out of memory at 256 MB and 1 GB, writes that fail, a changed or missing journal, a second
+  server on the same data, and stored copies that were swapped or replaced by links.
+- 600 stalled downloads, 600 stalled bodies, 200 uploaders during a large removal, 64 copies of one keyed
+  sketch, 32 at a time, and 101,000 uploads under keys.
+- Odd JSON, bodies of 60 MB, ranges, chunked and encoded uploads, and odd token settings. A cursor that's
+  mistyped, or is another list's, silently gives the first page.
+- 15,515 pairs of characters that differ by case or Unicode form, of which only point 12's passed.
+- Among 200 releases, with up to 300 files damaged, a second sketch was enough in 56 of 60 tries, and a
+  third in the rest.
