@@ -1240,6 +1240,38 @@ test "a repeated sketch gets its first kit, until one of that kit's files is mar
   })
 }
 
+fn small_release(contents: Str = "1") -> List<Sample> {
+  [file("app", contents), file("doc", contents)]
+}
+
+const kit_routes: List<Text> = ["/products/ed/kits", "/products/ed/releases/1/kits"]
+
+fn submit_under(key: Str, url: Str, sketch: Str, client: TestClient = support()) -> Reply {
+  body = json.object().put("sketch", sketch).finish()
+  client.with_header("idempotency-key", key).post(url, body)
+}
+
+fn show(kit: Reply) -> Reply { support().get("/kits/{kit.text_at("id")}") }
+
+test "a repeated sketch gets a new kit once its release has been replaced" {
+  url = each(kit_routes)
+  with_server(() => {
+    publish_version("1", small_release())
+    sketch = sketch_of(small_release())
+    first = submit_under("k", url, sketch)
+    expect first.status() == 201 and first.int_at("files.size") == 0
+
+    remove_version("1")
+    expect submit_under("k", url, sketch).status() == 404
+
+    publish_version("1", small_release("2"))
+    repeat = submit_under("k", url, sketch)
+    expect repeat.status() == 201 and repeat.text_at("id") != first.text_at("id")
+    expect paths_with(repeat, "altered") == ["app", "doc"]
+    expect show(repeat).body == repeat.body and unpack(repeat) == small_release("2")
+  })
+}
+
 test "sketches that race with a mark leave no kit that has its file" {
   is_mark_first = each(false, true)
   with_server(() => {
