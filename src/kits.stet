@@ -59,6 +59,11 @@ fn submit(
     any add_kit returned view { view == sent }
   }
 
+  // Any 201 is made during this request, so its kit can't be one that was gone before it.
+  claim if succeeds and result.status == 201 {
+    any reply_with returned sent { identical(sent, result) }
+  }
+
   // Any size that's asked for is larger than the one that was sent.
   claim before ask_for_larger(size) {
     any sketch_text.read(text) returned sent {
@@ -100,6 +105,10 @@ fn submit_to_product(
 
   claim before Created<KitView>.new(sent) {
     any add_kit returned view { view == sent }
+  }
+
+  claim if succeeds and result.status == 201 {
+    any reply_with returned sent { identical(sent, result) }
   }
 
   claim before ask_for_larger(size) {
@@ -165,7 +174,7 @@ fn ask_for_version(code: Str, message: Str, likely: [Score]) -> Response {
 
 fn give_kit(caller: SignedIn<Text>, request: Request, draft: Draft) -> Response {
   response = database.write(request, caller, (state, tx) => {
-    Created(add_kit(edit state, edit tx, draft)).respond()
+    reply_with(add_kit(edit state, edit tx, draft))
   })
 
   if not response.is_repeat { return response }
@@ -174,8 +183,10 @@ fn give_kit(caller: SignedIn<Text>, request: Request, draft: Draft) -> Response 
   stored = response.bytes()?.utf8() else panic("a stored reply is text")
   first = json.try_decode<KitView>(stored) else panic("a stored reply is a kit")
   if not database.read(request, state => first.has_settings(state)) { return response }
-  Created(database.change(caller, (state, tx) => add_kit(edit state, edit tx, draft))).respond()
+  reply_with(database.change(caller, (state, tx) => add_kit(edit state, edit tx, draft)))
 }
+
+fn reply_with(take kit: KitView) -> Response { Created(kit).respond() }
 
 fn add_kit(edit state: State, edit tx: Tx, draft: Draft) -> KitView {
   claim succeeds == draft.is_current(old state)
