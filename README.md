@@ -135,9 +135,9 @@ Numbers are unsigned and big-endian.
 The proofs take the store and the server library to work as documented. Three gaps apply throughout:
 - **Replies.** It's only tested that a good request is accepted, that a 201 or a 204 means that the
   change was saved, and which refusal a bad request gets and what that says.
-- **Repeats.** The proofs don't cover a reply that's sent again under an `idempotency-key`. It may
-  show a kit or a release that has since been removed. That such a kit has no file that has since been
-  marked is only tested.
+- **Repeats.** A release's `PUT` or `DELETE` that's repeated under an `idempotency-key` gets its first
+  reply, whatever has happened since, and the proofs don't cover that. It's only tested that a
+  repeated sketch gets its own first kit.
 - **Bytes.** Reading and writing JSON, hex and a sketch's text are only tested. So are hashing files,
   sending them, and noticing that a stored copy is damaged or lost.
 
@@ -186,6 +186,7 @@ tested, against a plain look at all of the files: `extra_paths`, the order of `l
 - The saved kit is the whole of the repair that was worked out. Quota and disk permitting, it's saved
   exactly if the release wasn't removed or replaced meanwhile, is all uploaded, and has the kit's files
   as they were. This assumes that the store never gives two releases the same internal id.
+- A sketch that gets 201, repeated or not, gets a kit that was found in the store during that request.
 - A kit is shown with all of its saved repair and no more. Each file's link has its number in the
   kit, and a download by that number is of that file's stored upload. No other number finds one.
 - Removing a release takes its files and kits, and nobody else's.

@@ -21,11 +21,6 @@ pub data KitView is Json {
 
 pub data Replacement is Json { path: Text, fault: Fault, sha256: Text, size: Int, url: Text }
 
-// Whether any of its files is now one of its release's settings.
-pub fn KitView.has_settings(self, state: State) -> Bool {
-  @files.any(file => state.files.get((@product, @version, file.path))?.is_settings == true)
-}
-
 spec fn stored_content(state: State, release: ReleaseKey, path: Text) -> attachments.File? {
   state.files.row((release.0, release.1, path))?.content
 }

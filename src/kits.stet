@@ -54,9 +54,9 @@ fn submit(
     any Draft.new returned made { identical(made, saved) }
   }
 
-  // The reply is that kit.
+  // The reply is a kit as the store has it.
   claim before Created<KitView>.new(sent) {
-    any add_kit returned view { view == sent }
+    any find_kit returned view { view == sent }
   }
 
   // Any 201 is made during this request, so its kit can't be one that was gone before it.
@@ -104,7 +104,7 @@ fn submit_to_product(
   }
 
   claim before Created<KitView>.new(sent) {
-    any add_kit returned view { view == sent }
+    any find_kit returned view { view == sent }
   }
 
   claim if succeeds and result.status == 201 {
@@ -173,17 +173,24 @@ fn ask_for_version(code: Str, message: Str, likely: [Score]) -> Response {
 }
 
 fn give_kit(caller: SignedIn<Text>, request: Request, draft: Draft) -> Response {
-  response = database.write(request, caller, (state, tx) => {
+  // The reply is the kit that was just added, or the one that the write's reply names.
+  claim before reply_with(sent) {
+    any add_kit returned view { view == sent } or any kit_id_in returned id { id == sent.id }
+  }
+
+  // Of the saved reply only the id is used, since a repeat may come after its kit is gone.
+  saved = database.write(request, caller, (state, tx) => {
     reply_with(add_kit(edit state, edit tx, draft))
   })
 
-  if not response.is_repeat { return response }
-
-  // The reply that's stored under an idempotency key may be older than one of its release's marks.
-  stored = response.bytes()?.utf8() else panic("a stored reply is text")
-  first = json.try_decode<KitView>(stored) else panic("a stored reply is a kit")
-  if not database.read(request, state => first.has_settings(state)) { return response }
+  (id, now) = (kit_id_in(saved), database.state())
+  if now.kits.has(id) { return reply_with(find_kit(now, id)) }
   reply_with(database.change(caller, (state, tx) => add_kit(edit state, edit tx, draft)))
+}
+
+fn kit_id_in(saved: Response) -> Text {
+  body = saved.bytes()?.utf8() else panic("a saved reply is text")
+  json.try_decode<KitView>(body)?.id else panic("a saved reply is a kit")
 }
 
 fn reply_with(take kit: KitView) -> Response { Created(kit).respond() }
