@@ -44,8 +44,8 @@ def connect():
     return http.client.HTTPConnection("127.0.0.1", int(os.environ["PORT"]), timeout=120)
 
 
-def call(token, method, path, body=None, status=200, connection=None):
-    headers = {"authorization": f"Bearer {token}"}
+def call(token, method, path, body=None, status=200, connection=None, key=None):
+    headers = {"authorization": f"Bearer {token}"} | ({"idempotency-key": key} if key else {})
     if isinstance(body, dict):
         body, headers["content-type"] = json.dumps(body), "application/json"
     connection = connection or connect()
