@@ -12,9 +12,9 @@ sys.path.insert(0, str(Path(__file__).resolve().parents[1] / "test"))
 from repair import SUPPORT, call, find_among_many, list_release, publish, running_server, sketch
 
 
-def submit(product, files, cells, status, **others):
+def submit(product, files, cells, status, key=None, **others):
     body = {"sketch": sketch(files, cells), **others}
-    return call(SUPPORT, "POST", f"/products/{product}/kits", body, status)
+    return call(SUPPORT, "POST", f"/products/{product}/kits", body, status, key=key)
 
 
 def upgrade_every_file():
@@ -23,11 +23,12 @@ def upgrade_every_file():
     with running_server():
         list_release("/products/moved/releases/1", old)
         publish("/products/moved/releases/2", new, [])
-        kit = submit("moved", old, 32, 201, to="2")
+        kit = submit("moved", old, 32, 201, key="up", to="2")
         assert [file["path"] for file in kit["files"]] == [*new] and kit["extra_paths"] == [*old]
 
     with running_server():
         assert call(SUPPORT, "GET", f"/kits/{kit['id']}") == kit
+        assert submit("moved", old, 32, 201, key="up", to="2") == kit
 
 
 def compare_the_most_files():

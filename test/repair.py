@@ -183,7 +183,8 @@ def repair_a_folder():
 
 def try_the_largest():
     """The most files, each with the longest path, in a release with the longest names."""
-    release = f"/products/{'p' * 100}/releases/{'v' * 100}"
+    product = f"/products/{'p' * 100}"
+    release = f"{product}/releases/{'v' * 100}"
     paths = [f"{n:05}/".ljust(1024, "x") for n in range(50_000)]
     shipped = dict.fromkeys(paths, b"new")
     with running_server():
@@ -196,11 +197,13 @@ def try_the_largest():
         assert "files[49999]" in call(STAFF, "PUT", release, body, 400)["message"]
 
         publish(release, shipped, [])
-        all_altered = sketch(dict.fromkeys(paths, b"old"), 200_000)
-        kit = call(SUPPORT, "POST", f"{release}/kits", {"sketch": all_altered}, 201)
-        assert [file["path"] for file in kit["files"]] == paths
-        assert call(SUPPORT, "GET", f"/kits/{kit['id']}") == kit
-        assert call(SUPPORT, "GET", kit["files"][-1]["url"]) == b"new"
+        all_altered = {"sketch": sketch(dict.fromkeys(paths, b"old"), 200_000)}
+        for key, url in ("release", f"{release}/kits"), ("product", f"{product}/kits"):
+            kit = call(SUPPORT, "POST", url, all_altered, 201, key=key)
+            assert [file["path"] for file in kit["files"]] == paths
+            assert call(SUPPORT, "POST", url, all_altered, 201, key=key) == kit
+            assert call(SUPPORT, "GET", f"/kits/{kit['id']}") == kit
+            assert call(SUPPORT, "GET", kit["files"][-1]["url"]) == b"new"
         call(STAFF, "DELETE", release, status=204)
 
 
