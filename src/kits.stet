@@ -9,7 +9,7 @@ import server/verbs { Verbs }
 import ./choices
 import ./diagnosis
 import ./drafts { Draft }
-import ./kit_views { KitView, find_file, find_kit, shows }
+import ./kit_views { KitView, find_file, find_kit }
 import ./limits
 import ./sketch { CellCount, Sketch }
 import ./sketch_text
@@ -172,42 +172,59 @@ fn ask_for_version(code: Str, message: Str, likely: [Score]) -> Response {
   http.json(409, json.encode(VersionRequest { error: code, message, likely }))
 }
 
+// What the server library keeps for an idempotency key. A kit may be too large for it to keep, and
+// may be gone when the key is repeated.
+data Receipt is Json { id: Text }
+
+// This also reads the whole kit that an earlier build kept in a receipt's place.
+fn Receipt.of(saved: Response) -> Receipt {
+  body = saved.bytes()?.utf8() else panic("a saved reply is text")
+  json.try_decode<Receipt>(body) else panic("a saved reply has a kit's id")
+}
+
 fn give_kit(caller: SignedIn<Text>, request: Request, draft: Draft) -> Response {
-  // The reply is the kit that was just added, or the one that the write's reply names.
-  claim before reply_with(sent) {
-    any add_kit returned view { view == sent } or any kit_id_in returned id { id == sent.id }
+  // A receipt names the kit that was just added, and the reply is a receipt's kit or a new one.
+  claim before Created<Receipt>.new(receipt) {
+    any add_kit returned id { id == receipt.id }
   }
 
-  // Of the saved reply only the id is used, since a repeat may come after its kit is gone.
+  claim before reply_with(kit, _) {
+    any Receipt.of returned receipt { receipt.id == kit.id }
+      or any add_kit returned id { id == kit.id }
+  }
+
   saved = database.write(request, caller, (state, tx) => {
-    reply_with(add_kit(edit state, edit tx, draft))
+    Created(Receipt { id: add_kit(edit state, edit tx, draft) }).respond()
   })
 
-  (id, now) = (kit_id_in(saved), database.state())
-  if now.kits.has(id) { return reply_with(find_kit(now, id)) }
-  reply_with(database.change(caller, (state, tx) => add_kit(edit state, edit tx, draft)))
+  // This isn't a `database.read`, which a busy server may refuse, though the kit has been saved.
+  (first, now) = (Receipt.of(saved), database.state())
+  if now.kits.has(first.id) { return reply_with(find_kit(now, first.id), saved.is_repeat) }
+
+  reply_with(database.change(caller, (state, tx) => {
+    id = add_kit(edit state, edit tx, draft)
+    find_kit(state, id)
+  }))
 }
 
-fn kit_id_in(saved: Response) -> Text {
-  body = saved.bytes()?.utf8() else panic("a saved reply is text")
-  json.try_decode<KitView>(body)?.id else panic("a saved reply is a kit")
+fn reply_with(take kit: KitView, is_repeat: Bool = false) -> Response {
+  response = Created(kit).respond()
+  if is_repeat { response.as_repeat() } else { response }
 }
 
-fn reply_with(take kit: KitView) -> Response { Created(kit).respond() }
-
-fn add_kit(edit state: State, edit tx: Tx, draft: Draft) -> KitView {
+// Returns the new kit's id.
+fn add_kit(edit state: State, edit tx: Tx, draft: Draft) -> Text {
   claim succeeds == draft.is_current(old state)
   claim if succeeds {
-    state.kits.row(result.id) is some(kit)
+    state.kits.row(result) is some(kit)
       and kit.release == draft.release
       and kit.repair == draft.repair
-      and state.comparisons.row(result.id) == draft.comparison
-      and shows(result, state, kit)
+      and state.comparisons.row(result) == draft.comparison
   }
 
   id = tx.new_id()
   state.add_kit(id, draft, tx.user_id, tx.now + limits.kit_lifetime)
-  find_kit(state, id)
+  id
 }
 
 fn show(_: SignedIn<Text>, request: Request, id: Str) -> KitView {

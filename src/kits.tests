@@ -12,7 +12,8 @@ test "no kit is made if the release was replaced while the sketch was being deco
   key: ReleaseKey = ("app", "1")
   state.releases.insert(key, Release { id: "first", created_by: "rita", created_at: tx.now })
   draft = draft_for_empty_folder(state, key)
-  expect add_kit(edit state, edit tx, draft).product == "app"
+  id = add_kit(edit state, edit tx, draft)
+  expect find_kit(state, id).product == "app"
 
   _ = state.releases.update(key, row => { row.id = "second" })
   expect add_kit(edit state, edit tx, draft) fails error.Error { status: 409, .. }
@@ -25,7 +26,8 @@ test "nor is one made if a file of it is no longer stored as it was" {
   state.releases.insert(("app", "1"), Release { id: "id", created_by: "rita", created_at: tx.now })
   state.files.insert(("app", "1", "a"), stored)
   draft = draft_for_empty_folder(state, ("app", "1"))
-  expect add_kit(edit state, edit tx, draft).files.size == 1
+  id = add_kit(edit state, edit tx, draft)
+  expect find_kit(state, id).files.size == 1
 
   state.files.put(
     ("app", "1", "a"),

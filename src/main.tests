@@ -1260,6 +1260,7 @@ test "a repeated sketch gets a new kit once its release has been replaced" {
     sketch = sketch_of(small_release())
     first = submit_under("k", url, sketch)
     expect first.status() == 201 and first.int_at("files.size") == 0
+    expect submit_under("k", url, sketch).header("x-already-done") == "1"
 
     remove_version("1")
     expect submit_under("k", url, sketch).status() == 404
