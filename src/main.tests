@@ -1273,6 +1273,32 @@ test "a repeated sketch gets a new kit once its release has been replaced" {
   })
 }
 
+test "a sketch's key lasts as long as its first kit" {
+  url = each(kit_routes)
+  with_server(() => {
+    publish_version("1", small_release())
+    sketch = sketch_of([])
+    first = submit_under("k", url, sketch)
+    wait(7 * day - 1m)
+    kill()
+    start([])
+    for other in kit_routes {
+      expect is_refusal(submit_under("k", other, sketch_of([], 36)), 409, "key_reused")
+      if other != url {
+        expect is_refusal(submit_under("k", other, sketch), 409, "key_reused")
+      }
+    }
+
+    expect submit_under("k", url, sketch).body == first.body
+    expect scenarios.stored_rows("kits").size == 1
+    expect submit_under("k", url, sketch, signed_in("sue")).text_at("id") != first.text_at("id")
+
+    wait(2m)
+    repeat = submit_under("k", url, sketch)
+    expect repeat.text_at("id") != first.text_at("id") and unpack(repeat) == small_release()
+  })
+}
+
 test "sketches that race with a mark leave no kit that has its file" {
   is_mark_first = each(false, true)
   with_server(() => {
