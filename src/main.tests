@@ -1369,6 +1369,7 @@ table Mark | mark: Str    | covered: [Str] {
 }
 
 type Slot = Int where 0 <= it < 3
+type KeyNumber = Int where 0 <= it < 2
 type PathNumber = Int where 0 <= it < 4
 type Contents = first | second | absent
 type Folder = [Contents; 4]
@@ -1378,7 +1379,8 @@ type Action =
   | list_only(Slot, Folder)
   | add_marks(Slot, Mark, Mark?)
   | remove(Slot)
-  | submit(Slot, Folder)
+  | submit(Slot, Folder, KeyNumber?)
+  | repeat(KeyNumber)
   | upload(Slot, PathNumber, is_right: Bool, has_key: Bool)
   | damage(Contents, Damage)
   | wait_four_days
@@ -1400,7 +1402,16 @@ data ModelKit {
   is_gone: Bool = false,
 }
 
-data Model { releases: Map<Int, ModelRelease> = Map(), kits: List<ModelKit> = [] }
+fn ModelKit.exists(self) -> Bool { not @is_gone and @age_in_days < 7 }
+
+// The sketch that an idempotency key was first used for, and the position of its kit.
+data ModelKey { slot: Slot, installed: List<Sample>, first_kit: Int, is_used_today: Bool = true }
+
+data Model {
+  releases: Map<Int, ModelRelease> = Map(),
+  kits: List<ModelKit> = [],
+  keys: Map<Int, ModelKey> = Map(),
+}
 
 fn files_in(folder: Folder) -> List<Sample> {
   var files = List<Sample>()
@@ -1471,17 +1482,22 @@ fn Model.damage(edit self, contents: Str, damage: Damage) {
   }
 }
 
-fn Model.submit(edit self, slot: Slot, installed: [Sample]) {
+fn Model.submit(edit self, slot: Slot, installed: [Sample], key: KeyNumber?) {
   body = json.object().put("sketch", sketch_of(installed, 64)).finish()
-  reply = support().post("{release_urls[slot]}/kits", body)
+  client = key.map(number => support().with_header("idempotency-key", "{number}")) else support()
+  reply = client.post("{release_urls[slot]}/kits", body)
   release = @releases.get(slot) else {
     expect reply.status() == 404
     return
   }
 
-  is_uploaded = release.is_sound.size == release.files.size
-  expect reply.status() == if is_uploaded { 201 } else { 409 }
-  if not is_uploaded { return }
+  if release.is_sound.size < release.files.size {
+    expect is_refusal(reply, 409, "release_incomplete")
+    return
+  }
+
+  if key is some(number) and @is_answered_by_key(number, slot, installed, reply) { return }
+  expect reply.status() == 201 and @kits.all(kit => kit.reply.text_at("id") != reply.text_at("id"))
 
   wrong = release.files.filter(sample => not installed.has(sample))
   files = wrong.filter(sample => not release.settings.has(sample.path))
@@ -1497,12 +1513,43 @@ fn Model.submit(edit self, slot: Slot, installed: [Sample]) {
   @kits.push(ModelKit { slot, reply, files })
 }
 
+// Checks the reply if the key's earlier use decides it. Otherwise the sketch has to get a new kit.
+fn Model.is_answered_by_key(
+  edit self,
+  number: KeyNumber,
+  slot: Slot,
+  installed: [Sample],
+  reply: Reply,
+) -> Bool {
+  @keys.retain((_, key) => key.is_used_today or @kits[key.first_kit].exists())
+  edit key = @keys.get(number) else {
+    @keys[number] = ModelKey { slot, installed, first_kit: @kits.size }
+    return false
+  }
+
+  if key.slot != slot or key.installed != installed {
+    expect is_refusal(reply, 409, "key_reused")
+    return true
+  }
+
+  key.is_used_today = true
+  first = @kits[key.first_kit]
+  if first.exists() {
+    expect reply.status() == 201 and reply.body == first.reply.body
+  }
+
+  first.exists()
+}
+
 fn Model.perform(edit self, action: Action) {
   match action {
     :publish(slot, folder, mark) => @create(slot, files_in(folder), mark, true)
     :list_only(slot, folder) => @create(slot, files_in(folder), none, false)
     :add_marks(slot, first, second) => @add_marks(slot, [first, second else first])
-    :submit(slot, folder) => @submit(slot, files_in(folder))
+    :submit(slot, folder, key) => @submit(slot, files_in(folder), key)
+    :repeat(number) => if @keys.get(number) is some(key) {
+      @submit(key.slot, key.installed, number)
+    }
     :upload(slot, number, is_right, has_key) =>
       @upload(slot, model_paths[number], is_right, has_key)
     :damage(contents, damage) => @damage(contents.name, damage)
@@ -1516,6 +1563,7 @@ fn Model.perform(edit self, action: Action) {
     :wait_four_days => {
       wait(4 * day)
       for edit kit in @kits { kit.age_in_days += 4 }
+      for _, edit key in @keys { key.is_used_today = false }
     }
     :crash => {
       kill()
@@ -1539,7 +1587,7 @@ fn Model.check_files(self) {
 fn Model.check_kits(self) {
   for kit in @kits {
     shown = support().get("/kits/{kit.reply.text_at("id")}")
-    if kit.is_gone or kit.age_in_days >= 7 {
+    if not kit.exists() {
       expect shown.status() == 404
       continue
     }
@@ -1562,7 +1610,7 @@ fn compare_with_model(actions: [Action]) {
   var opening = List<Action>()
   for slot, mark in [Mark.folder, :config] {
     opening.push(:publish(slot, [:first, :second, :first, :second], mark))
-    opening.push(:submit(slot, [:absent, :first, :absent, :second]))
+    opening.push(:submit(slot, [:absent, :first, :absent, :second], slot))
   }
 
   with_server(() => {
@@ -1589,6 +1637,20 @@ test "it agrees after a damaged file is sent again, whatever came before and bet
 ) {
   mending: List<Action> = [:damage(:first, damage), between, :upload(0, 0, true, has_key), :crash]
   compare_with_model(before + mending)
+}
+
+// Nor do they often repeat a sketch while its release can give a kit.
+test "it agrees when a sketch is repeated after each action" (actions: Actions) {
+  compare_with_model(actions.flat_map(action => [action, :repeat(0), :repeat(1)]))
+}
+
+test "it agrees when a sketch is repeated after its release is replaced" (
+  before: Action,
+  folder: Folder,
+  between: Action,
+) {
+  replacing: List<Action> = [before, :remove(0), :publish(0, folder, none)]
+  compare_with_model(replacing + [:repeat(0), between, :repeat(0)])
 }
 
 // Two of these with different `bulk` are usually too far apart for a sketch of 32 cells.
