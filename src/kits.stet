@@ -11,10 +11,11 @@ import ./diagnosis
 import ./drafts { Draft }
 import ./kit_views { KitView, find_file, find_kit }
 import ./limits
+import ./repeats { Receipt }
 import ./sketch { CellCount, Sketch }
 import ./sketch_text
 import ./snapshots { Snapshot }
-import ./state { database, Name, State }
+import ./state { database, KeyUse, Name, State }
 import ./versions { Score }
 
 pub fn add_routes(edit router: http.Router<Text>) {
@@ -40,6 +41,7 @@ fn submit(
   product: Name,
   version: Name,
   submission: Submission,
+  body: http.Body,
 ) -> Response {
   // What's saved answers the sketch that was sent, for the release that it was sent to.
   claim before Draft.new(snapshot, _, table, comparison) {
@@ -50,7 +52,7 @@ fn submit(
       and any sketch_text.read(text) returned sent { text == submission.sketch and sent == table }
   }
 
-  claim before State.add_kit(_, _, saved, _, _) {
+  claim before State.add_kit(_, _, saved, _, _, _) {
     any Draft.new returned made { identical(made, saved) }
   }
 
@@ -77,7 +79,8 @@ fn submit(
   prove found == diagnosis.diagnose(release.files, submitted)
   prove if found is :decoded(repair) { diagnosis.answers(repair, release.files, submitted) }
   match found {
-    :decoded(repair) => give_kit(caller, request, Draft(release, repair, proof_only(submitted)))
+    :decoded(repair) =>
+      give_kit(caller, request, body, Draft(release, repair, proof_only(submitted)))
     :needs_cells(cells) => ask_for_larger(cells)
     :too_many_differences => fail too_many_differences()
     :impossible => fail impossible_sketch()
@@ -91,9 +94,11 @@ fn submit_to_product(
   request: Request,
   product: Name,
   submission: ProductSubmission,
+  body: http.Body,
 ) -> Response {
   // What's saved is the kit that was chosen for this product, this version and this sketch.
-  claim before State.add_kit(_, _, saved, _, _) {
+  claim never uses State.add_kit except [give_kit]
+  claim before give_kit(_, _, _, saved) {
     any choices.choose(_, asked, to, table) returned chosen {
       chosen is :decoded(:kit(draft))
         and identical(draft, saved)
@@ -124,7 +129,7 @@ fn submit_to_product(
   })
 
   match found {
-    :decoded(:kit(draft)) => give_kit(caller, request, draft)
+    :decoded(:kit(draft)) => give_kit(caller, request, body, draft)
     :decoded(:several(likely)) =>
       ask_for_version("which_version", "several releases are likely, so name one as `to`", likely)
     :decoded(:incomplete(likely)) => ask_for_version(
@@ -172,20 +177,13 @@ fn ask_for_version(code: Str, message: Str, likely: [Score]) -> Response {
   http.json(409, json.encode(VersionRequest { error: code, message, likely }))
 }
 
-// What the server library keeps for an idempotency key. A kit may be too large for it to keep, and
-// may be gone when the key is repeated.
-data Receipt is Json { id: Text }
+fn give_kit(caller: SignedIn<Text>, request: Request, body: http.Body, draft: Draft) -> Response {
+  claim before State.add_kit(_, _, saved, _, _, _) { identical(saved, draft) }
 
-// This also reads the whole kit that an earlier build kept in a receipt's place.
-fn Receipt.of(saved: Response) -> Receipt {
-  body = saved.bytes()?.utf8() else panic("a saved reply is text")
-  json.try_decode<Receipt>(body) else panic("a saved reply has a kit's id")
-}
-
-fn give_kit(caller: SignedIn<Text>, request: Request, draft: Draft) -> Response {
-  // A receipt names the kit that was just added, and the reply is a receipt's kit or a new one.
+  // A receipt names a new kit or the key's first, and the reply is a receipt's kit or a new one.
   claim before Created<Receipt>.new(receipt) {
     any add_kit returned id { id == receipt.id }
+      or any repeats.first_kit returned found { found == some(receipt.id) }
   }
 
   claim before reply_with(kit, _) {
@@ -193,8 +191,11 @@ fn give_kit(caller: SignedIn<Text>, request: Request, draft: Draft) -> Response 
       or any add_kit returned id { id == kit.id }
   }
 
+  key_use = repeats.key_use_of(request, body)
   saved = database.write(request, caller, (state, tx) => {
-    Created(Receipt { id: add_kit(edit state, edit tx, draft) }).respond()
+    id = repeats.first_kit(state, tx.user_id, key_use)
+      else add_kit(edit state, edit tx, draft, key_use)
+    Created(Receipt { id }).respond()
   })
 
   // This isn't a `database.read`, which a busy server may refuse, though the kit has been saved.
@@ -213,7 +214,7 @@ fn reply_with(take kit: KitView, is_repeat: Bool = false) -> Response {
 }
 
 // Returns the new kit's id.
-fn add_kit(edit state: State, edit tx: Tx, draft: Draft) -> Text {
+fn add_kit(edit state: State, edit tx: Tx, draft: Draft, key_use: KeyUse? = none) -> Text {
   claim succeeds == draft.is_current(old state)
   claim if succeeds {
     state.kits.row(result) is some(kit)
@@ -223,7 +224,7 @@ fn add_kit(edit state: State, edit tx: Tx, draft: Draft) -> Text {
   }
 
   id = tx.new_id()
-  state.add_kit(id, draft, tx.user_id, tx.now + limits.kit_lifetime)
+  state.add_kit(id, draft, tx.user_id, key_use, tx.now + limits.kit_lifetime)
   id
 }
 

@@ -1299,6 +1299,23 @@ test "a sketch's key lasts as long as its first kit" {
   })
 }
 
+test "copies of a sketch that arrive together under one key share one kit" {
+  is_old_key = each(false, true)
+  with_server(() => {
+    publish_version("1", small_release())
+    sketch = sketch_of([])
+    if is_old_key {
+      _ = submit_under("k", kit_routes[0], sketch)
+      wait(2 * day)
+    }
+
+    replies =
+      simulate(only: [], () => tasks.map_index(3, _ => submit_under("k", kit_routes[0], sketch)))
+    expect replies.all(reply => reply.status() == 201 and reply.body == replies[0].body)
+    expect scenarios.stored_rows("kits").size == 1
+  })
+}
+
 test "sketches that race with a mark leave no kit that has its file" {
   is_mark_first = each(false, true)
   with_server(() => {

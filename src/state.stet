@@ -35,17 +35,22 @@ FileIndexes is store.Indexes<FileKey, ReleaseFile> {
   }
 }
 
+// The SHA-256 of an idempotency key, and of the target and the body that were sent under it.
+pub data KeyUse { key: [u8; 32], request: [u8; 32] }
+
 pub data Kit {
   release: ReleaseKey,
   repair: Repair,
   requested_by: Text,
   expires_at: Moment,
   comparison_lines: Size = 0,  // in its row of `comparisons`, if it has one
+  key_use: KeyUse? = none,     // if it's the first kit under its requester's key
 }
 
 pub data KitIndexes {
   pub expiry: store.Due,
   pub release: store.Index<ReleaseKey>,
+  pub key: store.Index<(Text, [u8; 32])>,
   lines_of: store.Index<Text>,
 }
 
@@ -53,6 +58,7 @@ KitIndexes is store.Indexes<Text, Kit> {
   fn add_keys(edit self, _id: Text, kit: Kit) {
     @expiry.add(kit.expires_at)
     @release.add(kit.release)
+    if kit.key_use is some(used) { @key.add_unique((kit.requested_by, used.key)) }
     @lines_of.add_amount(kit.requested_by, kit.line_count())
   }
 }
@@ -289,7 +295,14 @@ fn newly_marked(before: State, after: State) -> Map<ReleaseKey, Set<Text>> {
   marked
 }
 
-pub fn State.add_kit(edit self, id: Str, draft: Draft, requested_by: Str, expires_at: Moment) {
+pub fn State.add_kit(
+  edit self,
+  id: Str,
+  draft: Draft,
+  requested_by: Str,
+  key_use: KeyUse?,
+  expires_at: Moment,
+) {
   claim succeeds == draft.is_current(old self)
   claim if succeeds {
     @kits.row(id) is some(kit) and kit.release == draft.release and kit.repair == draft.repair
@@ -306,6 +319,7 @@ pub fn State.add_kit(edit self, id: Str, draft: Draft, requested_by: Str, expire
     requested_by,
     expires_at,
     comparison_lines: draft.comparison?.line_count() else 0,
+    key_use,
   })
 }
 
