@@ -582,6 +582,20 @@ test "a release can't list a path that the server would refuse in an upload's UR
   })
 }
 
+fn is_drive_refusal(reply: Reply, file_index: Int) -> Bool {
+  reply.status() == 400 and reply.text_at("message").contains("files[{file_index}]")
+}
+
+test "a release can't list a path with a part that Windows would take for a drive" {
+  path = each("é:/x", "a/C:/Windows/x", "a/C:x", "a/é:x", "😀:", "a/b/::")
+  with_server(() => {
+    expect is_drive_refusal(create_release(files_at(["app", path])), 1)
+    expect support().get(release_url).status() == 404
+    expect example(files_at([path]), 32).status() == 200  // A customer may still have such a file.
+    expect create_release(files_at(["man/Foo::Bar.3", "ab:c", "a/:b", "éé:"])).status() == 201
+  })
+}
+
 // What a URL, a header or a decoder may treat specially, and any other character.
 const path_pieces: List<Text> = [
   ".",
