@@ -19,7 +19,8 @@ pub type Listing = List<Entry> where it.size <= max_files, "can have at most 500
 
 // Whether the path, put after a folder's own on Unix or on Windows, names something below that
 // folder. This says what would do harm, and on purpose shares nothing with `is_file_path`.
-// It knows nothing of links, or of the names that Windows keeps for devices, such as NUL.
+// It knows nothing of links, or of the names that Windows keeps for devices, such as NUL, and only
+// of the plainest drives. `may_change_drive` has the rest, which older releases may list.
 pub spec fn stays_inside(path: [u8]) -> Bool {
   is_rooted = path.size == 0 or is_separator(path[0])
   has_drive = path.size >= 2 and path[1] == ':'
@@ -37,6 +38,15 @@ pub spec fn stays_inside(path: [u8]) -> Bool {
   }
 
   not is_rooted and not has_drive and not is_cut_short and always_descends
+}
+
+// Whether Windows may take the path, or any part of it, to be on another drive. It takes any one
+// character before a colon for a drive, however many bytes that has.
+pub spec fn may_change_drive(path: [u8]) -> Bool {
+  any from in 0..path.size {
+    (from == 0 or is_separator(path[from - 1]))
+      and path.get(from + utf8_width(path[from])) == some(':')
+  }
 }
 
 spec fn is_separator(byte: u8) -> Bool { byte is '/' | '\\' }

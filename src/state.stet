@@ -445,6 +445,13 @@ pub State is saved_state.Stored {
 
     if not tx.skips_proof {
       proved require if before.is_valid() { after.is_valid() }
+
+      // This isn't part of `is_valid`, since a release that an earlier build stored may break it.
+      proved require every key: FileKey {
+        if files.has(key) and not before.files.has(key) {
+          not listing.may_change_drive(key.2.bytes)
+        }
+      }
     }
   }
 }
