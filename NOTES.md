@@ -10,7 +10,7 @@
 4. The bytes that I download are the ones that release staff listed, however often they were uploaded, and a release doesn't change under my kit. An uploaded file is only ever replaced by bytes with the listed hash, and never goes back to being awaited.
 5. I never get a kit from a release that's only partly uploaded.
 6. Only release staff can add, change or remove a release.
-7. No path in a kit leads out of the product's folder.
+7. No path in a kit leads out of the product's folder, whether it's joined whole or part by part. A release that was stored before `path_names_drive` was refused may still name a drive.
 8. An upload that's answered 204 leaves that file ready to download.
 9. Unless I name a version, I only get a kit for a release that beats every other release that the product had when my sketch arrived. None is ever skipped.
 10. After my added marks get 204, the release's settings are exactly the files that were settings before, and those that my marks cover. A file never stops being settings.
@@ -20,7 +20,8 @@
 
 ## Other rules
 - A product's name or a version has 1 to 100 letters, digits and `.-_+`, and doesn't begin with a dot. Any other gets 404.
-- A path has up to 1,024 bytes, and no backslash, ASCII control character or drive letter. No part of it is empty, or only dots and spaces. This goes for an example's listing too.
+- A path has up to 1,024 bytes, and no backslash or ASCII control character, and its second byte isn't `:`. No part of it is empty, or only dots and spaces. This goes for an example's listing too.
+- A release can't list a path in which any part has `:` as its second character, counting code points. It gets 400 `path_names_drive`, which names the first such file, or `bad_request` if the rule above refuses it too.
 - A release can't list a path that couldn't be uploaded: one in which `.` or `..` stands alone beside a `;`, as in `..;x`, or one that's just the character U+FFFD. It gets 400 `path_not_uploadable`.
 - Two paths, or two marks, look alike if they're the same apart from case (by Unicode's simple case folding), Unicode form, and dots and spaces at the end of each part. Case is folded after decomposing, as in Unicode's canonical caseless match.
 - If no mark covers a listed file, but a look-alike of one would, the listing gets 400 `settings_look_alike`. The message names the first such file, and the first mark that it resembles. Any other refusal comes before that one, even 409 `release_exists`.

@@ -64,6 +64,10 @@ A kit's `files` each have a `path`, a `fault` (`missing` or `altered`), a `sha25
 `url`. It also reports `settings_left_out`, the settings files that differ, and `extra_path_ids`, the
 path ids in hex of files that the release doesn't have. An error is `{"error": code, "message": text}`.
 
+Windows may take `é:/x` or `a/C:/x` to be on another drive. So a release's listing gets 400 if any
+part of a path has `:` as its second character. **Releases that were stored before that check was
+added haven't been through it,** and their kits can still have such paths.
+
 Windows and macOS may take `Config/a` or `config./a` for `config/a`. So with the mark `config/`, a
 listing that has one of those gets 400 `settings_look_alike`. Rename the file, or mark it too. That
 check ignores case, Unicode form, and dots and spaces at the end of a name. It doesn't know Windows'
@@ -207,15 +211,15 @@ That a refused request adds none of its marks is only tested.
 - While a release exists, its listed paths and hashes never change, a file never stops being
   settings, and an uploaded file never goes back to being awaited. An upload, whether it's the first
   or replaces another, is saved only if its SHA-256 is the listed one.
-- A stored path can't lead out of the product's folder by `..`, a root, a drive letter, a backslash
-  or a zero byte. That leaves out links on the customer's machine, and Windows' device names.
+- A newly stored path can't lead out of the product's folder by `..`, a root, a backslash, a zero
+  byte or a drive in any of its parts. That leaves out links on the customer's machine, Windows'
+  device names, and drives in older releases (see Routes).
 - A kit comes from a release that's all uploaded, has only that release's files and none of its
   settings, is never edited, and is removed with its release. Its `likely` and `extra_paths` are
   saved and removed with it, and never edited either.
 
 It's also proved that a saved kit stays safe, in a store that began empty. Whatever changes follow,
-each of its files has a path inside the product's folder, isn't settings, and was uploaded with the
-listed hash.
+each of its files has a stored path, isn't settings, and was uploaded with the listed hash.
 
 **Quotas.** It's proved that no two releases share a quota for their uploads, even if one replaced the
 other. That the upload route charges that quota is only tested. A caller's quota of kits isn't

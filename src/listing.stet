@@ -43,10 +43,14 @@ pub spec fn stays_inside(path: [u8]) -> Bool {
 // Whether Windows may take the path, or any part of it, to be on another drive. It takes any one
 // character before a colon for a drive, however many bytes that has.
 pub spec fn may_change_drive(path: [u8]) -> Bool {
-  any from in 0..path.size {
-    (from == 0 or is_separator(path[from - 1]))
-      and path.get(from + utf8_width(path[from])) == some(':')
-  }
+  any from in 0..path.size { begins_drive(path, from) }
+}
+
+spec fn begins_drive(path: [u8], from: Int) -> Bool {
+  require 0 <= from < path.size
+
+  (from == 0 or is_separator(path[from - 1]))
+    and path.get(from + utf8_width(path[from])) == some(':')
 }
 
 spec fn is_separator(byte: u8) -> Bool { byte is '/' | '\\' }
@@ -95,6 +99,56 @@ pub fn is_file_path(path: Str) -> Bool {
 
 // Windows drops the dots and spaces at the end of a name, so ".. " is refused along with "..".
 fn is_path_part(part: Str) -> Bool { part.bytes.any(byte => byte != '.' and byte != ' ') }
+
+// A FilePath may still have one, since a customer's folder or an older release may.
+pub fn has_drive_part(path: Str) -> Bool {
+  claim if is_file_path(path) and not result { not may_change_drive(path.bytes) }
+
+  found = path.split('/').any(part => is_drive(part.bytes))
+  prove every from in 0..path.size {
+    if is_file_path(path) and begins_drive(path.bytes, from) { found or path[from] == '/' }
+  } by {
+    drive_is_in_a_part(path.bytes, from)
+  }
+
+  prove if is_file_path(path) { stays_inside(path.bytes) } by { no_path_leads_out(path) }
+  found
+}
+
+proof fn drive_is_in_a_part(path: [u8], from: Int) {
+  require is_utf8(path), 0 <= from < path.size
+  claim if begins_drive(path, from) and path[from] != '/' and not path.has('\\') {
+    any part in path.parts('/') {
+      part.size > 0 and utf8_whole(part, 0) and part.get(utf8_width(part[0])) == some(':')
+    }
+  }
+
+  if from > 0 and path[from - 1] == '/' {
+    prove path == path[..from - 1] + ['/'] + path[from..]
+    parts_join(path[..from - 1], '/', path[from..])
+  }
+
+  if from == 0 or path[from - 1] == '/' {
+    utf8_part(path, from, path.size)
+    utf8_rest(path[from..])
+  }
+}
+
+fn is_drive(part: [u8]) -> Bool {
+  part.decode_char(0) is some((_, width)) and part.get(width) == some(':')
+}
+
+// Fails with 400 if a Windows agent could write one of these files to another drive.
+pub fn check_drives(entries: [Entry]) {
+  claim succeeds == every entry in entries { not has_drive_part(entry.path) }
+
+  if entries.find_where(entry => has_drive_part(entry.path)) is some(index) {
+    fail error.bad_request(
+      "files[{index}] could name a drive: a part of its path has : as its second character",
+      code: "path_names_drive",
+    )
+  }
+}
 
 fn is_digest(text: Str) -> Bool {
   text.size == 64 and text.bytes.all(byte => byte is '0'..='9' | 'a'..='f')

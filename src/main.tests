@@ -583,7 +583,8 @@ test "a release can't list a path that the server would refuse in an upload's UR
 }
 
 fn is_drive_refusal(reply: Reply, file_index: Int) -> Bool {
-  reply.status() == 400 and reply.text_at("message").contains("files[{file_index}]")
+  is_refusal(reply, 400, "path_names_drive")
+    and reply.text_at("message").contains("files[{file_index}]")
 }
 
 test "a release can't list a path with a part that Windows would take for a drive" {
@@ -609,6 +610,7 @@ const path_pieces: List<Text> = [
   "?",
   "#",
   "+",
+  ":",
   "\"",
   "\u{85}",
   "\u{feff}",
@@ -630,10 +632,14 @@ test "a file that a release can list can be uploaded and downloaded" (pieces: Pa
 
   if not listing.is_file_path(path) { return }
   files: List<Sample> = [file(path, "contents")]
+  has_drive = path.split('/').any(part => part.char_list().get(1) == some(':'))
   with_server(() => {
-    if create_release(files).status() == 201 {
-      expect upload(files[0]).status() == 204
+    reply = create_release(files)
+    if reply.status() == 201 {
+      expect not has_drive and upload(files[0]).status() == 204
       expect unpack(submit(sketch_of([]))) == files
+    } else if is_drive_refusal(reply, 0) {
+      expect has_drive
     } else {
       expect is_refused_for_its_url(upload(files[0]))
     }

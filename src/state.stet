@@ -360,7 +360,7 @@ pub State is saved_state.Stored {
 
     // A stored path is plain text, since a narrower key would take an upgrade that can't be undone.
     paths_inside = files.all_changes(before.files, ((_, _, path), old_file, _) => {
-      old_file is not none or listing.is_file_path(path)
+      old_file is not none or (listing.is_file_path(path) and not listing.has_drive_part(path))
     })
 
     kept_paths_inside = tx.keeps_rule("a file's path is inside the product's folder", paths_inside)

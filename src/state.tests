@@ -88,8 +88,19 @@ test "an uploaded file is replaced only by bytes with the listed hash" {
 test "a file's path is inside the product's folder" {
   expect broken_by(state => {
     add_release(edit state, "2")
-    state.files.insert(("app", "2", each("../a", "/a", `a\..\..\b`)), listed("a"))
+    state.files.insert(("app", "2", each("../a", "/a", `a\..\..\b`, "é:/a", "a/C:b")), listed("a"))
   }) == "a file's path is inside the product's folder"
+}
+
+test "a release that was stored with a drive in a path can still be uploaded, marked and repaired" {
+  var before = State {}
+  add_release(edit before, "1")
+  before.files.insert(("app", "1", "a/C:x"), listed("a"))
+  expect broken_in(before, state => state.add_settings(("app", "1"), only("a/C:x"))) == ""
+  expect broken_in(before, state => {
+    state.files.put(("app", "1", "a/C:x"), uploaded("a"))
+    state.kits.insert("k", kit_of("1", "a/C:x"))
+  }) == ""
 }
 
 test "a file's bytes have the hash that was listed" {
