@@ -37,6 +37,22 @@ def list_hidden_and_odd_files():
     check_listing(folder, write_folder(folder, [".launcher", "-n", "a b", "bin/.x"]))
 
 
+def list_every_character():
+    """Each ASCII character that a name can have begins and ends one, on top and further down."""
+    folder, marks = Path("all"), [chr(code) for code in range(1, 128) if chr(code) != "/"] + ["é"]
+    names = [f"{mark}{ord(mark)}{mark}" for mark in marks]
+    files = write_folder(folder, ["-", *names, *(f"{name}.d/{name}" for name in names)])
+    (folder / "link").symlink_to("-")
+    check_listing(folder, files)
+
+
+def repair_with_other_files():
+    """Staff copy the example for folders of their own."""
+    folder = Path("copied")
+    write_folder(folder / "shipped", [".launcher", "-n", "a b", "bin/.x", " [1]{a,b}*#é "])
+    run_example(folder)
+
+
 def run_example(folder):
     folder.mkdir(exist_ok=True)
     script = EXAMPLE.replace("8080", os.environ["PORT"])
@@ -54,3 +70,5 @@ if missing := [tool for tool in ("curl", "jq", "sha256sum") if not shutil.which(
 
 run_example(Path("as_shown"))
 list_hidden_and_odd_files()
+list_every_character()
+repair_with_other_files()
