@@ -20,14 +20,15 @@ This publishes a release, damages a copy of it and repairs that. Run it in bash,
 ```bash
 staff() { curl -s -H 'Authorization: Bearer [REDACTED]' "127.0.0.1:8080$@"; }
 support() { curl -s -H 'Authorization: Bearer [REDACTED]' "127.0.0.1:8080$@"; }
-listing() { (cd "$1" && find * -type f -exec sha256sum {} +) | jq -Rn '[inputs | {path: .[66:], sha256: .[:64]}]'; }
+# sha256sum escapes a backslash or a line break in a name, and jq undoes that.
+listing() { (cd "$1" && find . -type f -exec sha256sum {} +) | jq -Rn '[inputs | ltrimstr("\\") | gsub("\\\\(?<c>.)"; {n: "\n", r: "\r"}[.c] // .c) | {path: .[68:], sha256: .[:64]}]'; }
 release=/products/editor/releases/1.0
 
 mkdir -p shipped/{bin,config}
 echo program > shipped/bin/editor; echo manual > shipped/manual; echo light > shipped/config/theme
 listing shipped | jq '{files: ., settings: ["config/"]}' | staff $release -X PUT --json @-
-for path in bin/editor manual config/theme; do
-  staff $release/files/$(jq -rn --arg path $path '$path | @uri') -T shipped/$path
+listing shipped | jq -r '.[].path' | while IFS= read -r path; do
+  staff "$release/files/$(jq -rn --arg path "$path" '$path | @uri')" -g -T "shipped/$path"
 done
 
 cp -r shipped installed
@@ -35,7 +36,7 @@ echo junk > installed/bin/editor; rm installed/manual; echo dark > installed/con
 listing installed | jq '{files: .}' | support /sketches --json @- | jq '{sketch}' > sketch.json
 
 support $release/kits --json @sketch.json | tee kit.json | jq
-jq -r '.files[] | "\(.url) \(.path)"' kit.json | while read -r url path; do
+jq -r '.files[] | .url, .path' kit.json | while read -r url && IFS= read -r path; do
   support $url -f --create-dirs -o "installed/$path"
 done
 grep -r . installed  # the program and the manual are back, and the theme is still dark
@@ -227,8 +228,8 @@ proved, but is checked on every change.
 
 **Also only tested:** the whole server, against a plain model; reading and verifying tokens; refusing
 a listing whose paths clash; that every listed path can be uploaded; the size that's asked for being
-enough; example sketches; expiry; that an upload mends a damaged copy and frees the old one, even
-under a repeated `idempotency-key`; and recovery from crashes and disk faults.
+enough; example sketches; this page's example; expiry; that an upload mends a damaged copy and frees
+the old one, even under a repeated `idempotency-key`; and recovery from crashes and disk faults.
 Three scripts are run by hand: slow/upload_twice.py sends all of the largest release a second time,
 slow/largest_product.py tries the largest product and the largest upgrade, and slow/largest_marks.py
 adds marks to the largest releases.

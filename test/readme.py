@@ -40,7 +40,7 @@ def list_hidden_and_odd_files():
 def list_every_character():
     """Each ASCII character that a name can have begins and ends one, on top and further down."""
     folder, marks = Path("all"), [chr(code) for code in range(1, 128) if chr(code) != "/"] + ["é"]
-    names = [f"{mark}{ord(mark)}{mark}" for mark in marks]
+    names = [f"{mark}{ord(mark)}é{mark}" for mark in marks]
     files = write_folder(folder, ["-", *names, *(f"{name}.d/{name}" for name in names)])
     (folder / "link").symlink_to("-")
     check_listing(folder, files)
