@@ -17,6 +17,7 @@
 11. Adding marks never changes a path, a hash or an upload, or any other release.
 12. A request that's refused adds none of its marks.
 13. A sketch that gets 201, repeated or not, gets a kit that existed at some moment during that request.
+14. Removing my kit changes no other kit and no release, and nobody else can remove it by `DELETE /kits/:id`.
 
 ## Other rules
 - A product's name or a version has 1 to 100 letters, digits and `.-_+`, and doesn't begin with a dot. Any other gets 404.
@@ -53,5 +54,6 @@
 - A sketch that's repeated under an `idempotency-key` is judged again. It's refused if the releases now rule it out, and otherwise gets its first kit, whatever its size, and uses no more quota. That holds even if another release has become the likely one. Once that kit is gone, for any reason, each repeat gets a new one, from the releases as they are now.
 - A sketch's key is its caller's own, and is remembered for as long as its first kit exists, and for at least a day. Another request under it gets 409 `key_reused`, though after the first day only sketches are sure to. Within a day of that kit being gone, the key is forgotten, and the next sketch under it is a first one. A key that was used before kits remembered theirs lasts a day, and still gets 409 `already_done` if its kit was over about 1 MiB.
 - Every token can see every release, and any kit whose id it has. The server doesn't start if release staff and support share a name or a token.
-- A kit is removed after 7 days. A caller's kits can have 1,000,000 lines between them, where a kit counts as 100, and each file that it reports as one, as does each entry of `likely` and `extra_paths`. Past that, a new kit gets 409.
+- A kit is removed after 7 days. A caller's kits can have 1,000,000 lines between them, where a kit counts as 100, and each file that it reports as one, as does each entry of `likely` and `extra_paths`. Past that, a new kit gets 409, until the caller removes some or they expire.
+- A kit's `DELETE` that's repeated under an `idempotency-key` gets its first 204, as a release's does, and needs a key of its own.
 - A release or a listing has at most 50,000 files, a file 4 GiB, and a release 256 GiB. A listing's JSON, with its marks and escapes, has at most 64 MiB, or gets 413.

@@ -60,6 +60,7 @@ token, and those marked * need one of release staff.
 | `POST /products/:product/kits` | The same, but finds the machine's version. Add `"to": version` to upgrade it, or to settle a doubt |
 | `GET /kits/:id` | Shows a kit again, until its `expires_at` |
 | `GET /kits/:id/files/:number` | Downloads one of a kit's files |
+| `DELETE /kits/:id` | Removes a kit, and frees its share of your quota at once. A download that has begun may finish. Anyone but the caller who asked for the kit gets 403, even release staff |
 
 A kit's `files` each have a `path`, a `fault` (`missing` or `altered`), a `sha256`, a `size` and a
 `url`. It also reports `settings_left_out`, the settings files that differ, and `extra_path_ids`, the
@@ -194,6 +195,8 @@ tested, against a plain look at all of the files: `extra_paths`, the order of `l
 - A sketch that gets 201, repeated or not, gets a kit that was found in the store during that request.
 - A kit is shown with all of its saved repair and no more. Each file's link has its number in the
   kit, and a download by that number is of that file's stored upload. No other number finds one.
+- `DELETE /kits/:id` removes the kit exactly if the caller asked for it, and changes no other kit and
+  no release.
 - Removing a release takes its files and kits, and nobody else's.
 - Only a token in release staff's list is given their role.
 

@@ -29,6 +29,7 @@ def upgrade_every_file():
     with running_server():
         assert call(SUPPORT, "GET", f"/kits/{kit['id']}") == kit
         assert submit("moved", old, 32, 201, key="up", to="2") == kit
+        call(SUPPORT, "DELETE", f"/kits/{kit['id']}", status=204)
 
 
 def compare_the_most_files():

@@ -1,4 +1,4 @@
-// The routes that turn a sketch into a repair kit, and serve the kit.
+// The routes that turn a sketch into a repair kit, and serve or remove the kit.
 import error
 import json { Json }
 import server/attachments
@@ -23,6 +23,7 @@ pub fn add_routes(edit router: http.Router<Text>) {
     group.write("POST /products/:product/releases/:version/kits", submit)
     group.write("POST /products/:product/kits", submit_to_product)
     group.read("GET /kits/:id", show)
+    group.write("DELETE /kits/:id", remove)
   })
 
   router.stream("GET /kits/:id/files/:number", download)
@@ -234,6 +235,35 @@ fn show(_: SignedIn<Text>, request: Request, id: Str) -> KitView {
   }
 
   database.read(request, state => find_kit(state, id))
+}
+
+fn remove(caller: SignedIn<Text>, request: Request, id: Str) -> Response {
+  claim never uses State.remove_kit except [remove_own]
+  claim before remove_own(_, _, removed) { removed == id }
+
+  database.write(request, caller, (state, tx) => {
+    remove_own(edit state, tx, id)
+    http.empty(204)
+  })
+}
+
+fn remove_own(edit state: State, tx: Tx, id: Str) {
+  // Whoever asked for a kit can remove it, and nobody else can, whatever their role.
+  claim succeeds == ((old state).kits.row(id) is some(kit) and kit.requested_by == tx.user_id)
+  claim if succeeds { not state.kits.has(id) } else { identical(state, old state) }
+
+  // No other kit changes, and no release.
+  claim state.kits.differs_only_at((old state).kits, id)
+  claim state.comparisons.differs_only_at((old state).comparisons, id)
+  claim identical(state.releases, (old state).releases)
+  claim identical(state.files, (old state).files)
+
+  is_own = error.found(state.kits.read(id, kit => kit.requested_by == tx.user_id))
+  if not is_own {
+    fail error.forbidden("only the caller who asked for a kit can remove it")
+  }
+
+  state.remove_kit(id)
 }
 
 fn download(_: SignedIn<Text>, edit out: http.Stream, request: Request, id: Str, number: Int) {

@@ -1336,6 +1336,70 @@ test "copies of a sketch that arrive together under one key share one kit" {
   })
 }
 
+fn remove_kit(kit: Reply, client: TestClient = support()) -> Int {
+  client.delete("/kits/{kit.text_at("id")}").status()
+}
+
+test "a kit can be removed by the caller who asked for it, and by nobody else" {
+  url = each(kit_routes)
+  with_server(() => {
+    publish_version("1", small_release())
+    sketch = sketch_of([])
+    (first, second) = (submit_under("k", url, sketch), submit_to_version("1", sketch))
+    expect remove_kit(first, anonymous()) == 401
+    expect remove_kit(first, signed_in("sue")) == 403 and remove_kit(first, staff()) == 403
+    expect show(first).body == first.body and remove_kit(first) == 204
+    if each(false, true) {
+      scenarios.power_loss()
+      start([])
+    }
+
+    expect show(first).status() == 404
+    for number in 0..2 { expect download(first, number).status() == 404 }
+    expect remove_kit(first) == 404 and remove_kit(first, signed_in("sue")) == 404
+    expect show(second).body == second.body and unpack(second) == small_release()
+    expect scenarios.stored_rows("comparisons").is_empty()
+
+    repeat = submit_under("k", url, sketch)
+    expect repeat.status() == 201 and repeat.text_at("id") != first.text_at("id")
+    expect paths_with(repeat, "missing") == ["app", "doc"]
+  })
+}
+
+test "of two removals of a kit one succeeds, and a repeat that races with them still gets a kit" {
+  is_removed_first = each(false, true)
+  with_server(() => {
+    publish_version("1", small_release())
+    sketch = sketch_of([])
+    first = submit_under("k", kit_routes[0], sketch)
+    remove = "/kits/{first.text_at("id")}"
+    if is_removed_first { expect remove_kit(first) == 204 }
+    replies = simulate(only: [], () => tasks.map_index(3, i => {
+      if i == 0 { submit_under("k", kit_routes[0], sketch) } else { support().delete(remove) }
+    }))
+
+    statuses = replies[1..].map(reply => reply.status()).sorted()
+    expect statuses == if is_removed_first { [404, 404] } else { [204, 404] }
+    expect replies[0].status() == 201 and show(first).status() == 404
+    if is_removed_first or replies[0].body != first.body {
+      expect unpack(replies[0]) == small_release()
+    }
+  })
+}
+
+test "whatever fails, a kit is removed whole or not at all" {
+  with_server(() => {
+    publish_version("1", small_release())
+    kit = submit_to_product(sketch_of([]))
+    reply = simulate(() => support().delete("/kits/{kit.text_at("id")}"))
+    if reply.end is :status(204) or show(kit).status() == 404 {
+      expect show(kit).status() == 404 and scenarios.stored_rows("comparisons").is_empty()
+    } else {
+      expect show(kit).body == kit.body and unpack(kit) == small_release()
+    }
+  })
+}
+
 test "sketches that race with a mark leave no kit that has its file" {
   is_mark_first = each(false, true)
   with_server(() => {
@@ -1407,6 +1471,8 @@ table Mark | mark: Str    | covered: [Str] {
 
 type Slot = Int where 0 <= it < 3
 type KeyNumber = Int where 0 <= it < 2
+type KitNumber = Int where 0 <= it < 4
+type Person = sam | sue | rita  // Only Sam asks for kits.
 type PathNumber = Int where 0 <= it < 4
 type Contents = first | second | absent
 type Folder = [Contents; 4]
@@ -1418,6 +1484,7 @@ type Action =
   | remove(Slot)
   | submit(Slot, Folder, KeyNumber?)
   | repeat(KeyNumber)
+  | remove_kit(KitNumber, Person)
   | upload(Slot, PathNumber, is_right: Bool, has_key: Bool)
   | damage(Contents, Damage)
   | wait_four_days
@@ -1586,6 +1653,12 @@ fn Model.perform(edit self, action: Action) {
     :submit(slot, folder, key) => @submit(slot, files_in(folder), key)
     :repeat(number) => if @keys.get(number) is some(key) {
       @submit(key.slot, key.installed, number)
+    }
+    :remove_kit(number, person) => {
+      edit kit = @kits[number % @kits.size]
+      status = remove_kit(kit.reply, signed_in(person.name))
+      expect status == if not kit.exists() { 404 } else if person is :sam { 204 } else { 403 }
+      if status == 204 { kit.is_gone = true }
     }
     :upload(slot, number, is_right, has_key) =>
       @upload(slot, model_paths[number], is_right, has_key)
@@ -1800,7 +1873,8 @@ fn set_up(name: Str) -> Customer {
   kit = support().post("{url}/kits", json.object().put("sketch", sketch_of([], 16)).finish())
   expect unpack(kit) == [file("a", "1")]
   upgrade = json.object().put("sketch", sketch_of([], 16)).put("to", "1").finish()
-  expect support().post("/products/{name}/kits", upgrade).status() == 201
+  upgraded = support().post("/products/{name}/kits", upgrade)
+  expect upgraded.status() == 201 and remove_kit(upgraded) == 204
   Customer { people: [staff(), support()] }
 }
 

@@ -440,7 +440,7 @@ pub State is saved_state.Stored {
     tx.guard_rule(
       "a caller's kits fit in their quota",
       within_quota,
-      message: "You have too many kits. Try again when some have expired.",
+      message: "You have too many kits. Remove some with DELETE /kits/:id, or wait for them to expire.",
     )
 
     if not tx.skips_proof {

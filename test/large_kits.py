@@ -45,6 +45,21 @@ def repeat_an_installation():
         assert call(SUPPORT, "POST", f"{release}/kits", empty, 201, key="new") == first
 
 
-for case in repeat_an_upgrade, repeat_an_installation:
+def fill_the_quota():
+    product = "/products/big"
+    with running_server():
+        upgrade = publish_two_releases(product)
+        first = call(SUPPORT, "POST", f"{product}/kits", upgrade, 201, key="up")
+        others = [call(SUPPORT, "POST", f"{product}/kits", upgrade, 201)["id"] for _ in range(195)]
+        refusal = call(SUPPORT, "POST", f"{product}/kits", upgrade, 409)
+        assert "DELETE /kits/:id" in refusal["message"]
+        assert call(SUPPORT, "POST", f"{product}/kits", upgrade, 201, key="up") == first
+
+        call(SUPPORT, "DELETE", f"/kits/{others[0]}", status=204)
+        call(SUPPORT, "POST", f"{product}/kits", upgrade, 201)
+        call(SUPPORT, "POST", f"{product}/kits", upgrade, 409)
+
+
+for case in repeat_an_upgrade, repeat_an_installation, fill_the_quota:
     case()
     shutil.rmtree("data")

@@ -204,6 +204,7 @@ def try_the_largest():
             assert call(SUPPORT, "POST", url, all_altered, 201, key=key) == kit
             assert call(SUPPORT, "GET", f"/kits/{kit['id']}") == kit
             assert call(SUPPORT, "GET", kit["files"][-1]["url"]) == b"new"
+        call(SUPPORT, "DELETE", f"/kits/{kit['id']}", status=204)
         call(STAFF, "DELETE", release, status=204)
 
 
