@@ -40,3 +40,15 @@ test "nor is one made if a file of it is no longer stored as it was" {
 
   expect add_kit(edit state, edit tx, draft) fails error.Error { status: 409, .. }
 }
+
+test "a release that was stored with a drive in a path still gives kits, and their files" {
+  var state = State(), tx = saved_state.fake_tx("sam", Moment.epoch())
+  content = attachments.fake_file("x")
+  stored = ReleaseFile { sha256: content.sha256, is_settings: false, content }
+  state.releases.insert(("app", "1"), Release { id: "id", created_by: "rita", created_at: tx.now })
+  state.files.insert(("app", "1", "a/C:x"), stored)
+  draft = draft_for_empty_folder(state, ("app", "1"))
+  id = add_kit(edit state, edit tx, draft)
+  expect find_kit(state, id).files.map(file => file.path[..]) == ["a/C:x"]
+  expect find_file(state, id, 0).1.sha256 == content.sha256
+}
