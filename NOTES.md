@@ -1,7 +1,7 @@
 # Notes
 
 ## Open questions
-- What should become of a saved kit when one of its files is marked as settings afterwards? The request for adding marks didn't say. Rules 2 to 4 forbid serving it, and refusing the mark would leave the settings in danger, so that kit is removed and support has to send the sketch again. The release's other kits stay, since the mark changes nothing in their repairs.
+- How long should a sketch's idempotency key outlast its first kit? Once that kit is gone, each repeat is to get a new one, but keys can't be kept forever. For now the key is forgotten within a day, and the next sketch under it is a first one again.
 
 ## Rules that must always hold
 1. I never get a kit from a sketch that didn't decode completely, against the release that it was sent to, or against at least one release of the product that it was sent to. I'm asked for a larger one.
@@ -31,7 +31,7 @@
 - A release has to give `settings`, even if it's empty. A mark that covers no file is refused, since it's probably mistyped.
 - A release can't be edited, except by adding marks. To correct anything else, remove it and create it again. An upload that's under way across that gets 503, and marks get 404. Both have to be sent again.
 - Added marks get 400 `settings_look_alike` if a look-alike of one would cover a file that still wouldn't be settings (rule 3). That holds even if they only cover files that are settings already, and however old the release is. `unused_mark` comes first.
-- Adding marks removes each of the release's kits that has a newly marked file, in the same change. That kit and its links then get 404, though a download that has begun may finish. Other kits read as before, with the `likely` that they were given.
+- A saved kit with a newly marked file is removed, in the change that adds the mark, and support has to send its sketch again. That kit and its links then get 404, though a download that has begun may finish. Other kits read as before, with the `likely` that they were given.
 - A sketch gets 409 `settings_changed` if one of its kit's files is marked while the kit is being worked out. It has to be sent again.
 - A download whose stored copy is damaged or lost gets 503, or is cut off. Uploading the file again replaces that copy, and takes no more of the release's room. Kits read as before, and keep their links.
 - Bytes that don't have the listed hash get 422. Neither they nor an upload that's cut short disturb the stored copy.
@@ -52,7 +52,8 @@
 - A `to` of null is the same as none. Any text that isn't one of the product's versions gets 404, even an empty one.
 - A product's sketch gets `impossible_sketch` if it decodes against some release, but against none to something that a folder could hold.
 - A sketch that's repeated under an `idempotency-key` is judged again. It's refused if the releases now rule it out, and otherwise gets its first kit, whatever its size, and uses no more quota. That holds even if another release has become the likely one. Once that kit is gone, for any reason, each repeat gets a new one, from the releases as they are now.
-- A sketch's key is its caller's own, and is remembered for as long as its first kit exists, and for at least a day. Another request under it gets 409 `key_reused`, though after the first day only sketches are sure to. Within a day of that kit being gone, the key is forgotten, and the next sketch under it is a first one. A key that was used before kits remembered theirs lasts a day, and still gets 409 `already_done` if its kit was over about 1 MiB.
+- A sketch's key is its caller's own, and is remembered for as long as its first kit exists, and for at least a day. Another request under it gets 409 `key_reused`, though after the first day only sketches are sure to.
+- A key that was used on a build before kits remembered theirs lasts a day, and gets 409 `already_done` if its kit was over about 1 MiB, since that build didn't keep the kit's id.
 - Every token can see every release, and any kit whose id it has. The server doesn't start if release staff and support share a name or a token.
 - A kit is removed after 7 days. A caller's kits can have 1,000,000 lines between them, where a kit counts as 100, and each file that it reports as one, as does each entry of `likely` and `extra_paths`. Past that, a new kit gets 409, until the caller removes some or they expire.
 - A kit's `DELETE` that's repeated under an `idempotency-key` gets its first 204, as a release's does, and needs a key of its own.

@@ -13,7 +13,8 @@ extra file is one difference, and an altered file is two.
 
 Each setting is a comma-separated list of `name:token`. The server listens on `HOST` and `PORT`
 (127.0.0.1:8080), and keeps its data in the folder `DATA` (data). To ship it, build with
-`stet release`.
+`stet release`. **Copy the data only while the server is stopped.** A copy that's cut short may start
+without its last changes, such as an added mark.
 
 This publishes a release, damages a copy of it and repairs that. Run it in bash, in an empty folder.
 
@@ -66,6 +67,10 @@ A kit's `files` each have a `path`, a `fault` (`missing` or `altered`), a `sha25
 `url`. It also reports `settings_left_out`, the settings files that differ, and `extra_path_ids`, the
 path ids in hex of files that the release doesn't have. An error is `{"error": code, "message": text}`.
 
+If a kit's reply may get lost, send the sketch with an `idempotency-key` header, and repeat it. A
+repeat is judged again, and then gets the first kit while that exists, or else a new one. Another
+request under that key gets 409 `key_reused`.
+
 Windows may take `é:/x` or `a/C:/x` to be on another drive. So a release's listing gets 400 if any
 part of a path has `:` as its second character. **Releases that were stored before that check was
 added haven't been through it,** and their kits can still have such paths.
@@ -74,8 +79,9 @@ Windows and macOS may take `Config/a` or `config./a` for `config/a`. So with the
 listing that has one of those gets 400 `settings_look_alike`. Rename the file, or mark it too. That
 check ignores case, Unicode form, and dots and spaces at the end of a name. It doesn't know Windows'
 short names (`CONFIG~1`), stream names (with a `:`) or device names (`NUL`). Those are accepted and
-come in kits, and the first two can reach a customer's settings. Releases that were stored before
-the check was added haven't been through it.
+come in kits, and the first two can reach a customer's settings. Other look-alike spellings may pass
+the check too, such as `STRASSE` for `straße`. Releases that were stored before the check was added
+haven't been through it.
 
 ## Adding a forgotten mark
 
@@ -223,7 +229,8 @@ That a refused request adds none of its marks is only tested.
   saved and removed with it, and never edited either.
 
 It's also proved that a saved kit stays safe, in a store that began empty. Whatever changes follow,
-each of its files has a stored path, isn't settings, and was uploaded with the listed hash.
+each of its files has a path that passed the rule above, isn't settings, and was uploaded with the
+listed hash.
 
 **Quotas.** It's proved that no two releases share a quota for their uploads, even if one replaced the
 other. That the upload route charges that quota is only tested. A caller's quota of kits isn't
