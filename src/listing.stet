@@ -111,6 +111,7 @@ pub fn has_drive_part(path: Str) -> Bool {
     drive_is_in_a_part(path.bytes, from)
   }
 
+  // No part is empty, so none begins with a slash.
   prove if is_file_path(path) { stays_inside(path.bytes) } by { no_path_leads_out(path) }
   found
 }
@@ -123,15 +124,11 @@ proof fn drive_is_in_a_part(path: [u8], from: Int) {
     }
   }
 
-  if from > 0 and path[from - 1] == '/' {
-    prove path == path[..from - 1] + ['/'] + path[from..]
-    parts_join(path[..from - 1], '/', path[from..])
-  }
+  // One of the parts begins at `from`.
+  if from > 0 and path[from - 1] == '/' { prove path == path[..from - 1] + ['/'] + path[from..] }
 
-  if from == 0 or path[from - 1] == '/' {
-    utf8_part(path, from, path.size)
-    utf8_rest(path[from..])
-  }
+  // It begins with a whole character, so no slash cuts it off before the colon.
+  if from == 0 or path[from - 1] == '/' { utf8_rest(path[from..]) }
 }
 
 fn is_drive(part: [u8]) -> Bool {
