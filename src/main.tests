@@ -14,8 +14,6 @@ import ./sketch_text
 
 with scenarios
 
-const release_url = "/products/editor/releases/1.0"
-
 fn with_server(scene: fn()) {
   tokens = [
     "RELEASE_TOKENS=rita:[REDACTED]",
@@ -45,24 +43,81 @@ fn release_body(files: [Sample], marks: List<Text> = []) -> Text {
   json.object().put("files", samples.entries(files)).put("settings", marks).finish()
 }
 
-fn create_release(files: [Sample], marks: List<Text> = []) -> Reply {
-  staff().put(release_url, release_body(files, marks))
+// A release's address. Each method sends one kind of request to it.
+data TestRelease { url: Text }
+
+fn release_at(version: Str, product: Str = "ed") -> TestRelease {
+  TestRelease { url: "/products/{product}/releases/{version}" }
+}
+
+const v1 = release_at("1")
+const v2 = release_at("2")
+
+fn TestRelease.list(
+  self,
+  files: [Sample],
+  marks: List<Text> = [],
+  client: TestClient = staff(),
+) -> Reply {
+  client.put(@url, release_body(files, marks))
+}
+
+fn TestRelease.upload(self, sample: Sample, client: TestClient = staff()) -> Reply {
+  client.call_with_bytes("PUT", "{@url}/files/{sample.path.percent_encode()}", sample.contents)
+}
+
+// Lists the files and uploads them all, and expects that to work.
+fn TestRelease.publish(self, files: [Sample], marks: List<Text> = []) {
+  expect @list(files, marks).status() == 201
+  for sample in files { expect @upload(sample).status() == 204 }
+}
+
+fn TestRelease.add_marks(self, marks: List<Text>, client: TestClient = staff()) -> Reply {
+  client.post("{@url}/settings", json.object().put("settings", marks).finish())
+}
+
+fn TestRelease.remove(self, client: TestClient = staff()) -> Reply { client.delete(@url) }
+fn TestRelease.show(self) -> Reply { support().get(@url) }
+fn TestRelease.awaited_count(self) -> Int { @show().int_at("awaited_count") }
+fn TestRelease.list_files(self, query: Str = "") -> Reply { support().get("{@url}/files{query}") }
+fn TestRelease.settings(self) -> List<Text> { settings_in(@list_files()) }
+
+fn TestRelease.submit(self, sketch: Str, client: TestClient = support()) -> Reply {
+  send_sketch("{@url}/kits", sketch, client: client)
+}
+
+fn submit_to_product(sketch: Str, to: Str? = none, client: TestClient = support()) -> Reply {
+  send_sketch("/products/ed/kits", sketch, to, client)
+}
+
+fn submit_under(key: Str, url: Str, sketch: Str, client: TestClient = support()) -> Reply {
+  send_sketch(url, sketch, client: under_key(key, client))
+}
+
+fn send_sketch(url: Str, sketch: Str, to: Str? = none, client: TestClient = support()) -> Reply {
+  var body = json.object().put("sketch", sketch)
+  if to is some(version) { body = body.put("to", version) }
+  client.post(url, body.finish())
+}
+
+fn under_key(key: Str, client: TestClient = support()) -> TestClient {
+  client.with_header("idempotency-key", key)
 }
 
 test "a release survives a crash, and can't be replaced" {
   with_server(() => {
-    expect create_release(shipped()).status() == 201
+    expect v1.list(shipped()).status() == 201
     kill()
     start([])
-    expect create_release([file("other", "")]).text_at("error") == "release_exists"
+    expect v1.list([file("other", "")]).text_at("error") == "release_exists"
   })
 }
 
 test "only release staff can create a release" {
   with_server(() => {
-    expect anonymous().put(release_url, release_body(shipped())).status() == 401
-    expect signed_in("eve").put(release_url, release_body(shipped())).status() == 401
-    expect support().put(release_url, release_body(shipped())).status() == 403
+    expect v1.list(shipped(), client: anonymous()).status() == 401
+    expect v1.list(shipped(), client: signed_in("eve")).status() == 401
+    expect v1.list(shipped(), client: support()).status() == 403
   })
 }
 
@@ -77,18 +132,18 @@ test "the server doesn't start if support could pass for release staff" {
 
 test "a release with a bad listing is refused" {
   with_server(() => {
-    expect create_release([]).text_at("error") == "no_files"
-    expect create_release([file("a", "1"), file("a", "2")]).text_at("error") == "path_clash"
+    expect v1.list([]).text_at("error") == "no_files"
+    expect v1.list([file("a", "1"), file("a", "2")]).text_at("error") == "path_clash"
 
     escaping = release_body([file("up/a", "")]).replace("up/", "../")
-    expect staff().put(release_url, escaping).text_at("field") == "files[0].path"
+    expect staff().put(v1.url, escaping).text_at("field") == "files[0].path"
   })
 }
 
 test "when two requests create the same release, only one succeeds" {
   with_server(() => {
     statuses = simulate(only: [], () => {
-      tasks.map_index(2, i => create_release([file("file{i}", "")]).status())
+      tasks.map_index(2, i => v1.list([file("file{i}", "")]).status())
     })
 
     expect statuses.sorted() == [201, 409]
@@ -121,53 +176,46 @@ test "an example sketch needs a token, a good size and a good listing" {
 
 test "a release shows its files a page at a time, and which are settings" {
   with_server(() => {
-    expect support().get(release_url).status() == 404
-    expect support().get("{release_url}/files").status() == 404
-    expect create_release(shipped(), ["config"]).text_at("error") == "unused_mark"
-    expect create_release(shipped(), ["config/"]).int_at("file_count") == 4
-    expect support().get(release_url).text_at("created_by") == "rita"
+    expect v1.show().status() == 404
+    expect v1.list_files().status() == 404
+    expect v1.list(shipped(), ["config"]).text_at("error") == "unused_mark"
+    expect v1.list(shipped(), ["config/"]).int_at("file_count") == 4
+    expect v1.show().text_at("created_by") == "rita"
 
-    first = support().get("{release_url}/files?limit=3")
+    first = v1.list_files("?limit=3")
     expect first.json_at("files.0.is_settings") == "false"
     expect first.json_at("files.1.is_settings") == "true"
 
-    rest = support().get("{release_url}/files?from={first.text_at("next")}")
+    rest = v1.list_files("?from={first.text_at("next")}")
     expect rest.int_at("files.size") == 1 and rest.text_at("files.0.path") == "lib/spell.so"
   })
 }
 
 test "releases whose names begin alike are kept apart" {
   with_server(() => {
-    _ = create_release(shipped())
-    _ = staff().put("{release_url}.1", release_body([file("a", "")]))
+    _ = release_at("1.0").list(shipped())
+    _ = release_at("1.0.1").list([file("a", "")])
     all = support().get("/releases")
     expect all.text_at("releases.0.version") == "1.0" and all.int_at("releases.0.file_count") == 4
     expect all.text_at("releases.1.version") == "1.0.1" and all.int_at("releases.1.file_count") == 1
   })
 }
 
-fn upload(sample: Sample, client: TestClient = staff()) -> Reply {
-  client.call_with_bytes(
-    "PUT",
-    "{release_url}/files/{sample.path.percent_encode()}",
-    sample.contents,
-  )
-}
-
-fn awaited_count() -> Int { support().get(release_url).int_at("awaited_count") }
-
 test "a file is stored only if it's the one that was listed" {
   with_server(() => {
-    _ = create_release(shipped())
-    expect upload(file("bin/editor", "virus")).text_at("error") == "wrong_content"
-    expect upload(file("bin/other", "program")).status() == 404
-    expect upload(file("bin/editor", "program"), support()).status() == 403
-    expect awaited_count() == 4
+    _ = v1.list(shipped())
+    expect v1.upload(file("bin/editor", "virus")).text_at("error") == "wrong_content"
+    expect v1.upload(file("bin/other", "program")).status() == 404
+    expect v1.upload(file("bin/editor", "program"), support()).status() == 403
+    expect v1.awaited_count() == 4
 
-    for _ in 0..2 { expect upload(file("bin/editor", "program")).status() == 204 }
-    expect upload(file("bin/editor", "virus")).text_at("error") == "wrong_content"
-    expect awaited_count() == 3
-    expect support().get("{release_url}/files").json_at("files.0.is_uploaded") == "true"
+    for _ in 0..2 {
+      expect v1.upload(file("bin/editor", "program")).status() == 204
+    }
+
+    expect v1.upload(file("bin/editor", "virus")).text_at("error") == "wrong_content"
+    expect v1.awaited_count() == 3
+    expect v1.list_files().json_at("files.0.is_uploaded") == "true"
   })
 }
 
@@ -190,27 +238,19 @@ fn oddly_named() -> List<Sample> {
 
 test "every path that can be listed can be uploaded" {
   with_server(() => {
-    expect create_release(oddly_named()).status() == 201
-    for sample in oddly_named() { expect upload(sample).status() == 204 }
-    expect awaited_count() == 0
+    expect v1.list(oddly_named()).status() == 201
+    for sample in oddly_named() { expect v1.upload(sample).status() == 204 }
+    expect v1.awaited_count() == 0
   })
 }
 
 test "uploads at the same time all count, even two of one file" {
   with_server(() => {
-    _ = create_release(shipped())
-    statuses = simulate(only: [], () => tasks.map_index(3, i => upload(shipped()[i / 2]).status()))
-    expect statuses == [204, 204, 204] and awaited_count() == 2
+    _ = v1.list(shipped())
+    statuses =
+      simulate(only: [], () => tasks.map_index(3, i => v1.upload(shipped()[i / 2]).status()))
+    expect statuses == [204, 204, 204] and v1.awaited_count() == 2
   })
-}
-
-fn publish(files: [Sample], marks: List<Text> = []) {
-  expect create_release(files, marks).status() == 201
-  for sample in files { expect upload(sample).status() == 204 }
-}
-
-fn submit(sketch: Str, client: TestClient = support()) -> Reply {
-  client.post("{release_url}/kits", json.object().put("sketch", sketch).finish())
 }
 
 // The program is altered, the speller is missing, the settings are edited and there's a new file.
@@ -225,8 +265,8 @@ fn damaged() -> List<Sample> {
 
 test "a kit has the missing and altered files, and only reports the settings and the extras" {
   with_server(() => {
-    publish(shipped(), ["config/"])
-    kit = submit(sketch_of(damaged()))
+    v1.publish(shipped(), ["config/"])
+    kit = v1.submit(sketch_of(damaged()))
     expect kit.status() == 201 and kit.int_at("files.size") == 2
     expect kit.text_at("files.0.path") == "bin/editor" and kit.text_at("files.0.fault") == "altered"
     expect kit.text_at("files.0.sha256") == shipped()[0].entry().sha256
@@ -246,37 +286,37 @@ test "a kit has the missing and altered files, and only reports the settings and
 
 test "a sound installation gets an empty kit, and an empty one gets all but the settings" {
   with_server(() => {
-    publish(shipped(), ["config/user.ini"])
-    expect submit(sketch_of(shipped())).int_at("files.size") == 0
+    v1.publish(shipped(), ["config/user.ini"])
+    expect v1.submit(sketch_of(shipped())).int_at("files.size") == 0
 
-    kit = submit(sketch_of([]))
+    kit = v1.submit(sketch_of([]))
     expect kit.int_at("files.size") == 3 and kit.text_at("settings_left_out.0.fault") == "missing"
   })
 }
 
 test "a sketch that's too small gets a request for a larger one, and no kit" {
   with_server(() => {
-    publish(shipped())
+    v1.publish(shipped())
     installed = damaged() + List.filled_by(40, at => file("logs/{at}", ""))
-    refusal = submit(sketch_of(installed, 16))
+    refusal = v1.submit(sketch_of(installed, 16))
     expect refusal.status() == 422 and refusal.text_at("error") == "sketch_too_small"
     expect not refusal.body.contains("files")
 
-    kit = submit(sketch_of(installed, refusal.int_at("cells")))
+    kit = v1.submit(sketch_of(installed, refusal.int_at("cells")))
     expect kit.int_at("files.size") == 3 and kit.int_at("extra_path_ids.size") == 41
   })
 }
 
 test "a sketch that a larger one wouldn't help gets no kit, and no request for one" {
   with_server(() => {
-    publish(shipped()[..1])
+    v1.publish(shipped()[..1])
     print = fingerprint.of(shipped()[0].entry())
-    refusal = submit(sketch_text.write(Sketch.of_fingerprints([print, print], 16)))
+    refusal = v1.submit(sketch_text.write(Sketch.of_fingerprints([print, print], 16)))
     expect refusal.status() == 422 and refusal.text_at("error") == "impossible_sketch"
 
     var largest = Sketch.of_fingerprints([], max_cells)
     largest.cells[0].checksums = 1
-    last_refusal = submit(sketch_text.write(largest))
+    last_refusal = v1.submit(sketch_text.write(largest))
     expect last_refusal.status() == 422 and last_refusal.text_at("error") == "too_many_differences"
     expect scenarios.stored_rows("kits").is_empty()
   })
@@ -284,24 +324,24 @@ test "a sketch that a larger one wouldn't help gets no kit, and no request for o
 
 test "a badly copied sketch is reported as that" {
   with_server(() => {
-    publish(shipped())
-    expect submit("hello").text_at("error") == "not_a_sketch"
-    refusal = submit(sketch_of(damaged())[..900])
+    v1.publish(shipped())
+    expect v1.submit("hello").text_at("error") == "not_a_sketch"
+    refusal = v1.submit(sketch_of(damaged())[..900])
     expect refusal.status() == 400 and refusal.text_at("error") == "damaged_sketch"
   })
 }
 
 test "there are no kits until all of the release is uploaded" {
   with_server(() => {
-    expect submit(sketch_of(shipped())).status() == 404
-    _ = create_release(shipped())
+    expect v1.submit(sketch_of(shipped())).status() == 404
+    _ = v1.list(shipped())
     for sample in shipped() {
-      expect submit(sketch_of(shipped())).text_at("error") == "release_incomplete"
-      _ = upload(sample)
+      expect v1.submit(sketch_of(shipped())).text_at("error") == "release_incomplete"
+      _ = v1.upload(sample)
     }
 
-    expect submit(sketch_of(shipped())).status() == 201
-    expect submit(sketch_of(shipped()), anonymous()).status() == 401
+    expect v1.submit(sketch_of(shipped())).status() == 201
+    expect v1.submit(sketch_of(shipped()), anonymous()).status() == 401
   })
 }
 
@@ -321,8 +361,8 @@ fn unpack(kit: Reply) -> List<Sample> {
 
 test "a kit serves its replacements, and nothing else" {
   with_server(() => {
-    publish(shipped(), ["config/"])
-    kit = submit(sketch_of(damaged()))
+    v1.publish(shipped(), ["config/"])
+    kit = v1.submit(sketch_of(damaged()))
     expect unpack(kit) == [file("bin/editor", "program"), file("lib/spell.so", "speller")]
 
     for other in ["2", "-1", "config/user.ini"] {
@@ -336,8 +376,8 @@ test "a kit serves its replacements, and nothing else" {
 
 test "files with odd names come back as they were uploaded" {
   with_server(() => {
-    publish(oddly_named())
-    expect unpack(submit(sketch_of([]))) == oddly_named().sorted_by(sample => sample.path[..])
+    v1.publish(oddly_named())
+    expect unpack(v1.submit(sketch_of([]))) == oddly_named().sorted_by(sample => sample.path[..])
   })
 }
 
@@ -365,13 +405,13 @@ fn damage_copies(contents: Str, damage: Damage) {
 test "uploading a file again mends its stored copy, for the kits that already exist" {
   with_server(() => {
     files: List<Sample> = [file("bin/editor", "program"), file("manual", "manual")]
-    publish(files)
-    kit = submit(sketch_of([]))
+    v1.publish(files)
+    kit = v1.submit(sketch_of([]))
     damage_copies("program", :one_byte_changed)
     damage_copies("manual", :deleted)
     expect download(kit, 0).status() == 503 and download(kit, 1).status() == 503
 
-    for sample in files { expect upload(sample).status() == 204 }
+    for sample in files { expect v1.upload(sample).status() == 204 }
     expect support().get("/kits/{kit.text_at("id")}").body == kit.body and unpack(kit) == files
 
     scenarios.power_loss()
@@ -382,12 +422,12 @@ test "uploading a file again mends its stored copy, for the kits that already ex
 
 test "an upload mends its file even if it repeats an idempotency key" {
   with_server(() => {
-    (manual, client) = (file("manual", "manual"), staff().with_header("idempotency-key", "k"))
-    _ = create_release([manual])
-    expect upload(manual, client).status() == 204
-    kit = submit(sketch_of([]))
+    (manual, client) = (file("manual", "manual"), under_key("k", staff()))
+    _ = v1.list([manual])
+    expect v1.upload(manual, client).status() == 204
+    kit = v1.submit(sketch_of([]))
     damage_copies("manual", :deleted)
-    expect upload(manual, client).status() == 204
+    expect v1.upload(manual, client).status() == 204
     expect unpack(kit) == [manual]
   })
 }
@@ -395,19 +435,19 @@ test "an upload mends its file even if it repeats an idempotency key" {
 test "an upload that's wrong or cut short leaves a sound copy alone" {
   with_server(() => {
     manual = file("manual", "manual")
-    publish([manual])
-    (kit, copies) = (submit(sketch_of([])), stored_copies("manual"))
-    refusal = upload(file("manual", "virus"))
+    v1.publish([manual])
+    (kit, copies) = (v1.submit(sketch_of([])), stored_copies("manual"))
+    refusal = v1.upload(file("manual", "virus"))
     expect refusal.status() == 422 and refusal.text_at("error") == "wrong_content"
 
     scenarios.connect_to("uploader", scenarios.port)
-    head = "PUT {release_url}/files/manual HTTP/1.1\r\nhost: localhost\r\ncontent-length: 6\r\n"
+    head = "PUT {v1.url}/files/manual HTTP/1.1\r\nhost: localhost\r\ncontent-length: 6\r\n"
     token = "authorization: Bearer [REDACTED]\r\n"
     expect scenarios.write_bytes("uploader", "{head}{token}\r\nman", 1s).bytes().is_empty()
     scenarios.close("uploader")
 
     wait(1m)
-    expect unpack(kit) == [manual] and awaited_count() == 0
+    expect unpack(kit) == [manual] and v1.awaited_count() == 0
     expect copies.size == 1 and stored_copies("man") == copies
   })
 }
@@ -415,13 +455,13 @@ test "an upload that's wrong or cut short leaves a sound copy alone" {
 test "downloads and sketches that race with repeated uploads never get a wrong answer" {
   with_server(() => {
     manual = file("manual", "manual")
-    publish([manual])
+    v1.publish([manual])
     sketch = sketch_of([])
-    kit = submit(sketch)
+    kit = v1.submit(sketch)
     replies = simulate(only: [], () => tasks.map_index(4, i => match i {
       0 => download(kit, 0)
-      1 => submit(sketch)
-      else => upload(manual)
+      1 => v1.submit(sketch)
+      else => v1.upload(manual)
     }))
 
     expect replies[0].status() == 503 or (replies[0].status(), replies[0].body) == (200, "manual")
@@ -435,14 +475,14 @@ test "whatever fails, a repeated upload loses no sound copy, and its 204 means a
   is_damaged = each(false, true)
   with_server(() => {
     manual = file("manual", "manual")
-    publish([manual])
-    kit = submit(sketch_of([]))
+    v1.publish([manual])
+    kit = v1.submit(sketch_of([]))
     if is_damaged { damage_copies("manual", :one_byte_changed) }
-    reply = simulate(() => upload(manual))
-    if is_damaged and reply.end is not :status(204) { expect upload(manual).status() == 204 }
+    reply = simulate(() => v1.upload(manual))
+    if is_damaged and reply.end is not :status(204) { expect v1.upload(manual).status() == 204 }
 
     wait(1m)  // so that whatever is going to be freed has been
-    expect unpack(kit) == [manual] and awaited_count() == 0
+    expect unpack(kit) == [manual] and v1.awaited_count() == 0
   })
 }
 
@@ -466,25 +506,27 @@ test "a release can't list a file that's settings under another spelling" {
   )
 
   with_server(() => {
-    expect is_look_alike_refusal(create_release(files_at([marked, other]), [mark]), 1, 0)
-    expect support().get(release_url).status() == 404
+    expect is_look_alike_refusal(v1.list(files_at([marked, other]), [mark]), 1, 0)
+    expect v1.show().status() == 404
   })
 }
 
 test "the refusal names the first look-alike, and the first mark that it resembles" {
   with_server(() => {
     files = files_at(["a", "b/x", "c", "B/y", "A"])
-    expect is_look_alike_refusal(create_release(files, ["a", "a", "b/", "c"]), 3, 2)
+    expect is_look_alike_refusal(v1.list(files, ["a", "a", "b/", "c"]), 3, 2)
 
     nested = files_at(["a/b", "a/c", "A/b"])
-    expect is_look_alike_refusal(create_release(nested, each(["a/b", "a/"], ["a/", "a/b"])), 2, 0)
+    expect is_look_alike_refusal(v1.list(nested, each(["a/b", "a/"], ["a/", "a/b"])), 2, 0)
   })
 }
 
 test "a look-alike that's marked too is accepted, and left out of kits" {
   with_server(() => {
-    publish(files_at(["config/user.ini", "Config/user.ini", "bin/editor"]), ["config/", "Config/"])
-    kit = submit(sketch_of([]))
+    v1.publish(files_at(["config/user.ini", "Config/user.ini", "bin/editor"]), [
+      "config/", "Config/",
+    ])
+    kit = v1.submit(sketch_of([]))
     expect unpack(kit) == files_at(["bin/editor"]) and kit.int_at("settings_left_out.size") == 2
     expect kit.text_at("settings_left_out.0.path") == "Config/user.ini"
     expect kit.text_at("settings_left_out.1.path") == "config/user.ini"
@@ -495,22 +537,21 @@ test "look-alikes that have nothing to do with a mark are accepted, as are Windo
   others = ["Configs/a", "docs/Config/a", "README", "readme", "CONFIG~1/user.ini", "NUL"]
   with_server(() => {
     files = files_at(["config/user.ini", "config::$INDEX_ALLOCATION/a"]) + files_at(others)
-    expect create_release(files, ["config/"]).status() == 201
+    expect v1.list(files, ["config/"]).status() == 201
   })
 }
 
 test "any other fault of a listing is reported before a look-alike" {
   with_server(() => {
-    expect create_release(files_at(["config/user.ini"]), ["Config/"]).text_at("error")
-      == "unused_mark"
+    expect v1.list(files_at(["config/user.ini"]), ["Config/"]).text_at("error") == "unused_mark"
 
     alike = files_at(["a", "A"])
-    expect create_release(alike, ["a", "b"]).text_at("error") == "unused_mark"
-    expect create_release(alike + files_at(["a/b"]), ["a"]).text_at("error") == "path_clash"
-    expect create_release(alike + files_at([".;"]), ["a"]).text_at("error") == "path_not_uploadable"
+    expect v1.list(alike, ["a", "b"]).text_at("error") == "unused_mark"
+    expect v1.list(alike + files_at(["a/b"]), ["a"]).text_at("error") == "path_clash"
+    expect v1.list(alike + files_at([".;"]), ["a"]).text_at("error") == "path_not_uploadable"
 
-    expect create_release(shipped()).status() == 201
-    expect create_release(alike, ["a"]).text_at("error") == "release_exists"
+    expect v1.list(shipped()).status() == 201
+    expect v1.list(alike, ["a"]).text_at("error") == "release_exists"
   })
 }
 
@@ -555,7 +596,7 @@ test "a release is refused exactly if a kit could have settings by another spell
   marks = drawn.filter_map(it => it.mark())
   mark_texts = marks.map(mark => spell(mark.parts) + if mark.is_folder { "/" } else { "" })
   with_server(() => {
-    reply = create_release(files, mark_texts)
+    reply = v1.list(files, mark_texts)
     for file_index, it in drawn {
       if marks.any(mark => mark.covers(it.parts, part => part)) { continue }
       alike = marks.find_where(mark => mark.covers(it.parts, part => Part { ..part, spelling: 0 }))
@@ -575,8 +616,8 @@ fn is_refused_for_its_url(reply: Reply) -> Bool {
 test "a release can't list a path that the server would refuse in an upload's URL" {
   files: List<Sample> = [file(each("a/..;/b", ".;1", "notes;.", "\u{fffd}"), "")]
   with_server(() => {
-    expect is_refused_for_its_url(upload(files[0]))
-    refusal = create_release(files)
+    expect is_refused_for_its_url(v1.upload(files[0]))
+    refusal = v1.list(files)
     expect refusal.status() == 400 and refusal.text_at("error") == "path_not_uploadable"
     expect example(files, 16).status() == 200  // A customer may still have such a file.
   })
@@ -590,10 +631,10 @@ fn is_drive_refusal(reply: Reply, file_index: Int) -> Bool {
 test "a release can't list a path with a part that Windows would take for a drive" {
   path = each("é:/x", "a/C:/Windows/x", "a/C:x", "a/é:x", "😀:", "a/b/::")
   with_server(() => {
-    expect is_drive_refusal(create_release(files_at(["app", path])), 1)
-    expect support().get(release_url).status() == 404
+    expect is_drive_refusal(v1.list(files_at(["app", path])), 1)
+    expect v1.show().status() == 404
     expect example(files_at([path]), 32).status() == 200  // A customer may still have such a file.
-    expect create_release(files_at(["man/Foo::Bar.3", "ab:c", "a/:b", "éé:"])).status() == 201
+    expect v1.list(files_at(["man/Foo::Bar.3", "ab:c", "a/:b", "éé:"])).status() == 201
   })
 }
 
@@ -634,14 +675,14 @@ test "a file that a release can list can be uploaded and downloaded" (pieces: Pa
   files: List<Sample> = [file(path, "contents")]
   has_drive = path.split('/').any(part => part.char_list().get(1) == some(':'))
   with_server(() => {
-    reply = create_release(files)
+    reply = v1.list(files)
     if reply.status() == 201 {
-      expect not has_drive and upload(files[0]).status() == 204
-      expect unpack(submit(sketch_of([]))) == files
+      expect not has_drive and v1.upload(files[0]).status() == 204
+      expect unpack(v1.submit(sketch_of([]))) == files
     } else if is_drive_refusal(reply, 0) {
       expect has_drive
     } else {
-      expect is_refused_for_its_url(upload(files[0]))
+      expect is_refused_for_its_url(v1.upload(files[0]))
     }
   })
 }
@@ -651,31 +692,31 @@ test "a file that a release can list can be uploaded and downloaded" (pieces: Pa
 test "whatever fails, an upload that was acknowledged is kept, and a retry completes the release" {
   with_server(() => {
     files = copy shipped()[..2]
-    _ = create_release(files)
-    replies = simulate(() => tasks.map_index(2, i => upload(files[i])))
+    _ = v1.list(files)
+    replies = simulate(() => tasks.map_index(2, i => v1.upload(files[i])))
     for i, reply in replies {
-      if reply.end is not :status(204) { expect upload(files[i]).status() == 204 }
+      if reply.end is not :status(204) { expect v1.upload(files[i]).status() == 204 }
     }
 
-    expect unpack(submit(sketch_of([]))) == files
+    expect unpack(v1.submit(sketch_of([]))) == files
   })
 }
 
 test "whatever fails, a release is listed whole or not at all" {
   with_server(() => {
-    reply = simulate(() => create_release(shipped()))
-    retry = create_release(shipped())
+    reply = simulate(() => v1.list(shipped()))
+    retry = v1.list(shipped())
     if reply.end is :status(201) { expect retry.status() == 409 }
-    expect awaited_count() == 4
+    expect v1.awaited_count() == 4
   })
 }
 
 test "whatever fails, a retry under one idempotency key gets the same kit" {
   with_server(() => {
-    publish(shipped())
-    (sketch, client) = (sketch_of(damaged()), support().with_header("idempotency-key", "k"))
-    reply = simulate(() => submit(sketch, client))
-    retry = submit(sketch, client)
+    v1.publish(shipped())
+    (sketch, client) = (sketch_of(damaged()), under_key("k"))
+    reply = simulate(() => v1.submit(sketch, client))
+    retry = v1.submit(sketch, client)
     if reply.end is :status(201) { expect retry.body == reply.body }
     expect unpack(retry).size == 3
   })
@@ -683,69 +724,73 @@ test "whatever fails, a retry under one idempotency key gets the same kit" {
 
 test "a kit is removed after a week, and its release stays" {
   with_server(() => {
-    publish(shipped())
-    kit = submit(sketch_of(damaged()))
+    v1.publish(shipped())
+    kit = v1.submit(sketch_of(damaged()))
     wait(7 * day - 1m)
     expect unpack(kit).size == 3
 
     wait(2m)
     expect support().get("/kits/{kit.text_at("id")}").status() == 404
     expect support().get(kit.text_at("files.0.url")).status() == 404
-    expect unpack(submit(sketch_of(damaged()))).size == 3
+    expect unpack(v1.submit(sketch_of(damaged()))).size == 3
   })
 }
 
 test "removing a release removes its kits, frees its name and leaves other releases alone" {
   with_server(() => {
-    _ = staff().put("{release_url}.1", release_body([file("a", "")]))
-    publish(shipped())
-    kit = submit(sketch_of(damaged()))
-    expect support().delete(release_url).status() == 403
-    expect staff().delete(release_url).status() == 204
-    expect staff().delete(release_url).status() == 404
+    _ = release_at("1.1").list([file("a", "")])
+    v1.publish(shipped())
+    kit = v1.submit(sketch_of(damaged()))
+    expect v1.remove(support()).status() == 403
+    expect v1.remove().status() == 204
+    expect v1.remove().status() == 404
 
-    publish([file("bin/editor", "better program")])
+    v1.publish([file("bin/editor", "better program")])
     expect support().get(kit.text_at("files.0.url")).status() == 404
-    expect unpack(submit(sketch_of(damaged()))) == [file("bin/editor", "better program")]
-    expect support().get("{release_url}.1").int_at("file_count") == 1
+    expect unpack(v1.submit(sketch_of(damaged()))) == [file("bin/editor", "better program")]
+    expect release_at("1.1").show().int_at("file_count") == 1
   })
 }
 
 test "a release that's created again takes uploads while its old files are being freed" {
   set_time_limit(120s)
   with_server(() => {
-    publish(List.filled_by(800, at => file("{at}", "old")))  // Freeing these takes over 20 s below.
+    // Freeing these takes over 20 s below.
+    v1.publish(List.filled_by(800, at => file("{at}", "old")))
     set_disk_fault(:slow(2s))
-    expect staff().delete(release_url).status() == 204
-    publish([file("a", "new")])
+    expect v1.remove().status() == 204
+    v1.publish([file("a", "new")])
   })
 }
 
 test "an upload that outlasts its release isn't kept, and can be sent again to the next" {
   with_server(() => {
     files = copy shipped()[..1]
-    _ = create_release(files)
+    _ = v1.list(files)
     statuses = tasks.map_index(2, i => {
-      if i == 0 { return upload(files[0], staff().with_slow_body(4s)).status() }
+      if i == 0 {
+        return v1.upload(files[0], staff().with_slow_body(4s)).status()
+      }
+
       wait(1s)
-      _ = staff().delete(release_url)
-      create_release(files).status()
+      _ = v1.remove()
+      v1.list(files).status()
     })
 
-    expect statuses == [503, 201] and awaited_count() == 1
-    expect upload(files[0]).status() == 204
-    expect unpack(submit(sketch_of([]))) == files
+    expect statuses == [503, 201] and v1.awaited_count() == 1
+    expect v1.upload(files[0]).status() == 204
+    expect unpack(v1.submit(sketch_of([]))) == files
   })
 }
 
 test "a sketch and an upload that race with a removal leave nothing behind" {
   with_server(() => {
-    publish(shipped())
+    v1.publish(shipped())
     sketch = sketch_of(damaged())
     replies = simulate(only: [], () => tasks.map_index(3, i => match i {
-      0 => submit(sketch)
-      1 => upload(shipped()[0])
-      else => staff().delete(release_url)
+      0 => v1.submit(sketch)
+      1 => v1.upload(shipped()[0])
+      else => v1.remove()
     }))
 
     expect replies[1].status() is 204 | 404 and replies[2].status() == 204
@@ -755,7 +800,7 @@ test "a sketch and an upload that race with a removal leave nothing behind" {
       expect replies[0].text_at("error") is "not_found" | "release_removed"
     }
 
-    expect create_release(shipped()).int_at("awaited_count") == 4
+    expect v1.list(shipped()).int_at("awaited_count") == 4
   })
 }
 
@@ -763,20 +808,20 @@ test "a sketch and an upload that race with a removal leave nothing behind" {
 fn replace_release(step: Int) {
   files = [file("a", "new"), file("b", "new"), file("c", "new")]
   match step {
-    0 => expect staff().delete(release_url).status() == 204
-    1 => expect create_release(files, ["b"]).status() == 201
-    else => expect upload(files[step - 2]).status() == 204
+    0 => expect v1.remove().status() == 204
+    1 => expect v1.list(files, ["b"]).status() == 201
+    else => expect v1.upload(files[step - 2]).status() == 204
   }
 }
 
 test "a sketch that races with its release's replacement never gets a mix of the two" {
   steps_before = each(0..=5)
   with_server(() => {
-    publish([file("a", "old"), file("b", "old")])
+    v1.publish([file("a", "old"), file("b", "old")])
     sketch = sketch_of([])
     for step in 0..steps_before { replace_release(step) }
     replies = simulate(only: [], () => tasks.map_index(2, i => {
-      if i == 0 { return some(submit(sketch)) }
+      if i == 0 { return some(v1.submit(sketch)) }
       for step in steps_before..5 { replace_release(step) }
       none
     }))
@@ -792,36 +837,7 @@ test "a sketch that races with its release's replacement never gets a mix of the
   })
 }
 
-fn list_version(version: Str, files: [Sample], marks: List<Text> = []) {
-  expect staff().put("/products/ed/releases/{version}", release_body(files, marks)).status() == 201
-}
-
-fn publish_version(version: Str, files: [Sample], marks: List<Text> = []) {
-  list_version(version, files, marks)
-  for sample in files { upload_to_version(version, sample) }
-}
-
-fn upload_to_version(version: Str, sample: Sample) {
-  url = "/products/ed/releases/{version}/files/{sample.path.percent_encode()}"
-  expect staff().call_with_bytes("PUT", url, sample.contents).status() == 204
-}
-
-fn remove_version(version: Str) {
-  expect staff().delete("/products/ed/releases/{version}").status() == 204
-}
-
-fn submit_to_product(sketch: Str, to: Str? = none, client: TestClient = support()) -> Reply {
-  var body = json.object().put("sketch", sketch)
-  if to is some(version) { body = body.put("to", version) }
-  client.post("/products/ed/kits", body.finish())
-}
-
-fn submit_to_version(version: Str, sketch: Str) -> Reply {
-  support()
-    .post("/products/ed/releases/{version}/kits", json.object().put("sketch", sketch).finish())
-}
-
-// A reply's `likely`, as the ticket writes it.
+// A reply's `likely`, with each release as "(version, wrong, extra)".
 fn likely(reply: Reply) -> Text {
   List
     .filled_by(reply.int_at("likely.size"), at => {
@@ -861,8 +877,8 @@ fn ed_2() -> List<Sample> {
 
 fn with_ed(scene: fn()) {
   with_server(() => {
-    publish_version("1", ed_1(), ["config/"])
-    publish_version("2", ed_2(), ["config/"])
+    v1.publish(ed_1(), ["config/"])
+    v2.publish(ed_2(), ["config/"])
     scene()
   })
 }
@@ -881,7 +897,7 @@ test "a product's sketch gets a kit for the version that the machine has" {
     expect is_kit_for(kit, "2") and unpack(kit) == [file("lib/7", "2")]
     expect paths_with(kit, "altered") == ["lib/7"] and kit.json_at("extra_paths") == "[]"
     expect kit.json_at("likely") == `[{"version":"2","wrong":1,"extra":0}]`
-    expect is_refusal(submit_to_version("1", sketch), 422, "sketch_too_small")
+    expect is_refusal(v1.submit(sketch), 422, "sketch_too_small")
   })
 }
 
@@ -897,14 +913,14 @@ test "the same sketch upgrades a machine, and the kit outlasts every release but
     expect kit.json_at("extra_path_ids") == `["ab5aa97074c454a0","cba06b5736faf67e"]`
     expect kit.json_at("extra_paths") == `["old"]`
 
-    remove_version("1")
-    list_version("3", installed)
+    expect v1.remove().status() == 204
+    expect release_at("3").list(installed).status() == 201
     kill()
     start([])
     expect support().get("/kits/{kit.text_at("id")}").body == kit.body
     expect unpack(kit) == by_path(libraries("2") + [file("new", "x")])
 
-    remove_version("2")
+    expect v2.remove().status() == 204
     expect support().get("/kits/{kit.text_at("id")}").status() == 404
     expect scenarios.stored_rows("comparisons").is_empty()
   })
@@ -912,11 +928,11 @@ test "the same sketch upgrades a machine, and the kit outlasts every release but
 
 test "a release is judged and repaired even if the sketch only decodes against another" {
   with_server(() => {
-    publish_version("1", ["a", "b", "c", "d"].map(path => file(path, "x")))
-    publish_version("2", ["a", "f2", "f9"].map(path => file(path, "x")))
+    v1.publish(["a", "b", "c", "d"].map(path => file(path, "x")))
+    v2.publish(["a", "f2", "f9"].map(path => file(path, "x")))
     sketch = sketch_of([file("a", "x")], 16)
-    expect submit_to_version("1", sketch).status() == 201
-    expect submit_to_version("2", sketch).status() == 422
+    expect v1.submit(sketch).status() == 201
+    expect v2.submit(sketch).status() == 422
 
     kit = submit_to_product(sketch)
     expect is_kit_for(kit, "2") and likely(kit) == "(2, 2, 0)"
@@ -930,8 +946,8 @@ test "a sketch that decodes against no release is asked for the smallest size th
     sketch = sketch_of(installed)
     refusal = submit_to_product(sketch, to: each(none, some("1")))
     expect is_refusal(refusal, 422, "sketch_too_small") and not refusal.contains("likely")
-    expect refusal.int_at("cells") == 108 and refusal.body == submit_to_version("2", sketch).body
-    expect submit_to_version("1", sketch).int_at("cells") == 708
+    expect refusal.int_at("cells") == 108 and refusal.body == v2.submit(sketch).body
+    expect v1.submit(sketch).int_at("cells") == 708
     expect scenarios.stored_rows("kits").is_empty()
 
     kit = submit_to_product(sketch_of(installed, 108))
@@ -942,7 +958,7 @@ test "a sketch that decodes against no release is asked for the smallest size th
 test "a release that's only listed can be the likely one, but gives no kit" {
   with_ed(() => {
     installed = but(ed_2(), libraries("3"))
-    list_version("3", installed, ["config/"])
+    expect release_at("3").list(installed, ["config/"]).status() == 201
     sketch = sketch_of(installed)
     refusal = submit_to_product(sketch)
     expect is_refusal(refusal, 409, "release_incomplete") and likely(refusal) == "(3, 0, 0)"
@@ -958,7 +974,7 @@ test "a release that's only listed can be the likely one, but gives no kit" {
 test "settings that were kept through an upgrade don't count toward the version" {
   with_server(() => {
     for version in ["1", "2"] {
-      publish_version(version, ["a", "c/x", "c/y"].map(path => file(path, version)), ["c/"])
+      release_at(version).publish(["a", "c/x", "c/y"].map(path => file(path, version)), ["c/"])
     }
 
     kept = [file("c/x", "1"), file("c/y", "1")]
@@ -974,8 +990,8 @@ test "settings that were kept through an upgrade don't count toward the version"
 test "a machine that's between two releases gets a kit only once a version is named" {
   with_server(() => {
     files = ["a", "b", "c"].map(path => file(path, "x"))
-    publish_version("1", files[..1])
-    publish_version("2", files)
+    v1.publish(files[..1])
+    v2.publish(files)
     refusal = submit_to_product(sketch_of(files[..2]))
     expect is_refusal(refusal, 409, "which_version") and likely(refusal) == "(1, 0, 1), (2, 1, 0)"
     expect scenarios.stored_rows("kits").is_empty()
@@ -991,12 +1007,10 @@ test "a machine that's between two releases gets a kit only once a version is na
 
 test "another release's marks keep a path out of the counts, but not out of the kit" {
   with_server(() => {
-    list_version(
-      "1",
-      [file("a", "1"), file("both", "1"), file("dropped", "1")],
-      ["both", "dropped"],
-    )
-    publish_version("2", [file("a", "2"), file("both", "2")])
+    expect v1.list([file("a", "1"), file("both", "1"), file("dropped", "1")], ["both", "dropped"])
+        .status()
+      == 201
+    v2.publish([file("a", "2"), file("both", "2")])
     kit = submit_to_product(sketch_of([file("a", "2"), file("both", "1"), file("dropped", "1")]))
     expect is_kit_for(kit, "2") and likely(kit) == "(2, 0, 0)"
     expect unpack(kit) == [file("both", "2")] and kit.json_at("extra_paths") == `["dropped"]`
@@ -1005,11 +1019,11 @@ test "another release's marks keep a path out of the counts, but not out of the 
 
 test "a product or a version that can't give a kit is refused before the sketch is read" {
   with_server(() => {
-    publish(shipped())  // as "editor", which begins like "ed"
+    release_at("1", "editor").publish(shipped())  // Its name begins like "ed".
     expect submit_to_product("hello").status() == 404
 
-    publish_version("1", [file("a", "1")])
-    list_version("2", [file("a", "2")])
+    v1.publish([file("a", "1")])
+    expect v2.list([file("a", "2")]).status() == 201
     for other in ["9", "", "1/", "1\0", "1".repeat(100_000)] {
       expect submit_to_product("hello", to: other).status() == 404
     }
@@ -1025,7 +1039,7 @@ test "a product or a version that can't give a kit is refused before the sketch 
 
 test "a product's sketch that a larger one wouldn't help gets the release's own error" {
   with_server(() => {
-    for version in ["1", "2"] { publish_version(version, [file("a", version)]) }
+    for version in ["1", "2"] { release_at(version).publish([file("a", version)]) }
     print = fingerprint.of(file("a", "2").entry())
     var largest = Sketch.of_fingerprints([], max_cells)
     largest.cells[0].checksums = 1
@@ -1036,15 +1050,15 @@ test "a product's sketch that a larger one wouldn't help gets the release's own 
     )
 
     refusal = submit_to_product(sketch)
-    expect is_refusal(refusal, status, code) and refusal.body == submit_to_version("2", sketch).body
+    expect is_refusal(refusal, status, code) and refusal.body == v2.submit(sketch).body
   })
 }
 
 test "an upgrade's kit is saved once whatever fails, and all of it expires" {
   with_server(() => {
-    list_version("1", [file("old", "")])
-    publish_version("2", [file("new", "")])
-    (sketch, client) = (sketch_of([file("old", "")]), support().with_header("idempotency-key", "k"))
+    expect v1.list([file("old", "")]).status() == 201
+    v2.publish([file("new", "")])
+    (sketch, client) = (sketch_of([file("old", "")]), under_key("k"))
     reply = simulate(() => submit_to_product(sketch, "2", client))
     retry = submit_to_product(sketch, "2", client)
     if reply.end is :status(201) { expect retry.body == reply.body }
@@ -1062,16 +1076,16 @@ test "an upgrade's kit is saved once whatever fails, and all of it expires" {
 fn supersede(step: Int) {
   files = [file("a", "2"), file("b", "1")]
   match step {
-    0 => list_version("2", files)
-    3 => remove_version("1")
-    else => upload_to_version("2", files[step - 1])
+    0 => expect v2.list(files).status() == 201
+    3 => expect v1.remove().status() == 204
+    else => expect v2.upload(files[step - 1]).status() == 204
   }
 }
 
 test "sketches that race with changes to the product are judged by its releases at one moment" {
   steps_before = each(0..4)
   with_server(() => {
-    publish_version("1", [file("a", "1")])
+    v1.publish([file("a", "1")])
     sketch = sketch_of([file("a", "2"), file("b", "2")])
     for step in 0..steps_before { supersede(step) }
     replies = simulate(only: [], () => tasks.map_index(3, i => {
@@ -1093,22 +1107,12 @@ test "sketches that race with changes to the product are judged by its releases 
   })
 }
 
-fn marks_body(marks: List<Text>) -> Text { json.object().put("settings", marks).finish() }
-
-fn add_marks(version: Str, marks: List<Text>, client: TestClient = staff()) -> Reply {
-  client.post("/products/ed/releases/{version}/settings", marks_body(marks))
-}
-
-fn list_files(version: Str) -> Reply { support().get("/products/ed/releases/{version}/files") }
-
 fn settings_in(page: Reply) -> List<Text> {
   List
     .filled_by(page.int_at("files.size"), at => at)
     .filter(at => page.json_at("files.{at}.is_settings") == "true")
     .map(at => page.text_at("files.{at}.path"))
 }
-
-fn settings_of(version: Str) -> List<Text> { settings_in(list_files(version)) }
 
 fn configured(app: Str, user_ini: Str = "light") -> List<Sample> {
   [file("app", app), file("config/keys", "k"), file("config/user.ini", user_ini)]
@@ -1117,34 +1121,34 @@ fn configured(app: Str, user_ini: Str = "light") -> List<Sample> {
 // Release 2 should have had release 1's mark.
 fn with_forgotten_mark(scene: fn()) {
   with_server(() => {
-    publish_version("1", configured("1"), ["config/"])
-    publish_version("2", configured("2") + [file("configure", "x")])
+    v1.publish(configured("1"), ["config/"])
+    v2.publish(configured("2") + [file("configure", "x")])
     scene()
   })
 }
 
 test "an added mark makes its files settings, and changes nothing else" {
   with_forgotten_mark(() => {
-    (summary, files) = (support().get("/products/ed/releases/2"), list_files("2"))
-    expect add_marks("2", ["config/"]).status() == 204
+    (summary, files) = (v2.show(), v2.list_files())
+    expect v2.add_marks(["config/"]).status() == 204
     if each(false, true) {
       scenarios.power_loss()
       start([])
     }
 
-    expect settings_of("2") == ["config/keys", "config/user.ini"]
-    expect list_files("2").body.replace(`"is_settings":true`, `"is_settings":false`) == files.body
-    expect support().get("/products/ed/releases/2").body == summary.body
+    expect v2.settings() == ["config/keys", "config/user.ini"]
+    expect v2.list_files().body.replace(`"is_settings":true`, `"is_settings":false`) == files.body
+    expect v2.show().body == summary.body
   })
 }
 
 test "both routes leave out the files that an added mark covers" {
   with_forgotten_mark(() => {
-    expect add_marks("2", ["config/"]).status() == 204
+    expect v2.add_marks(["config/"]).status() == 204
     sketch = sketch_of(configured("1", "mine"))
     upgrade = submit_to_product(sketch, to: "2")
     expect likely(upgrade) == "(1, 0, 0)"
-    for kit in [upgrade, submit_to_version("2", sketch)] {
+    for kit in [upgrade, v2.submit(sketch)] {
       expect is_kit_for(kit, "2")
       expect paths_with(kit, "altered") == ["app"] and paths_with(kit, "missing") == ["configure"]
       expect kit.json_at("settings_left_out") == `[{"path":"config/user.ini","fault":"altered"}]`
@@ -1156,38 +1160,39 @@ test "marks only add, to one release, and can be repeated" {
   with_forgotten_mark(() => {
     requests: List<List<Text>> = [["config/user.ini"], ["config/user.ini"], []]
     for marks in requests {
-      expect add_marks("2", marks).status() == 204 and settings_of("2") == ["config/user.ini"]
+      expect v2.add_marks(marks).status() == 204 and v2.settings() == ["config/user.ini"]
     }
 
-    expect add_marks("1", ["app"]).status() == 204
-    expect settings_of("1") == ["app", "config/keys", "config/user.ini"]
-    expect settings_of("2") == ["config/user.ini"]
+    expect v1.add_marks(["app"]).status() == 204
+    expect v1.settings() == ["app", "config/keys", "config/user.ini"]
+    expect v2.settings() == ["config/user.ini"]
   })
 }
 
 test "a request that's refused adds none of its marks" {
   with_forgotten_mark(() => {
-    expect is_refusal(add_marks("2", ["config/", "confg/"]), 400, "unused_mark")
-    expect is_refusal(add_marks("2", ["config"]), 400, "unused_mark")
-    expect staff().post("/products/ed/releases/2/settings", `{}`).status() == 400
-    expect add_marks("2", ["config/"], support()).status() == 403
-    expect add_marks("2", ["config/"], anonymous()).status() == 401
-    expect add_marks("9", ["config/"]).status() == 404 and add_marks("9", []).status() == 404
-    expect settings_of("2") == []
+    expect is_refusal(v2.add_marks(["config/", "confg/"]), 400, "unused_mark")
+    expect is_refusal(v2.add_marks(["config"]), 400, "unused_mark")
+    expect staff().post("{v2.url}/settings", `{}`).status() == 400
+    expect v2.add_marks(["config/"], support()).status() == 403
+    expect v2.add_marks(["config/"], anonymous()).status() == 401
+    expect release_at("9").add_marks(["config/"]).status() == 404
+      and release_at("9").add_marks([]).status() == 404
+    expect v2.settings() == []
   })
 }
 
 test "the counts in `likely` skip the files that an added mark covers" {
   with_server(() => {
     for version in ["1", "2"] {
-      publish_version(version, [file("a", version), file("prefs", version)])
+      release_at(version).publish([file("a", version), file("prefs", version)])
     }
 
     sketch = sketch_of([file("a", "2"), file("prefs", "1")])
     refusal = submit_to_product(sketch)
     expect is_refusal(refusal, 409, "which_version") and likely(refusal) == "(1, 1, 0), (2, 1, 0)"
 
-    expect add_marks("2", ["prefs"]).status() == 204
+    expect v2.add_marks(["prefs"]).status() == 204
     kit = submit_to_product(sketch)
     expect is_kit_for(kit, "2") and likely(kit) == "(2, 0, 0)" and kit.int_at("files.size") == 0
     expect kit.json_at("settings_left_out") == `[{"path":"prefs","fault":"altered"}]`
@@ -1196,30 +1201,31 @@ test "the counts in `likely` skip the files that an added mark covers" {
 
 test "an added mark is refused while a look-alike of its files would stay in kits" {
   with_server(() => {
-    list_version("1", files_at(["config/a", "app", "Config/b"]), each([], ["config/a"]))
-    before = settings_of("1")
-    expect is_look_alike_refusal(add_marks("1", ["app", "config/"]), 0, 1)
-    expect is_refusal(add_marks("1", ["config/", "confg/"]), 400, "unused_mark")
-    expect settings_of("1") == before
+    expect v1.list(files_at(["config/a", "app", "Config/b"]), each([], ["config/a"])).status()
+      == 201
+    before = v1.settings()
+    expect is_look_alike_refusal(v1.add_marks(["app", "config/"]), 0, 1)
+    expect is_refusal(v1.add_marks(["config/", "confg/"]), 400, "unused_mark")
+    expect v1.settings() == before
 
     // The look-alike can be marked along with it, or earlier.
-    expect add_marks("1", each(["config/", "Config/b"], ["Config/b"])).status() == 204
-    expect add_marks("1", ["config/"]).status() == 204
-    expect settings_of("1") == ["Config/b", "config/a"]
+    expect v1.add_marks(each(["config/", "Config/b"], ["Config/b"])).status() == 204
+    expect v1.add_marks(["config/"]).status() == 204
+    expect v1.settings() == ["Config/b", "config/a"]
   })
 }
 
 test "an added mark removes the kits that have its files, and no others" {
   with_forgotten_mark(() => {
-    publish_version("2.1", configured("3"))
+    release_at("2.1").publish(configured("3"))
     (edited, unedited) = (sketch_of(configured("1", "mine")), sketch_of(configured("1")))
-    harmful = [submit_to_product(edited, to: "2"), submit_to_version("2", edited)]
-    harmless = [submit_to_product(unedited, to: "2"), submit_to_version("2.1", edited)]
-    expect add_marks("2", ["config/", "confg/"]).status() == 400
-    expect add_marks("2", ["config/keys"]).status() == 204
+    harmful = [submit_to_product(edited, to: "2"), v2.submit(edited)]
+    harmless = [submit_to_product(unedited, to: "2"), release_at("2.1").submit(edited)]
+    expect v2.add_marks(["config/", "confg/"]).status() == 400
+    expect v2.add_marks(["config/keys"]).status() == 204
     for kit in harmful { expect unpack(kit).has(file("config/user.ini", "light")) }
 
-    expect add_marks("2", ["config/"]).status() == 204
+    expect v2.add_marks(["config/"]).status() == 204
     for kit in harmful {
       expect support().get("/kits/{kit.text_at("id")}").status() == 404
       for number in 0..3 { expect download(kit, number).status() == 404 }
@@ -1235,27 +1241,26 @@ test "an added mark removes the kits that have its files, and no others" {
 
 test "marks are added even if they repeat an idempotency key" {
   with_server(() => {
-    client = staff().with_header("idempotency-key", "k")
+    client = under_key("k", staff())
     for _ in 0..2 {
-      list_version("1", configured("1"))
-      expect add_marks("1", ["app"], client).status() == 204 and settings_of("1") == ["app"]
-      remove_version("1")
+      expect v1.list(configured("1")).status() == 201
+      expect v1.add_marks(["app"], client).status() == 204 and v1.settings() == ["app"]
+      expect v1.remove().status() == 204
     }
   })
 }
 
 test "a repeated sketch gets its first kit, until one of that kit's files is marked" {
-  url = each("/products/ed/kits", "/products/ed/releases/1/kits")
+  url = each(kit_routes)
   with_server(() => {
-    publish_version("1", configured("1"))
-    client = support().with_header("idempotency-key", "k")
-    body = json.object().put("sketch", sketch_of(configured("junk", "mine"))).finish()
-    first = client.post(url, body)
-    expect add_marks("1", ["config/keys"]).status() == 204
-    expect client.post(url, body).body == first.body and unpack(first).size == 2
+    v1.publish(configured("1"))
+    sketch = sketch_of(configured("junk", "mine"))
+    first = submit_under("k", url, sketch)
+    expect v1.add_marks(["config/keys"]).status() == 204
+    expect submit_under("k", url, sketch).body == first.body and unpack(first).size == 2
 
-    expect add_marks("1", ["config/"]).status() == 204
-    retry = client.post(url, body)
+    expect v1.add_marks(["config/"]).status() == 204
+    retry = submit_under("k", url, sketch)
     expect is_kit_for(retry, "1") and unpack(retry) == [file("app", "1")]
   })
 }
@@ -1266,26 +1271,21 @@ fn small_release(contents: Str = "1") -> List<Sample> {
 
 const kit_routes: List<Text> = ["/products/ed/kits", "/products/ed/releases/1/kits"]
 
-fn submit_under(key: Str, url: Str, sketch: Str, client: TestClient = support()) -> Reply {
-  body = json.object().put("sketch", sketch).finish()
-  client.with_header("idempotency-key", key).post(url, body)
-}
-
 fn show(kit: Reply) -> Reply { support().get("/kits/{kit.text_at("id")}") }
 
 test "a repeated sketch gets a new kit once its release has been replaced" {
   url = each(kit_routes)
   with_server(() => {
-    publish_version("1", small_release())
+    v1.publish(small_release())
     sketch = sketch_of(small_release())
     first = submit_under("k", url, sketch)
     expect first.status() == 201 and first.int_at("files.size") == 0
     expect submit_under("k", url, sketch).header("x-already-done") == "1"
 
-    remove_version("1")
+    expect v1.remove().status() == 204
     expect submit_under("k", url, sketch).status() == 404
 
-    publish_version("1", small_release("2"))
+    v1.publish(small_release("2"))
     repeat = submit_under("k", url, sketch)
     expect repeat.status() == 201 and repeat.text_at("id") != first.text_at("id")
     expect paths_with(repeat, "altered") == ["app", "doc"]
@@ -1296,7 +1296,7 @@ test "a repeated sketch gets a new kit once its release has been replaced" {
 test "a sketch's key lasts as long as its first kit" {
   url = each(kit_routes)
   with_server(() => {
-    publish_version("1", small_release())
+    v1.publish(small_release())
     sketch = sketch_of([])
     first = submit_under("k", url, sketch)
     wait(7 * day - 1m)
@@ -1322,7 +1322,7 @@ test "a sketch's key lasts as long as its first kit" {
 test "copies of a sketch that arrive together under one key share one kit" {
   is_old_key = each(false, true)
   with_server(() => {
-    publish_version("1", small_release())
+    v1.publish(small_release())
     sketch = sketch_of([])
     if is_old_key {
       _ = submit_under("k", kit_routes[0], sketch)
@@ -1343,9 +1343,9 @@ fn remove_kit(kit: Reply, client: TestClient = support()) -> Int {
 test "a kit can be removed by the caller who asked for it, and by nobody else" {
   url = each(kit_routes)
   with_server(() => {
-    publish_version("1", small_release())
+    v1.publish(small_release())
     sketch = sketch_of([])
-    (first, second) = (submit_under("k", url, sketch), submit_to_version("1", sketch))
+    (first, second) = (submit_under("k", url, sketch), v1.submit(sketch))
     expect remove_kit(first, anonymous()) == 401
     expect remove_kit(first, signed_in("sue")) == 403 and remove_kit(first, staff()) == 403
     expect show(first).body == first.body and remove_kit(first) == 204
@@ -1369,7 +1369,7 @@ test "a kit can be removed by the caller who asked for it, and by nobody else" {
 test "of two removals of a kit one succeeds, and a repeat that races with them still gets a kit" {
   is_removed_first = each(false, true)
   with_server(() => {
-    publish_version("1", small_release())
+    v1.publish(small_release())
     sketch = sketch_of([])
     first = submit_under("k", kit_routes[0], sketch)
     remove = "/kits/{first.text_at("id")}"
@@ -1389,7 +1389,7 @@ test "of two removals of a kit one succeeds, and a repeat that races with them s
 
 test "whatever fails, a kit is removed whole or not at all" {
   with_server(() => {
-    publish_version("1", small_release())
+    v1.publish(small_release())
     kit = submit_to_product(sketch_of([]))
     reply = simulate(() => support().delete("/kits/{kit.text_at("id")}"))
     if reply.end is :status(204) or show(kit).status() == 404 {
@@ -1403,12 +1403,12 @@ test "whatever fails, a kit is removed whole or not at all" {
 test "sketches that race with a mark leave no kit that has its file" {
   is_mark_first = each(false, true)
   with_server(() => {
-    publish_version("1", files_at(["app", "prefs"]))
-    if is_mark_first { expect add_marks("1", ["prefs"]).status() == 204 }
+    v1.publish(files_at(["app", "prefs"]))
+    if is_mark_first { expect v1.add_marks(["prefs"]).status() == 204 }
     sketch = sketch_of([])
     replies = simulate(only: [], () => tasks.map_index(3, i => match i {
-      0 => add_marks("1", ["prefs"])
-      1 => submit_to_version("1", sketch)
+      0 => v1.add_marks(["prefs"])
+      1 => v1.submit(sketch)
       else => submit_to_product(sketch)
     }))
 
@@ -1427,27 +1427,27 @@ test "sketches that race with a mark leave no kit that has its file" {
 
 test "marks and an upload at the same time all count" {
   with_server(() => {
-    list_version("1", files_at(["a", "b", "c"]))
+    expect v1.list(files_at(["a", "b", "c"])).status() == 201
     simulate(only: [], () => {
       _ = tasks.map_index(3, i => match i {
-        0 => upload_to_version("1", file("a", "a"))
-        1 => expect add_marks("1", ["a"]).status() == 204
-        else => expect add_marks("1", ["b"]).status() == 204
+        0 => expect v1.upload(file("a", "a")).status() == 204
+        1 => expect v1.add_marks(["a"]).status() == 204
+        else => expect v1.add_marks(["b"]).status() == 204
       })
     })
 
-    expect settings_of("1") == ["a", "b"]
-    expect list_files("1").json_at("files.0.is_uploaded") == "true"
+    expect v1.settings() == ["a", "b"]
+    expect v1.list_files().json_at("files.0.is_uploaded") == "true"
   })
 }
 
 test "whatever fails, marks are added and their kits removed together, or not at all" {
   with_server(() => {
-    publish_version("1", files_at(["a", "b"]))
+    v1.publish(files_at(["a", "b"]))
     kit = submit_to_product(sketch_of([]))
-    reply = simulate(() => add_marks("1", ["a", "b"]))
-    if reply.end is :status(204) or settings_of("1") != [] {
-      expect settings_of("1") == ["a", "b"] and download(kit, 0).status() == 404
+    reply = simulate(() => v1.add_marks(["a", "b"]))
+    if reply.end is :status(204) or v1.settings() != [] {
+      expect v1.settings() == ["a", "b"] and download(kit, 0).status() == 404
     } else {
       expect unpack(kit) == files_at(["a", "b"])
     }
@@ -1455,8 +1455,10 @@ test "whatever fails, marks are added and their kits removed together, or not at
 }
 
 // These names and paths begin alike, so that a slip in a prefix mixes them up.
-const release_urls: List<Text> = [
-  "/products/app/releases/1", "/products/app/releases/1.0", "/products/app1/releases/1",
+const slots: List<TestRelease> = [
+  release_at("1", "app"),
+  release_at("1.0", "app"),
+  release_at("1", "app1"),
 ]
 
 const model_paths: List<Text> = ["app", "conf/a", "conf/deep/b", "config"]
@@ -1531,7 +1533,7 @@ fn Model.create(edit self, slot: Slot, files: List<Sample>, mark: Mark?, is_uplo
   settings = files
     .map(sample => copy sample.path)
     .filter(path => mark is some(given) and given.covered.has(path))
-  status = staff().put(release_urls[slot], release_body(files, marks)).status()
+  status = slots[slot].list(files, marks).status()
   is_bad = files.is_empty() or (mark is not none and settings.is_empty())
   expect status == if is_bad { 400 } else if @releases.has(slot) { 409 } else { 201 }
   if status != 201 { return }
@@ -1546,16 +1548,14 @@ fn Model.create(edit self, slot: Slot, files: List<Sample>, mark: Mark?, is_uplo
 fn Model.upload(edit self, slot: Slot, path: Str, is_right: Bool, has_key: Bool) {
   listed = @releases.get(slot)?.files.first_where(sample => sample.path == path)
   contents = if is_right and listed is some(sample) { copy sample.contents } else { "wrong" }
-  url = "{release_urls[slot]}/files/{path.percent_encode()}"
-  client = if has_key { staff().with_header("idempotency-key", url) } else { staff() }
-  status = client.call_with_bytes("PUT", url, contents).status()
+  client = if has_key { under_key("{slot}/{path}", staff()) } else { staff() }
+  status = slots[slot].upload(file(path, contents), client).status()
   expect status == if listed is none { 404 } else if is_right { 204 } else { 422 }
   if status == 204 and edit @releases.get(slot) is some(release) { release.is_sound[path] = true }
 }
 
 fn Model.add_marks(edit self, slot: Slot, marks: [Mark]) {
-  body = marks_body(marks.map(it => copy it.mark))
-  status = staff().post("{release_urls[slot]}/settings", body).status()
+  status = slots[slot].add_marks(marks.map(it => copy it.mark)).status()
   edit release = @releases.get(slot) else {
     expect status == 404
     return
@@ -1587,9 +1587,8 @@ fn Model.damage(edit self, contents: Str, damage: Damage) {
 }
 
 fn Model.submit(edit self, slot: Slot, installed: [Sample], key: KeyNumber?) {
-  body = json.object().put("sketch", sketch_of(installed, 64)).finish()
-  client = key.map(number => support().with_header("idempotency-key", "{number}")) else support()
-  reply = client.post("{release_urls[slot]}/kits", body)
+  client = key.map(number => under_key("{number}")) else support()
+  reply = slots[slot].submit(sketch_of(installed, 64), client)
   release = @releases.get(slot) else {
     expect reply.status() == 404
     return
@@ -1665,7 +1664,7 @@ fn Model.perform(edit self, action: Action) {
     :damage(contents, damage) => @damage(contents.name, damage)
     :remove(slot) => {
       existed = @releases.swap_remove(slot) is not none
-      expect staff().delete(release_urls[slot]).status() == if existed { 204 } else { 404 }
+      expect slots[slot].remove().status() == if existed { 204 } else { 404 }
       for edit kit in @kits {
         if kit.slot == slot { kit.is_gone = true }
       }
@@ -1684,7 +1683,7 @@ fn Model.perform(edit self, action: Action) {
 
 fn Model.check_files(self) {
   for slot, release in @releases {
-    page = support().get("{release_urls[slot]}/files")
+    page = slots[slot].list_files()
     expect page.int_at("files.size") == release.files.size and settings_in(page) == release.settings
     for at, sample in release.files {
       expect page.text_at("files.{at}.path") == sample.path
@@ -1816,9 +1815,9 @@ test "a product's answer agrees with a plain look at the files, and with its rel
       }
 
       if release.is_uploaded or named == some(at) {
-        publish_version(model_versions[at], release.tree.files(), marks)
+        release_at(model_versions[at]).publish(release.tree.files(), marks)
       } else {
-        list_version(model_versions[at], release.tree.files(), marks)
+        expect release_at(model_versions[at]).list(release.tree.files(), marks).status() == 201
       }
     }
 
@@ -1854,7 +1853,7 @@ test "a product's answer agrees with a plain look at the files, and with its rel
 
     expect reply.json_at("extra_paths") == json.encode(extra_paths)
 
-    own = submit_to_version(model_versions[chosen], sketch_of(installed, 1000))
+    own = release_at(model_versions[chosen]).submit(sketch_of(installed, 1000))
     for list in ["settings_left_out", "extra_path_ids"] {
       expect reply.json_at(list) == own.json_at(list)
     }
@@ -1865,15 +1864,13 @@ test "a product's answer agrees with a plain look at the files, and with its rel
 
 // The search starts from these requests, and replays them with other values and callers.
 fn set_up(name: Str) -> Customer {
-  url = "/products/{name}/releases/1"
-  _ = staff().put(url, release_body([file("a", "1"), file("b", "2")], ["b"]))
-  _ = staff().put("{url}/files/a", "1", :text)
-  _ = staff().put("{url}/files/b", "2", :text)
-  expect staff().post("{url}/settings", marks_body(["b"])).status() == 204
-  kit = support().post("{url}/kits", json.object().put("sketch", sketch_of([], 16)).finish())
-  expect unpack(kit) == [file("a", "1")]
-  upgrade = json.object().put("sketch", sketch_of([], 16)).put("to", "1").finish()
-  upgraded = support().post("/products/{name}/kits", upgrade)
+  own = release_at("1", name)
+  _ = own.list([file("a", "1"), file("b", "2")], ["b"])
+  _ = staff().put("{own.url}/files/a", "1", :text)
+  _ = staff().put("{own.url}/files/b", "2", :text)
+  expect own.add_marks(["b"]).status() == 204
+  expect unpack(own.submit(sketch_of([], 16))) == [file("a", "1")]
+  upgraded = send_sketch("/products/{name}/kits", sketch_of([], 16), to: "1")
   expect upgraded.status() == 201 and remove_kit(upgraded) == 204
   Customer { people: [staff(), support()] }
 }
