@@ -109,7 +109,7 @@ test "a release survives a crash, and can't be replaced" {
     expect v1.list(shipped()).status() == 201
     kill()
     start([])
-    expect v1.list([file("other", "")]).text_at("error") == "release_exists"
+    expect is_refusal(v1.list([file("other", "")]), 409, "release_exists")
   })
 }
 
@@ -132,8 +132,8 @@ test "the server doesn't start if support could pass for release staff" {
 
 test "a release with a bad listing is refused" {
   with_server(() => {
-    expect v1.list([]).text_at("error") == "no_files"
-    expect v1.list([file("a", "1"), file("a", "2")]).text_at("error") == "path_clash"
+    expect is_refusal(v1.list([]), 400, "no_files")
+    expect is_refusal(v1.list([file("a", "1"), file("a", "2")]), 400, "path_clash")
 
     escaping = release_body([file("up/a", "")]).replace("up/", "../")
     expect staff().put(v1.url, escaping).text_at("field") == "files[0].path"
@@ -157,6 +157,18 @@ fn example(files: [Sample], cells: Int) -> Reply {
 
 fn sketch_of(files: [Sample], cells: Int = 32) -> Text { example(files, cells).text_at("sketch") }
 
+// The sketch of an agent that adds one file twice.
+fn counted_twice(sample: Sample) -> Text {
+  print = fingerprint.of(sample.entry())
+  sketch_text.write(Sketch.of_fingerprints([print, print], 16))
+}
+
+fn largest_undecodable() -> Text {
+  var largest = Sketch.of_fingerprints([], max_cells)
+  largest.cells[0].checksums = 1
+  sketch_text.write(largest)
+}
+
 test "an example sketch depends on the files, and not on their order" {
   with_server(() => {
     expect sketch_of(shipped()).size == 948
@@ -170,7 +182,7 @@ test "an example sketch needs a token, a good size and a good listing" {
   with_server(() => {
     expect anonymous().post("/sketches", `{"files":[]}`).status() == 401
     for cells in [-4, 0, 12, 18, 200_004] { expect example([], cells).text_at("field") == "cells" }
-    expect example([file("a", ""), file("a", "")], 16).text_at("error") == "path_clash"
+    expect is_refusal(example([file("a", ""), file("a", "")], 16), 400, "path_clash")
   })
 }
 
@@ -178,7 +190,7 @@ test "a release shows its files a page at a time, and which are settings" {
   with_server(() => {
     expect v1.show().status() == 404
     expect v1.list_files().status() == 404
-    expect v1.list(shipped(), ["config"]).text_at("error") == "unused_mark"
+    expect is_refusal(v1.list(shipped(), ["config"]), 400, "unused_mark")
     expect v1.list(shipped(), ["config/"]).int_at("file_count") == 4
     expect v1.show().text_at("created_by") == "rita"
 
@@ -204,7 +216,7 @@ test "releases whose names begin alike are kept apart" {
 test "a file is stored only if it's the one that was listed" {
   with_server(() => {
     _ = v1.list(shipped())
-    expect v1.upload(file("bin/editor", "virus")).text_at("error") == "wrong_content"
+    expect is_refusal(v1.upload(file("bin/editor", "virus")), 422, "wrong_content")
     expect v1.upload(file("bin/other", "program")).status() == 404
     expect v1.upload(file("bin/editor", "program"), support()).status() == 403
     expect v1.awaited_count() == 4
@@ -213,7 +225,7 @@ test "a file is stored only if it's the one that was listed" {
       expect v1.upload(file("bin/editor", "program")).status() == 204
     }
 
-    expect v1.upload(file("bin/editor", "virus")).text_at("error") == "wrong_content"
+    expect is_refusal(v1.upload(file("bin/editor", "virus")), 422, "wrong_content")
     expect v1.awaited_count() == 3
     expect v1.list_files().json_at("files.0.is_uploaded") == "true"
   })
@@ -233,7 +245,7 @@ fn oddly_named() -> List<Sample> {
     "README.;1",
     "caf\u{fffd}",
   ]
-  paths.map(path => file(path, path)) + [file("empty", ""), file("é".repeat(512), "long")]
+  files_at(paths) + [file("empty", ""), file("é".repeat(512), "long")]
 }
 
 test "every path that can be listed can be uploaded" {
@@ -279,8 +291,8 @@ test "a kit has the missing and altered files, and only reports the settings and
 
     kill()
     start([])
-    expect signed_in("sue").get("/kits/{kit.text_at("id")}").body == kit.body
-    expect anonymous().get("/kits/{kit.text_at("id")}").status() == 401
+    expect show(kit, signed_in("sue")).body == kit.body
+    expect show(kit, anonymous()).status() == 401
   })
 }
 
@@ -299,7 +311,7 @@ test "a sketch that's too small gets a request for a larger one, and no kit" {
     v1.publish(shipped())
     installed = damaged() + List.filled_by(40, at => file("logs/{at}", ""))
     refusal = v1.submit(sketch_of(installed, 16))
-    expect refusal.status() == 422 and refusal.text_at("error") == "sketch_too_small"
+    expect is_refusal(refusal, 422, "sketch_too_small")
     expect not refusal.body.contains("files")
 
     kit = v1.submit(sketch_of(installed, refusal.int_at("cells")))
@@ -310,14 +322,8 @@ test "a sketch that's too small gets a request for a larger one, and no kit" {
 test "a sketch that a larger one wouldn't help gets no kit, and no request for one" {
   with_server(() => {
     v1.publish(shipped()[..1])
-    print = fingerprint.of(shipped()[0].entry())
-    refusal = v1.submit(sketch_text.write(Sketch.of_fingerprints([print, print], 16)))
-    expect refusal.status() == 422 and refusal.text_at("error") == "impossible_sketch"
-
-    var largest = Sketch.of_fingerprints([], max_cells)
-    largest.cells[0].checksums = 1
-    last_refusal = v1.submit(sketch_text.write(largest))
-    expect last_refusal.status() == 422 and last_refusal.text_at("error") == "too_many_differences"
+    expect is_refusal(v1.submit(counted_twice(shipped()[0])), 422, "impossible_sketch")
+    expect is_refusal(v1.submit(largest_undecodable()), 422, "too_many_differences")
     expect scenarios.stored_rows("kits").is_empty()
   })
 }
@@ -325,9 +331,9 @@ test "a sketch that a larger one wouldn't help gets no kit, and no request for o
 test "a badly copied sketch is reported as that" {
   with_server(() => {
     v1.publish(shipped())
-    expect v1.submit("hello").text_at("error") == "not_a_sketch"
+    expect is_refusal(v1.submit("hello"), 400, "not_a_sketch")
     refusal = v1.submit(sketch_of(damaged())[..900])
-    expect refusal.status() == 400 and refusal.text_at("error") == "damaged_sketch"
+    expect is_refusal(refusal, 400, "damaged_sketch")
   })
 }
 
@@ -336,7 +342,7 @@ test "there are no kits until all of the release is uploaded" {
     expect v1.submit(sketch_of(shipped())).status() == 404
     _ = v1.list(shipped())
     for sample in shipped() {
-      expect v1.submit(sketch_of(shipped())).text_at("error") == "release_incomplete"
+      expect is_refusal(v1.submit(sketch_of(shipped())), 409, "release_incomplete")
       _ = v1.upload(sample)
     }
 
@@ -377,7 +383,7 @@ test "a kit serves its replacements, and nothing else" {
 test "files with odd names come back as they were uploaded" {
   with_server(() => {
     v1.publish(oddly_named())
-    expect unpack(v1.submit(sketch_of([]))) == oddly_named().sorted_by(sample => sample.path[..])
+    expect unpack(v1.submit(sketch_of([]))) == by_path(oddly_named())
   })
 }
 
@@ -412,11 +418,11 @@ test "uploading a file again mends its stored copy, for the kits that already ex
     expect download(kit, 0).status() == 503 and download(kit, 1).status() == 503
 
     for sample in files { expect v1.upload(sample).status() == 204 }
-    expect support().get("/kits/{kit.text_at("id")}").body == kit.body and unpack(kit) == files
+    expect show(kit).body == kit.body and unpack(kit) == files
 
     scenarios.power_loss()
     start([])
-    expect support().get("/kits/{kit.text_at("id")}").body == kit.body and unpack(kit) == files
+    expect show(kit).body == kit.body and unpack(kit) == files
   })
 }
 
@@ -438,7 +444,7 @@ test "an upload that's wrong or cut short leaves a sound copy alone" {
     v1.publish([manual])
     (kit, copies) = (v1.submit(sketch_of([])), stored_copies("manual"))
     refusal = v1.upload(file("manual", "virus"))
-    expect refusal.status() == 422 and refusal.text_at("error") == "wrong_content"
+    expect is_refusal(refusal, 422, "wrong_content")
 
     scenarios.connect_to("uploader", scenarios.port)
     head = "PUT {v1.url}/files/manual HTTP/1.1\r\nhost: localhost\r\ncontent-length: 6\r\n"
@@ -489,8 +495,7 @@ test "whatever fails, a repeated upload loses no sound copy, and its 204 means a
 fn files_at(paths: [Str]) -> List<Sample> { paths.map(path => file(path, path)) }
 
 fn is_look_alike_refusal(reply: Reply, file_index: Int, mark_index: Int) -> Bool {
-  reply.status() == 400
-    and reply.text_at("error") == "settings_look_alike"
+  is_refusal(reply, 400, "settings_look_alike")
     and reply.text_at("message").contains("files[{file_index}]")
     and reply.text_at("message").contains("settings[{mark_index}]")
 }
@@ -543,15 +548,15 @@ test "look-alikes that have nothing to do with a mark are accepted, as are Windo
 
 test "any other fault of a listing is reported before a look-alike" {
   with_server(() => {
-    expect v1.list(files_at(["config/user.ini"]), ["Config/"]).text_at("error") == "unused_mark"
+    expect is_refusal(v1.list(files_at(["config/user.ini"]), ["Config/"]), 400, "unused_mark")
 
     alike = files_at(["a", "A"])
-    expect v1.list(alike, ["a", "b"]).text_at("error") == "unused_mark"
-    expect v1.list(alike + files_at(["a/b"]), ["a"]).text_at("error") == "path_clash"
-    expect v1.list(alike + files_at([".;"]), ["a"]).text_at("error") == "path_not_uploadable"
+    expect is_refusal(v1.list(alike, ["a", "b"]), 400, "unused_mark")
+    expect is_refusal(v1.list(alike + files_at(["a/b"]), ["a"]), 400, "path_clash")
+    expect is_refusal(v1.list(alike + files_at([".;"]), ["a"]), 400, "path_not_uploadable")
 
     expect v1.list(shipped()).status() == 201
-    expect v1.list(alike, ["a"]).text_at("error") == "release_exists"
+    expect is_refusal(v1.list(alike, ["a"]), 409, "release_exists")
   })
 }
 
@@ -618,7 +623,7 @@ test "a release can't list a path that the server would refuse in an upload's UR
   with_server(() => {
     expect is_refused_for_its_url(v1.upload(files[0]))
     refusal = v1.list(files)
-    expect refusal.status() == 400 and refusal.text_at("error") == "path_not_uploadable"
+    expect is_refusal(refusal, 400, "path_not_uploadable")
     expect example(files, 16).status() == 200  // A customer may still have such a file.
   })
 }
@@ -714,9 +719,9 @@ test "whatever fails, a release is listed whole or not at all" {
 test "whatever fails, a retry under one idempotency key gets the same kit" {
   with_server(() => {
     v1.publish(shipped())
-    (sketch, client) = (sketch_of(damaged()), under_key("k"))
-    reply = simulate(() => v1.submit(sketch, client))
-    retry = v1.submit(sketch, client)
+    (url, sketch) = ("{v1.url}/kits", sketch_of(damaged()))
+    reply = simulate(() => submit_under("k", url, sketch))
+    retry = submit_under("k", url, sketch)
     if reply.end is :status(201) { expect retry.body == reply.body }
     expect unpack(retry).size == 3
   })
@@ -730,8 +735,8 @@ test "a kit is removed after a week, and its release stays" {
     expect unpack(kit).size == 3
 
     wait(2m)
-    expect support().get("/kits/{kit.text_at("id")}").status() == 404
-    expect support().get(kit.text_at("files.0.url")).status() == 404
+    expect show(kit).status() == 404
+    expect download(kit, 0).status() == 404
     expect unpack(v1.submit(sketch_of(damaged()))).size == 3
   })
 }
@@ -746,7 +751,7 @@ test "removing a release removes its kits, frees its name and leaves other relea
     expect v1.remove().status() == 404
 
     v1.publish([file("bin/editor", "better program")])
-    expect support().get(kit.text_at("files.0.url")).status() == 404
+    expect download(kit, 0).status() == 404
     expect unpack(v1.submit(sketch_of(damaged()))) == [file("bin/editor", "better program")]
     expect release_at("1.1").show().int_at("file_count") == 1
   })
@@ -795,7 +800,7 @@ test "a sketch and an upload that race with a removal leave nothing behind" {
 
     expect replies[1].status() is 204 | 404 and replies[2].status() == 204
     if replies[0].status() == 201 {
-      expect support().get("/kits/{replies[0].text_at("id")}").status() == 404
+      expect show(replies[0]).status() == 404
     } else {
       expect replies[0].text_at("error") is "not_found" | "release_removed"
     }
@@ -830,7 +835,7 @@ test "a sketch that races with its release's replacement never gets a mix of the
     if reply.status() != 201 {
       expect reply.text_at("error") is "not_found" | "release_removed" | "release_incomplete"
     } else if reply.text_at("files.0.sha256") == file("a", "old").entry().sha256 {
-      expect support().get("/kits/{reply.text_at("id")}").status() == 404
+      expect show(reply).status() == 404
     } else {
       expect unpack(reply) == [file("a", "new"), file("c", "new")]
     }
@@ -917,11 +922,11 @@ test "the same sketch upgrades a machine, and the kit outlasts every release but
     expect release_at("3").list(installed).status() == 201
     kill()
     start([])
-    expect support().get("/kits/{kit.text_at("id")}").body == kit.body
+    expect show(kit).body == kit.body
     expect unpack(kit) == by_path(libraries("2") + [file("new", "x")])
 
     expect v2.remove().status() == 204
-    expect support().get("/kits/{kit.text_at("id")}").status() == 404
+    expect show(kit).status() == 404
     expect scenarios.stored_rows("comparisons").is_empty()
   })
 }
@@ -1040,13 +1045,10 @@ test "a product or a version that can't give a kit is refused before the sketch 
 test "a product's sketch that a larger one wouldn't help gets the release's own error" {
   with_server(() => {
     for version in ["1", "2"] { release_at(version).publish([file("a", version)]) }
-    print = fingerprint.of(file("a", "2").entry())
-    var largest = Sketch.of_fingerprints([], max_cells)
-    largest.cells[0].checksums = 1
     (sketch, status, code) = each(
       (copy sketch_of([])[..900], 400, "damaged_sketch"),
-      (sketch_text.write(Sketch.of_fingerprints([print, print], 16)), 422, "impossible_sketch"),
-      (sketch_text.write(largest), 422, "too_many_differences"),
+      (counted_twice(file("a", "2")), 422, "impossible_sketch"),
+      (largest_undecodable(), 422, "too_many_differences"),
     )
 
     refusal = submit_to_product(sketch)
@@ -1063,11 +1065,11 @@ test "an upgrade's kit is saved once whatever fails, and all of it expires" {
     retry = submit_to_product(sketch, "2", client)
     if reply.end is :status(201) { expect retry.body == reply.body }
     expect unpack(retry) == [file("new", "")] and retry.json_at("extra_paths") == `["old"]`
-    expect support().get("/kits/{retry.text_at("id")}").body == retry.body
+    expect show(retry).body == retry.body
     expect scenarios.stored_rows("comparisons").size == 1
 
     wait(7 * day + 1m)
-    expect support().get("/kits/{retry.text_at("id")}").status() == 404
+    expect show(retry).status() == 404
     expect scenarios.stored_rows("comparisons").is_empty()
   })
 }
@@ -1097,7 +1099,7 @@ test "sketches that race with changes to the product are judged by its releases 
     for reply in replies.filter_map(it => it) {
       if is_kit_for(reply, "1") {
         expect likely(reply) == "(1, 1, 1)" and reply.json_at("extra_paths") == "[]"
-        expect support().get("/kits/{reply.text_at("id")}").status() == 404
+        expect show(reply).status() == 404
       } else if is_kit_for(reply, "2") {
         expect likely(reply) == "(2, 1, 0)" and unpack(reply) == [file("b", "1")]
       } else if not is_refusal(reply, 409, "release_removed") {
@@ -1227,13 +1229,11 @@ test "an added mark removes the kits that have its files, and no others" {
 
     expect v2.add_marks(["config/"]).status() == 204
     for kit in harmful {
-      expect support().get("/kits/{kit.text_at("id")}").status() == 404
+      expect show(kit).status() == 404
       for number in 0..3 { expect download(kit, number).status() == 404 }
     }
 
-    for kit in harmless {
-      expect support().get("/kits/{kit.text_at("id")}").body == kit.body and unpack(kit).size == 2
-    }
+    for kit in harmless { expect show(kit).body == kit.body and unpack(kit).size == 2 }
 
     expect scenarios.stored_rows("comparisons").size == 1
   })
@@ -1271,7 +1271,9 @@ fn small_release(contents: Str = "1") -> List<Sample> {
 
 const kit_routes: List<Text> = ["/products/ed/kits", "/products/ed/releases/1/kits"]
 
-fn show(kit: Reply) -> Reply { support().get("/kits/{kit.text_at("id")}") }
+fn show(kit: Reply, client: TestClient = support()) -> Reply {
+  client.get("/kits/{kit.text_at("id")}")
+}
 
 test "a repeated sketch gets a new kit once its release has been replaced" {
   url = each(kit_routes)
@@ -1336,8 +1338,8 @@ test "copies of a sketch that arrive together under one key share one kit" {
   })
 }
 
-fn remove_kit(kit: Reply, client: TestClient = support()) -> Int {
-  client.delete("/kits/{kit.text_at("id")}").status()
+fn remove_kit(kit: Reply, client: TestClient = support()) -> Reply {
+  client.delete("/kits/{kit.text_at("id")}")
 }
 
 test "a kit can be removed by the caller who asked for it, and by nobody else" {
@@ -1346,9 +1348,10 @@ test "a kit can be removed by the caller who asked for it, and by nobody else" {
     v1.publish(small_release())
     sketch = sketch_of([])
     (first, second) = (submit_under("k", url, sketch), v1.submit(sketch))
-    expect remove_kit(first, anonymous()) == 401
-    expect remove_kit(first, signed_in("sue")) == 403 and remove_kit(first, staff()) == 403
-    expect show(first).body == first.body and remove_kit(first) == 204
+    expect remove_kit(first, anonymous()).status() == 401
+    expect remove_kit(first, signed_in("sue")).status() == 403
+      and remove_kit(first, staff()).status() == 403
+    expect show(first).body == first.body and remove_kit(first).status() == 204
     if each(false, true) {
       scenarios.power_loss()
       start([])
@@ -1356,7 +1359,7 @@ test "a kit can be removed by the caller who asked for it, and by nobody else" {
 
     expect show(first).status() == 404
     for number in 0..2 { expect download(first, number).status() == 404 }
-    expect remove_kit(first) == 404 and remove_kit(first, signed_in("sue")) == 404
+    expect remove_kit(first).status() == 404 and remove_kit(first, signed_in("sue")).status() == 404
     expect show(second).body == second.body and unpack(second) == small_release()
     expect scenarios.stored_rows("comparisons").is_empty()
 
@@ -1372,10 +1375,9 @@ test "of two removals of a kit one succeeds, and a repeat that races with them s
     v1.publish(small_release())
     sketch = sketch_of([])
     first = submit_under("k", kit_routes[0], sketch)
-    remove = "/kits/{first.text_at("id")}"
-    if is_removed_first { expect remove_kit(first) == 204 }
+    if is_removed_first { expect remove_kit(first).status() == 204 }
     replies = simulate(only: [], () => tasks.map_index(3, i => {
-      if i == 0 { submit_under("k", kit_routes[0], sketch) } else { support().delete(remove) }
+      if i == 0 { submit_under("k", kit_routes[0], sketch) } else { remove_kit(first) }
     }))
 
     statuses = replies[1..].map(reply => reply.status()).sorted()
@@ -1391,7 +1393,7 @@ test "whatever fails, a kit is removed whole or not at all" {
   with_server(() => {
     v1.publish(small_release())
     kit = submit_to_product(sketch_of([]))
-    reply = simulate(() => support().delete("/kits/{kit.text_at("id")}"))
+    reply = simulate(() => remove_kit(kit))
     if reply.end is :status(204) or show(kit).status() == 404 {
       expect show(kit).status() == 404 and scenarios.stored_rows("comparisons").is_empty()
     } else {
@@ -1655,7 +1657,7 @@ fn Model.perform(edit self, action: Action) {
     }
     :remove_kit(number, person) => {
       edit kit = @kits[number % @kits.size]
-      status = remove_kit(kit.reply, signed_in(person.name))
+      status = remove_kit(kit.reply, signed_in(person.name)).status()
       expect status == if not kit.exists() { 404 } else if person is :sam { 204 } else { 403 }
       if status == 204 { kit.is_gone = true }
     }
@@ -1695,7 +1697,7 @@ fn Model.check_files(self) {
 
 fn Model.check_kits(self) {
   for kit in @kits {
-    shown = support().get("/kits/{kit.reply.text_at("id")}")
+    shown = show(kit.reply)
     if not kit.exists() {
       expect shown.status() == 404
       continue
@@ -1871,7 +1873,7 @@ fn set_up(name: Str) -> Customer {
   expect own.add_marks(["b"]).status() == 204
   expect unpack(own.submit(sketch_of([], 16))) == [file("a", "1")]
   upgraded = send_sketch("/products/{name}/kits", sketch_of([], 16), to: "1")
-  expect upgraded.status() == 201 and remove_kit(upgraded) == 204
+  expect upgraded.status() == 201 and remove_kit(upgraded).status() == 204
   Customer { people: [staff(), support()] }
 }
 
