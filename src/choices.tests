@@ -1,11 +1,10 @@
+import ./sample_rows { list_release }
 import ./samples { file }
-import ./state { Release }
 
 test "a product with too many files is refused, and not compared in part" {
   var state = State()
   for key in [("app", "1"), ("app", "2"), ("app1", "1")] {
-    release = Release { id: "{key}", created_by: "rita", created_at: Moment.epoch() }
-    state.add_release(key, release, samples.entries([file("a", ""), file("b", "")]), Set())
+    list_release(edit state, key, [file("a", ""), file("b", "")])
   }
 
   check_open(state, "app", none, max_files: 4)

@@ -1,9 +1,7 @@
-import ./samples { Sample, file }
-
-fn print_of(sample: Sample) -> Fingerprint { fingerprint.of(sample.entry()) }
+import ./samples { Sample, file, largest_undecodable }
 
 fn sketch_of(installed: [Sample], size: CellCount = 32) -> Sketch {
-  Sketch.of_fingerprints(installed.map(sample => print_of(sample)), size)
+  Sketch.of_fingerprints(samples.prints_of(installed), size)
 }
 
 fn is_settings(sample: Sample) -> Bool { sample.path.ends_with(".ini") }
@@ -23,7 +21,7 @@ fn repair_by_looking(shipped: [Sample], installed: [Sample]) -> Repair {
   }
 
   extras = installed.filter(sample => shipped.all(other => other.path != sample.path))
-  extra_path_ids = extras.map(sample => print_of(sample).path_id).sorted()
+  extra_path_ids = extras.map(sample => sample.print().path_id).sorted()
   Repair { replacements, left_out, extra_path_ids }
 }
 
@@ -71,7 +69,7 @@ test "they do so too when hundreds of files are wrong" {
 test "known files get the same repair, however small their sketch is" (spots: List<Spot>) {
   shipped = files_at(spots, spot => spot.shipped)
   installed = files_at(spots, spot => spot.installed)
-  prints = installed.map(sample => print_of(sample))
+  prints = samples.prints_of(installed)
   expect repair_known(release_of(shipped), prints, sketch_of(installed, 16))
     == repair_by_looking(shipped, installed)
 }
@@ -92,9 +90,7 @@ test "a sketch that no folder could have gets no repair" {
 }
 
 test "when the largest sketch doesn't decode, no larger one is asked for" {
-  var submitted = sketch_of([], sketch.max_cells)
-  submitted.cells[0].checksums = 1
-  expect diagnose(release_of([file("a", "1")]), submitted) is :too_many_differences
+  expect diagnose(release_of([file("a", "1")]), largest_undecodable()) is :too_many_differences
 }
 
 test "a sketch that takes one of the release's files away twice gets no repair" {

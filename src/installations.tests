@@ -1,10 +1,4 @@
-import ./samples { Sample, file }
-
-fn prints_of(files: [Sample]) -> List<Fingerprint> { files.map(it => fingerprint.of(it.entry())) }
-
-fn libraries(contents: Str) -> List<Sample> {
-  List.filled_by(100, at => file("lib/{at}", contents))
-}
+import ./samples { file, largest_undecodable, libraries, prints_of }
 
 // Two releases that are too far apart for a small sketch, in each order.
 fn releases() -> List<Candidate> {
@@ -29,7 +23,5 @@ test "a sketch that's impossible against one release isn't asked for again" {
 }
 
 test "when the largest sketch decodes against no release, no larger one is asked for" {
-  var submitted = Sketch.of_fingerprints([], sketch.max_cells)
-  submitted.cells[0].checksums = 1
-  expect recover(releases(), submitted) is :too_many_differences
+  expect recover(releases(), largest_undecodable()) is :too_many_differences
 }

@@ -1,5 +1,7 @@
 import server/saved_state
-import ./state { Release, ReleaseFile, ReleaseKey }
+import ./sample_rows { list_release, listed, publish_release, uploaded }
+import ./samples { file }
+import ./state { ReleaseFile, ReleaseKey }
 
 fn draft_for_empty_folder(state: State, key: ReleaseKey) -> Draft {
   (release, submitted) = (Snapshot.of(state, key), Sketch.of_fingerprints([], 16))
@@ -10,7 +12,7 @@ fn draft_for_empty_folder(state: State, key: ReleaseKey) -> Draft {
 test "no kit is made if the release was replaced while the sketch was being decoded" {
   var state = State(), tx = saved_state.fake_tx("sam", Moment.epoch())
   key: ReleaseKey = ("app", "1")
-  state.releases.insert(key, Release { id: "first", created_by: "rita", created_at: tx.now })
+  list_release(edit state, key)
   draft = draft_for_empty_folder(state, key)
   id = add_kit(edit state, edit tx, draft)
   expect find_kit(state, id).product == "app"
@@ -21,34 +23,21 @@ test "no kit is made if the release was replaced while the sketch was being deco
 
 test "nor is one made if a file of it is no longer stored as it was" {
   var state = State(), tx = saved_state.fake_tx("sam", Moment.epoch())
-  (first, second) = (attachments.fake_file("first"), attachments.fake_file("second"))
-  stored = ReleaseFile { sha256: first.sha256, is_settings: false, content: first }
-  state.releases.insert(("app", "1"), Release { id: "id", created_by: "rita", created_at: tx.now })
-  state.files.insert(("app", "1", "a"), stored)
+  publish_release(edit state, ("app", "1"), [file("a", "first")])
   draft = draft_for_empty_folder(state, ("app", "1"))
   id = add_kit(edit state, edit tx, draft)
   expect find_kit(state, id).files.size == 1
 
-  state.files.put(
-    ("app", "1", "a"),
-    each(
-      ReleaseFile { ..stored, is_settings: true },
-      ReleaseFile { ..stored, content: none },
-      ReleaseFile { ..stored, sha256: second.sha256, content: second },
-    ),
-  )
-
+  as_settings = ReleaseFile { ..uploaded("first"), is_settings: true }
+  state.files.put(("app", "1", "a"), each(as_settings, listed("first"), uploaded("second")))
   expect add_kit(edit state, edit tx, draft) fails error.Error { status: 409, .. }
 }
 
 test "a release that was stored with a drive in a path still gives kits, and their files" {
   var state = State(), tx = saved_state.fake_tx("sam", Moment.epoch())
-  content = attachments.fake_file("x")
-  stored = ReleaseFile { sha256: content.sha256, is_settings: false, content }
-  state.releases.insert(("app", "1"), Release { id: "id", created_by: "rita", created_at: tx.now })
-  state.files.insert(("app", "1", "a/C:x"), stored)
+  publish_release(edit state, ("app", "1"), [file("a/C:x", "x")])
   draft = draft_for_empty_folder(state, ("app", "1"))
   id = add_kit(edit state, edit tx, draft)
-  expect find_kit(state, id).files.map(file => file.path[..]) == ["a/C:x"]
-  expect find_file(state, id, 0).1.sha256 == content.sha256
+  expect find_kit(state, id).files.map(it => it.path[..]) == ["a/C:x"]
+  expect find_file(state, id, 0).1.sha256 == listed("x").sha256
 }

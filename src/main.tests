@@ -6,10 +6,9 @@ import server/request_search
 import server/scenarios {
   Reply, TestClient, anonymous, as_user, day, kill, set_disk_fault, start, wait,
 }
-import ./fingerprint
 import ./listing
-import ./samples { Sample, file }
-import ./sketch { Sketch, max_cells }
+import ./samples { Sample, by_path, file, files_at, has_path, largest_undecodable, libraries }
+import ./sketch { Sketch }
 import ./sketch_text
 
 with scenarios
@@ -159,14 +158,7 @@ fn sketch_of(files: [Sample], cells: Int = 32) -> Text { example(files, cells).t
 
 // The sketch of an agent that adds one file twice.
 fn counted_twice(sample: Sample) -> Text {
-  print = fingerprint.of(sample.entry())
-  sketch_text.write(Sketch.of_fingerprints([print, print], 16))
-}
-
-fn largest_undecodable() -> Text {
-  var largest = Sketch.of_fingerprints([], max_cells)
-  largest.cells[0].checksums = 1
-  sketch_text.write(largest)
+  sketch_text.write(Sketch.of_fingerprints([sample.print(), sample.print()], 16))
 }
 
 test "an example sketch depends on the files, and not on their order" {
@@ -323,7 +315,11 @@ test "a sketch that a larger one wouldn't help gets no kit, and no request for o
   with_server(() => {
     v1.publish(shipped()[..1])
     expect is_refusal(v1.submit(counted_twice(shipped()[0])), 422, "impossible_sketch")
-    expect is_refusal(v1.submit(largest_undecodable()), 422, "too_many_differences")
+    expect is_refusal(
+      v1.submit(sketch_text.write(largest_undecodable())),
+      422,
+      "too_many_differences",
+    )
     expect scenarios.stored_rows("kits").is_empty()
   })
 }
@@ -492,8 +488,6 @@ test "whatever fails, a repeated upload loses no sound copy, and its 204 means a
   })
 }
 
-fn files_at(paths: [Str]) -> List<Sample> { paths.map(path => file(path, path)) }
-
 fn is_look_alike_refusal(reply: Reply, file_index: Int, mark_index: Int) -> Bool {
   is_refusal(reply, 400, "settings_look_alike")
     and reply.text_at("message").contains("files[{file_index}]")
@@ -528,9 +522,8 @@ test "the refusal names the first look-alike, and the first mark that it resembl
 
 test "a look-alike that's marked too is accepted, and left out of kits" {
   with_server(() => {
-    v1.publish(files_at(["config/user.ini", "Config/user.ini", "bin/editor"]), [
-      "config/", "Config/",
-    ])
+    files = files_at(["config/user.ini", "Config/user.ini", "bin/editor"])
+    v1.publish(files, ["config/", "Config/"])
     kit = v1.submit(sketch_of([]))
     expect unpack(kit) == files_at(["bin/editor"]) and kit.int_at("settings_left_out.size") == 2
     expect kit.text_at("settings_left_out.0.path") == "Config/user.ini"
@@ -868,10 +861,6 @@ fn paths_with(kit: Reply, fault: Str, list: Str = "files") -> List<Text> {
     .map(at => kit.text_at("{list}.{at}.path"))
 }
 
-fn libraries(contents: Str) -> List<Sample> {
-  List.filled_by(100, at => file("lib/{at}", contents))
-}
-
 fn ed_1() -> List<Sample> {
   libraries("1") + [file("old", "x"), file("config/user.ini", "light")]
 }
@@ -892,8 +881,6 @@ fn with_ed(scene: fn()) {
 fn but(files: [Sample], changed: [Sample]) -> List<Sample> {
   files.filter(sample => changed.all(other => other.path != sample.path)) + changed
 }
-
-fn by_path(files: [Sample]) -> List<Sample> { files.sorted_by(sample => sample.path[..]) }
 
 test "a product's sketch gets a kit for the version that the machine has" {
   with_ed(() => {
@@ -1048,7 +1035,7 @@ test "a product's sketch that a larger one wouldn't help gets the release's own 
     (sketch, status, code) = each(
       (copy sketch_of([])[..900], 400, "damaged_sketch"),
       (counted_twice(file("a", "2")), 422, "impossible_sketch"),
-      (largest_undecodable(), 422, "too_many_differences"),
+      (sketch_text.write(largest_undecodable()), 422, "too_many_differences"),
     )
 
     refusal = submit_to_product(sketch)
@@ -1778,8 +1765,6 @@ fn Tree.files(self) -> List<Sample> {
     files_in(@folder) + List.filled_by(count, at => file("z{at}", @bulk.name)) + [file("x", "")]
   )
 }
-
-fn has_path(files: [Sample], path: Str) -> Bool { files.any(sample => sample.path == path) }
 
 fn DrawnRelease.has_as_settings(self, path: Str) -> Bool {
   has_path(@tree.files(), path) and @mark is some(mark) and mark.covered.has(path)

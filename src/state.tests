@@ -1,31 +1,16 @@
 // These tests break each rule in `State.rules` on purpose. The routes never do, so nothing else
 // would notice if a rule were weakened.
 import ./diagnosis { Finding }
+import ./sample_rows { list_release, listed, uploaded }
 import ./versions { Score }
 
 // Release 1 of "app" lists "done", which is uploaded, and "awaited", which isn't.
 fn sample_state() -> State {
   var state = State {}
-  add_release(edit state, "1")
+  list_release(edit state, ("app", "1"))
   state.files.insert(("app", "1", "done"), uploaded("a"))
   state.files.insert(("app", "1", "awaited"), listed("b"))
   state
-}
-
-fn add_release(edit state: State, version: Str) {
-  state.releases.insert(("app", version), Release {
-    id: version,
-    created_by: "rita",
-    created_at: Moment.epoch(),
-  })
-}
-
-fn listed(contents: Str) -> ReleaseFile {
-  ReleaseFile { sha256: attachments.fake_file(contents).sha256, is_settings: false }
-}
-
-fn uploaded(contents: Str) -> ReleaseFile {
-  ReleaseFile { ..listed(contents), content: attachments.fake_file(contents) }
 }
 
 // Returns the name of the rule that the edit breaks, or "".
@@ -48,7 +33,7 @@ test "only release staff change releases" {
   rule = "only release staff change releases"
   expect broken_by(state => state.files.put(awaited, uploaded("b"))) == ""
   expect broken_by(state => state.files.put(awaited, uploaded("b")), role: 0) == rule
-  expect broken_by(state => add_release(edit state, "2"), role: 0) == rule
+  expect broken_by(state => list_release(edit state, ("app", "2")), role: 0) == rule
   expect broken_by(remove_release, role: 0) == rule
   expect broken_by(state => state.add_settings(("app", "1"), only("done")), role: 0) == rule
 }
@@ -87,14 +72,14 @@ test "an uploaded file is replaced only by bytes with the listed hash" {
 
 test "a file's path is inside the product's folder" {
   expect broken_by(state => {
-    add_release(edit state, "2")
+    list_release(edit state, ("app", "2"))
     state.files.insert(("app", "2", each("../a", "/a", `a\..\..\b`, "é:/a", "a/C:b")), listed("a"))
   }) == "a file's path is inside the product's folder"
 }
 
 test "a release that was stored with a drive in a path can still be uploaded, marked and repaired" {
   var before = State {}
-  add_release(edit before, "1")
+  list_release(edit before, ("app", "1"))
   before.files.insert(("app", "1", "a/C:x"), listed("a"))
   expect broken_in(before, state => state.add_settings(("app", "1"), only("a/C:x"))) == ""
   expect broken_in(before, state => {
@@ -121,7 +106,7 @@ test "a kit comes from a release that's all uploaded" {
 }
 
 fn add_release_and_kit(edit state: State, kit_path: Str) {
-  add_release(edit state, "2")
+  list_release(edit state, ("app", "2"))
   state.files.insert(("app", "2", "program"), uploaded("a"))
   state.files.insert(("app", "2", "user.ini"), ReleaseFile { ..uploaded("b"), is_settings: true })
   state.kits.insert("k", kit_of("2", kit_path))

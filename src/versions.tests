@@ -1,7 +1,5 @@
 import ./catalogs { Candidate }
-import ./samples { Sample, file }
-
-fn prints_of(files: [Sample]) -> List<Fingerprint> { files.map(it => fingerprint.of(it.entry())) }
+import ./samples { file, prints_of }
 
 test "an altered file is only wrong, and settings aren't counted at all" {
   shipped =
