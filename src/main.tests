@@ -3,104 +3,28 @@ import json
 import tasks
 import server/access_test { Customer }
 import server/request_search
-import server/scenarios {
-  Reply, TestClient, anonymous, as_user, day, kill, set_disk_fault, start, wait,
-}
+import server/scenarios { Reply, anonymous, day, kill, set_disk_fault, start, wait }
 import ./listing
 import ./samples { Sample, by_path, file, files_at, has_path, largest_undecodable, libraries }
-import ./sketch { Sketch }
 import ./sketch_text
+import ./scenes/helpers {
+  Damage, TestRelease, configured, counted_twice, damage_copies, damaged, download, example,
+  is_kit_for, is_look_alike_refusal, is_refusal, kit_routes, likely, oddly_named, paths_with,
+  release_at, release_body, remove_kit, send_sketch, settings_in, shipped, show, signed_in,
+  sketch_of, small_release, staff, stored_copies, submit_to_product, submit_under, support,
+  under_key, unpack, v1, v2,
+}
 
 with scenarios
 
-fn with_server(scene: fn()) {
+// Starts the server on an empty disk, with Rita as release staff, and Sam and Sue as support.
+pub fn with_server(scene: fn()) {
   tokens = [
     "RELEASE_TOKENS=rita:[REDACTED]",
     "SUPPORT_TOKENS=sam:token-of-sam-0123456789,sue:token-of-sue-0123456789",
   ]
 
   scenarios.run(main, settings: tokens, scene)
-}
-
-fn signed_in(name: Str) -> TestClient {
-  as_user(name).with_header("authorization", "Bearer token-of-{name}-0123456789")
-}
-
-fn staff() -> TestClient { signed_in("rita") }
-fn support() -> TestClient { signed_in("sam") }
-
-fn shipped() -> List<Sample> {
-  [
-    file("bin/editor", "program"),
-    file("config/user.ini", "defaults"),
-    file("doc/manual.txt", "manual"),
-    file("lib/spell.so", "speller"),
-  ]
-}
-
-fn release_body(files: [Sample], marks: List<Text> = []) -> Text {
-  json.object().put("files", samples.entries(files)).put("settings", marks).finish()
-}
-
-// A release's address. Each method sends one kind of request to it.
-data TestRelease { url: Text }
-
-fn release_at(version: Str, product: Str = "ed") -> TestRelease {
-  TestRelease { url: "/products/{product}/releases/{version}" }
-}
-
-const v1 = release_at("1")
-const v2 = release_at("2")
-
-fn TestRelease.list(
-  self,
-  files: [Sample],
-  marks: List<Text> = [],
-  client: TestClient = staff(),
-) -> Reply {
-  client.put(@url, release_body(files, marks))
-}
-
-fn TestRelease.upload(self, sample: Sample, client: TestClient = staff()) -> Reply {
-  client.call_with_bytes("PUT", "{@url}/files/{sample.path.percent_encode()}", sample.contents)
-}
-
-// Lists the files and uploads them all, and expects that to work.
-fn TestRelease.publish(self, files: [Sample], marks: List<Text> = []) {
-  expect @list(files, marks).status() == 201
-  for sample in files { expect @upload(sample).status() == 204 }
-}
-
-fn TestRelease.add_marks(self, marks: List<Text>, client: TestClient = staff()) -> Reply {
-  client.post("{@url}/settings", json.object().put("settings", marks).finish())
-}
-
-fn TestRelease.remove(self, client: TestClient = staff()) -> Reply { client.delete(@url) }
-fn TestRelease.show(self) -> Reply { support().get(@url) }
-fn TestRelease.awaited_count(self) -> Int { @show().int_at("awaited_count") }
-fn TestRelease.list_files(self, query: Str = "") -> Reply { support().get("{@url}/files{query}") }
-fn TestRelease.settings(self) -> List<Text> { settings_in(@list_files()) }
-
-fn TestRelease.submit(self, sketch: Str, client: TestClient = support()) -> Reply {
-  send_sketch("{@url}/kits", sketch, client: client)
-}
-
-fn submit_to_product(sketch: Str, to: Str? = none, client: TestClient = support()) -> Reply {
-  send_sketch("/products/ed/kits", sketch, to, client)
-}
-
-fn submit_under(key: Str, url: Str, sketch: Str, client: TestClient = support()) -> Reply {
-  send_sketch(url, sketch, client: under_key(key, client))
-}
-
-fn send_sketch(url: Str, sketch: Str, to: Str? = none, client: TestClient = support()) -> Reply {
-  var body = json.object().put("sketch", sketch)
-  if to is some(version) { body = body.put("to", version) }
-  client.post(url, body.finish())
-}
-
-fn under_key(key: Str, client: TestClient = support()) -> TestClient {
-  client.with_header("idempotency-key", key)
 }
 
 test "a release survives a crash, and can't be replaced" {
@@ -147,18 +71,6 @@ test "when two requests create the same release, only one succeeds" {
 
     expect statuses.sorted() == [201, 409]
   })
-}
-
-fn example(files: [Sample], cells: Int) -> Reply {
-  body = json.object().put("files", samples.entries(files)).put("cells", cells).finish()
-  support().post("/sketches", body)
-}
-
-fn sketch_of(files: [Sample], cells: Int = 32) -> Text { example(files, cells).text_at("sketch") }
-
-// The sketch of an agent that adds one file twice.
-fn counted_twice(sample: Sample) -> Text {
-  sketch_text.write(Sketch.of_fingerprints([sample.print(), sample.print()], 16))
 }
 
 test "an example sketch depends on the files, and not on their order" {
@@ -223,23 +135,6 @@ test "a file is stored only if it's the one that was listed" {
   })
 }
 
-// Paths that a URL has to escape.
-fn oddly_named() -> List<Sample> {
-  paths = [
-    "Read me.txt",
-    "a%2Fb/%2e%2e",
-    "50%",
-    "q?x=1#y;z",
-    "c++/é€😀",
-    ".x/..y",
-    "ab:c*",
-    "a. /b",
-    "README.;1",
-    "caf\u{fffd}",
-  ]
-  files_at(paths) + [file("empty", ""), file("é".repeat(512), "long")]
-}
-
 test "every path that can be listed can be uploaded" {
   with_server(() => {
     expect v1.list(oddly_named()).status() == 201
@@ -255,16 +150,6 @@ test "uploads at the same time all count, even two of one file" {
       simulate(only: [], () => tasks.map_index(3, i => v1.upload(shipped()[i / 2]).status()))
     expect statuses == [204, 204, 204] and v1.awaited_count() == 2
   })
-}
-
-// The program is altered, the speller is missing, the settings are edited and there's a new file.
-fn damaged() -> List<Sample> {
-  [
-    file("bin/editor", "prograX"),
-    file("config/user.ini", "dark mode"),
-    file("doc/manual.txt", "manual"),
-    file("abc", "the customer's own"),
-  ]
 }
 
 test "a kit has the missing and altered files, and only reports the settings and the extras" {
@@ -347,20 +232,6 @@ test "there are no kits until all of the release is uploaded" {
   })
 }
 
-fn download(kit: Reply, number: Int) -> Reply { support().get(kit.text_at("files.{number}.url")) }
-
-// Downloads each of a kit's files.
-fn unpack(kit: Reply) -> List<Sample> {
-  var files = List<Sample>()
-  for at in 0..kit.int_at("files.size") {
-    reply = download(kit, at)
-    expect reply.status() == 200
-    files.push(file(kit.text_at("files.{at}.path"), reply.body))
-  }
-
-  files
-}
-
 test "a kit serves its replacements, and nothing else" {
   with_server(() => {
     v1.publish(shipped(), ["config/"])
@@ -381,27 +252,6 @@ test "files with odd names come back as they were uploaded" {
     v1.publish(oddly_named())
     expect unpack(v1.submit(sketch_of([]))) == by_path(oddly_named())
   })
-}
-
-// The files on the server's disk that hold these contents. The server adds a checksum after them.
-fn stored_copies(contents: Str) -> List<Text> {
-  scenarios.main_host().edit_disk(disk => disk.files.filter_map((path, bytes) => {
-    if path.contains("/blobs/") and bytes.starts_with(contents) { some(copy path) } else { none }
-  }))
-}
-
-type Damage = one_byte_changed | emptied | deleted
-
-fn damage_copies(contents: Str, damage: Damage) {
-  for path in stored_copies(contents) {
-    var bytes = scenarios.read_file_bytes(path) else panic("it was just found")
-    bytes[0] ^= 1
-    match damage {
-      :one_byte_changed => scenarios.write_file(path, bytes)
-      :emptied => scenarios.write_file(path, "")
-      :deleted => scenarios.remove_file(path)
-    }
-  }
 }
 
 test "uploading a file again mends its stored copy, for the kits that already exist" {
@@ -486,12 +336,6 @@ test "whatever fails, a repeated upload loses no sound copy, and its 204 means a
     wait(1m)  // so that whatever is going to be freed has been
     expect unpack(kit) == [manual] and v1.awaited_count() == 0
   })
-}
-
-fn is_look_alike_refusal(reply: Reply, file_index: Int, mark_index: Int) -> Bool {
-  is_refusal(reply, 400, "settings_look_alike")
-    and reply.text_at("message").contains("files[{file_index}]")
-    and reply.text_at("message").contains("settings[{mark_index}]")
 }
 
 test "a release can't list a file that's settings under another spelling" {
@@ -835,32 +679,6 @@ test "a sketch that races with its release's replacement never gets a mix of the
   })
 }
 
-// A reply's `likely`, with each release as "(version, wrong, extra)".
-fn likely(reply: Reply) -> Text {
-  List
-    .filled_by(reply.int_at("likely.size"), at => {
-      (wrong, extra) = (reply.int_at("likely.{at}.wrong"), reply.int_at("likely.{at}.extra"))
-      "({reply.text_at("likely.{at}.version")}, {wrong}, {extra})"
-    })
-    .join(", ")
-}
-
-fn is_kit_for(reply: Reply, version: Str) -> Bool {
-  reply.status() == 201 and reply.text_at("version") == version
-}
-
-fn is_refusal(reply: Reply, status: Int, code: Str) -> Bool {
-  reply.status() == status and reply.text_at("error") == code
-}
-
-// The files that one of a kit's lists has with this fault.
-fn paths_with(kit: Reply, fault: Str, list: Str = "files") -> List<Text> {
-  List
-    .filled_by(kit.int_at("{list}.size"), at => at)
-    .filter(at => kit.text_at("{list}.{at}.fault") == fault)
-    .map(at => kit.text_at("{list}.{at}.path"))
-}
-
 fn ed_1() -> List<Sample> {
   libraries("1") + [file("old", "x"), file("config/user.ini", "light")]
 }
@@ -1096,17 +914,6 @@ test "sketches that race with changes to the product are judged by its releases 
   })
 }
 
-fn settings_in(page: Reply) -> List<Text> {
-  List
-    .filled_by(page.int_at("files.size"), at => at)
-    .filter(at => page.json_at("files.{at}.is_settings") == "true")
-    .map(at => page.text_at("files.{at}.path"))
-}
-
-fn configured(app: Str, user_ini: Str = "light") -> List<Sample> {
-  [file("app", app), file("config/keys", "k"), file("config/user.ini", user_ini)]
-}
-
 // Release 2 should have had release 1's mark.
 fn with_forgotten_mark(scene: fn()) {
   with_server(() => {
@@ -1252,16 +1059,6 @@ test "a repeated sketch gets its first kit, until one of that kit's files is mar
   })
 }
 
-fn small_release(contents: Str = "1") -> List<Sample> {
-  [file("app", contents), file("doc", contents)]
-}
-
-const kit_routes: List<Text> = ["/products/ed/kits", "/products/ed/releases/1/kits"]
-
-fn show(kit: Reply, client: TestClient = support()) -> Reply {
-  client.get("/kits/{kit.text_at("id")}")
-}
-
 test "a repeated sketch gets a new kit once its release has been replaced" {
   url = each(kit_routes)
   with_server(() => {
@@ -1323,10 +1120,6 @@ test "copies of a sketch that arrive together under one key share one kit" {
     expect replies.all(reply => reply.status() == 201 and reply.body == replies[0].body)
     expect scenarios.stored_rows("kits").size == 1
   })
-}
-
-fn remove_kit(kit: Reply, client: TestClient = support()) -> Reply {
-  client.delete("/kits/{kit.text_at("id")}")
 }
 
 test "a kit can be removed by the caller who asked for it, and by nobody else" {
