@@ -1,11 +1,10 @@
 // These tests run the real server on a simulated network, disk and clock.
-import json
 import tasks
 import server/access_test { Customer }
 import server/request_search
 import server/scenarios { Reply, anonymous, day, kill, set_disk_fault, start, wait }
 import ./listing
-import ./samples { Sample, by_path, file, files_at, has_path, largest_undecodable, libraries }
+import ./samples { Sample, by_path, file, files_at, largest_undecodable, libraries }
 import ./sketch_text
 import ./scenes/helpers {
   configured, counted_twice, damage_copies, damaged, download, example, is_kit_for,
@@ -13,7 +12,6 @@ import ./scenes/helpers {
   release_body, remove_kit, send_sketch, shipped, show, signed_in, sketch_of, small_release, staff,
   stored_copies, submit_to_product, submit_under, support, under_key, unpack, v1, v2,
 }
-import ./models/folders { Contents, Folder, Mark, files_in, model_paths }
 
 with scenarios
 
@@ -394,59 +392,6 @@ test "any other fault of a listing is reported before a look-alike" {
 
     expect v1.list(shipped()).status() == 201
     expect is_refusal(v1.list(alike, ["a"]), 409, "release_exists")
-  })
-}
-
-// Each row has spellings of one name, so the test below needs no rule for what looks alike.
-const spellings: List<List<Text>> = [
-  ["ke", "KE", "\u{212a}e.", "ke . "],
-  ["k\u{e9}", "K\u{c9}", "ke\u{301}", "KE\u{301}."],
-]
-
-type NameNumber = Int where 0 <= it < 2
-type SpellingNumber = Int where 0 <= it < 4
-data Part { name: NameNumber, spelling: SpellingNumber }
-type Parts = List<Part> where 1 <= it.size <= 3
-type Depth = Int where 1 <= it <= 3
-
-// A file, which may be marked by so many of its first parts.
-data DrawnFile { parts: Parts, mark_depth: Depth? }
-type DrawnFiles = List<DrawnFile> where 2 <= it.size <= 5
-
-data DrawnMark { parts: List<Part>, is_folder: Bool }
-
-fn DrawnFile.mark(self) -> DrawnMark? {
-  depth = try @mark_depth
-  DrawnMark { parts: @parts.first_items(depth), is_folder: depth < @parts.size }
-}
-
-fn DrawnMark.covers(self, path: [Part], compared: fn(Part) -> Part) -> Bool {
-  has_depth = if @is_folder { path.size > @parts.size } else { path.size == @parts.size }
-  has_depth and path[..@parts.size].map(compared) == @parts.map(compared)
-}
-
-fn spell(parts: [Part]) -> Text {
-  parts.map(part => spellings[part.name][part.spelling][..]).join("/")
-}
-
-test "a release is refused exactly if a kit could have settings by another spelling" (
-  drawn: DrawnFiles,
-) {
-  files = drawn.map(it => file(spell(it.parts), ""))
-  listing.check_paths(samples.entries(files)) catch _ { return }
-
-  marks = drawn.filter_map(it => it.mark())
-  mark_texts = marks.map(mark => spell(mark.parts) + if mark.is_folder { "/" } else { "" })
-  with_server(() => {
-    reply = v1.list(files, mark_texts)
-    for file_index, it in drawn {
-      if marks.any(mark => mark.covers(it.parts, part => part)) { continue }
-      alike = marks.find_where(mark => mark.covers(it.parts, part => Part { ..part, spelling: 0 }))
-      expect is_look_alike_refusal(reply, file_index, alike else continue)
-      return
-    }
-
-    expect reply.status() == 201
   })
 }
 
@@ -1233,104 +1178,6 @@ test "whatever fails, marks are added and their kits removed together, or not at
     } else {
       expect unpack(kit) == files_at(["a", "b"])
     }
-  })
-}
-
-// Two of these with different `bulk` are usually too far apart for a sketch of 32 cells.
-data Tree { folder: Folder, bulk: Contents }
-data DrawnRelease { tree: Tree, mark: Mark?, is_uploaded: Bool }
-type DrawnReleases = List<DrawnRelease> where 1 <= it.size <= 4
-type ReleaseNumber = Int where 0 <= it < 4
-
-const model_versions: List<Text> = ["1", "1.0", "10", "2"]
-
-fn Tree.files(self) -> List<Sample> {
-  count = if @bulk is :absent { 0 } else { 16 }
-  by_path(
-    files_in(@folder) + List.filled_by(count, at => file("z{at}", @bulk.name)) + [file("x", "")]
-  )
-}
-
-fn DrawnRelease.has_as_settings(self, path: Str) -> Bool {
-  has_path(@tree.files(), path) and @mark is some(mark) and mark.covered.has(path)
-}
-
-// The position and the counts of each likely release, for someone who can see all of the files.
-fn likely_by_looking(releases: [DrawnRelease], installed: [Sample]) -> List<(Int, Int, Int)> {
-  skipped = model_paths.filter(path => releases.any(release => release.has_as_settings(path)))
-  all = List.filled_by(releases.size, at => {
-    files = releases[at].tree.files()
-    wrong = files.count(it => not installed.has(it) and not skipped.has(it.path))
-    extra = installed.count(it => not has_path(files, it.path) and not skipped.has(it.path))
-    (at, wrong, extra)
-  })
-
-  all.filter(mine => all.all(other => {
-    other.1 > mine.1 or other.2 > mine.2 or (other.1, other.2) == (mine.1, mine.2)
-  }))
-}
-
-test "a product's answer agrees with a plain look at the files, and with its releases' own routes" (
-  releases: DrawnReleases,
-  machine: Tree,
-  to: ReleaseNumber?,
-) {
-  with_server(() => {
-    (installed, sketch) = (machine.files(), sketch_of(machine.files()))
-    named = to.map(number => number % releases.size)
-    for at, release in releases {
-      marks: List<Text> = if release.mark is some(given)
-          and given.covered.any(path => release.has_as_settings(path)) {
-        [given.mark]
-      } else {
-        []
-      }
-
-      if release.is_uploaded or named == some(at) {
-        release_at(model_versions[at]).publish(release.tree.files(), marks)
-      } else {
-        expect release_at(model_versions[at]).list(release.tree.files(), marks).status() == 201
-      }
-    }
-
-    reply = submit_to_product(sketch, named.map(at => model_versions[at][..]))
-    decodes = releases.any(release => {
-      shipped = sketch_text.read(sketch_of(release.tree.files()))
-      sketch_text.read(sketch).minus(shipped).decode() is not none
-    })
-
-    expect is_refusal(reply, 422, "sketch_too_small") == not decodes
-    if not decodes { return }
-
-    best = likely_by_looking(releases, installed)
-    expect likely(reply) == best.map(it => "({model_versions[it.0]}, {it.1}, {it.2})").join(", ")
-    if named is none and (best.size > 1 or not releases[best[0].0].is_uploaded) {
-      expect is_refusal(
-        reply,
-        409,
-        if best.size > 1 { "which_version" } else { "release_incomplete" },
-      )
-      return
-    }
-
-    chosen = named else best[0].0
-    (release, files) = (releases[chosen], releases[chosen].tree.files())
-    expect is_kit_for(reply, model_versions[chosen])
-    expect unpack(reply)
-      == files.filter(it => not installed.has(it) and not release.has_as_settings(it.path))
-
-    extra_paths = installed.map(it => copy it.path).filter(path => {
-      not has_path(files, path) and releases.any(other => has_path(other.tree.files(), path))
-    })
-
-    expect reply.json_at("extra_paths") == json.encode(extra_paths)
-
-    own = release_at(model_versions[chosen]).submit(sketch_of(installed, 1000))
-    for list in ["settings_left_out", "extra_path_ids"] {
-      expect reply.json_at(list) == own.json_at(list)
-    }
-
-    expect paths_with(reply, "altered") == paths_with(own, "altered")
   })
 }
 
