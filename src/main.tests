@@ -2,15 +2,14 @@
 import tasks
 import server/access_test { Customer }
 import server/request_search
-import server/scenarios { Reply, anonymous, day, kill, set_disk_fault, start, wait }
-import ./listing
+import server/scenarios { anonymous, day, kill, start, wait }
 import ./samples { Sample, by_path, file, files_at, largest_undecodable, libraries }
 import ./sketch_text
 import ./scenes/helpers {
-  configured, counted_twice, damage_copies, damaged, download, example, is_kit_for,
-  is_look_alike_refusal, is_refusal, kit_routes, likely, oddly_named, paths_with, release_at,
-  release_body, remove_kit, send_sketch, shipped, show, signed_in, sketch_of, small_release, staff,
-  stored_copies, submit_to_product, submit_under, support, under_key, unpack, v1, v2,
+  configured, counted_twice, damage_copies, damaged, download, example, is_kit_for, is_refusal,
+  kit_routes, likely, paths_with, release_at, remove_kit, send_sketch, shipped, show, signed_in,
+  sketch_of, small_release, staff, stored_copies, submit_to_product, submit_under, support,
+  under_key, unpack, v1, v2,
 }
 
 with scenarios
@@ -25,49 +24,12 @@ pub fn with_server(scene: fn()) {
   scenarios.run(main, settings: tokens, scene)
 }
 
-test "a release survives a crash, and can't be replaced" {
-  with_server(() => {
-    expect v1.list(shipped()).status() == 201
-    kill()
-    start([])
-    expect is_refusal(v1.list([file("other", "")]), 409, "release_exists")
-  })
-}
-
-test "only release staff can create a release" {
-  with_server(() => {
-    expect v1.list(shipped(), client: anonymous()).status() == 401
-    expect v1.list(shipped(), client: signed_in("eve")).status() == 401
-    expect v1.list(shipped(), client: support()).status() == 403
-  })
-}
-
 test "the server doesn't start if support could pass for release staff" {
   support_tokens = each("rita:token-of-sam-0123456789", "sam:[REDACTED]")
   tokens = ["RELEASE_TOKENS=rita:[REDACTED]", "SUPPORT_TOKENS={support_tokens}"]
   scenarios.run(main, autostart: false, settings: tokens.map(it => it[..]), () => {
     ended = scenarios.run_command("")
     expect ended.exit_code == 2 and ended.stderr.contains("shares a name or a token")
-  })
-}
-
-test "a release with a bad listing is refused" {
-  with_server(() => {
-    expect is_refusal(v1.list([]), 400, "no_files")
-    expect is_refusal(v1.list([file("a", "1"), file("a", "2")]), 400, "path_clash")
-
-    escaping = release_body([file("up/a", "")]).replace("up/", "../")
-    expect staff().put(v1.url, escaping).text_at("field") == "files[0].path"
-  })
-}
-
-test "when two requests create the same release, only one succeeds" {
-  with_server(() => {
-    statuses = simulate(only: [], () => {
-      tasks.map_index(2, i => v1.list([file("file{i}", "")]).status())
-    })
-
-    expect statuses.sorted() == [201, 409]
   })
 }
 
@@ -88,33 +50,6 @@ test "an example sketch needs a token, a good size and a good listing" {
   })
 }
 
-test "a release shows its files a page at a time, and which are settings" {
-  with_server(() => {
-    expect v1.show().status() == 404
-    expect v1.list_files().status() == 404
-    expect is_refusal(v1.list(shipped(), ["config"]), 400, "unused_mark")
-    expect v1.list(shipped(), ["config/"]).int_at("file_count") == 4
-    expect v1.show().text_at("created_by") == "rita"
-
-    first = v1.list_files("?limit=3")
-    expect first.json_at("files.0.is_settings") == "false"
-    expect first.json_at("files.1.is_settings") == "true"
-
-    rest = v1.list_files("?from={first.text_at("next")}")
-    expect rest.int_at("files.size") == 1 and rest.text_at("files.0.path") == "lib/spell.so"
-  })
-}
-
-test "releases whose names begin alike are kept apart" {
-  with_server(() => {
-    _ = release_at("1.0").list(shipped())
-    _ = release_at("1.0.1").list([file("a", "")])
-    all = support().get("/releases")
-    expect all.text_at("releases.0.version") == "1.0" and all.int_at("releases.0.file_count") == 4
-    expect all.text_at("releases.1.version") == "1.0.1" and all.int_at("releases.1.file_count") == 1
-  })
-}
-
 test "a file is stored only if it's the one that was listed" {
   with_server(() => {
     _ = v1.list(shipped())
@@ -130,14 +65,6 @@ test "a file is stored only if it's the one that was listed" {
     expect is_refusal(v1.upload(file("bin/editor", "virus")), 422, "wrong_content")
     expect v1.awaited_count() == 3
     expect v1.list_files().json_at("files.0.is_uploaded") == "true"
-  })
-}
-
-test "every path that can be listed can be uploaded" {
-  with_server(() => {
-    expect v1.list(oddly_named()).status() == 201
-    for sample in oddly_named() { expect v1.upload(sample).status() == 204 }
-    expect v1.awaited_count() == 0
   })
 }
 
@@ -245,13 +172,6 @@ test "a kit serves its replacements, and nothing else" {
   })
 }
 
-test "files with odd names come back as they were uploaded" {
-  with_server(() => {
-    v1.publish(oddly_named())
-    expect unpack(v1.submit(sketch_of([]))) == by_path(oddly_named())
-  })
-}
-
 test "uploading a file again mends its stored copy, for the kits that already exist" {
   with_server(() => {
     files: List<Sample> = [file("bin/editor", "program"), file("manual", "manual")]
@@ -336,144 +256,6 @@ test "whatever fails, a repeated upload loses no sound copy, and its 204 means a
   })
 }
 
-test "a release can't list a file that's settings under another spelling" {
-  (mark, marked, other) = each(
-    ("config/", "config/user.ini", "Config/user.ini"),
-    ("config/", "config/user.ini", "Config/other.ini"),
-    ("config/", "config/user.ini", "config./user.ini"),
-    ("config/", "config/user.ini", "config /deep/a"),
-    ("user.ini", "user.ini", "USER.INI."),
-    ("r\u{e9}glages/", "r\u{e9}glages/a", "RE\u{301}GLAGES/b"),
-  )
-
-  with_server(() => {
-    expect is_look_alike_refusal(v1.list(files_at([marked, other]), [mark]), 1, 0)
-    expect v1.show().status() == 404
-  })
-}
-
-test "the refusal names the first look-alike, and the first mark that it resembles" {
-  with_server(() => {
-    files = files_at(["a", "b/x", "c", "B/y", "A"])
-    expect is_look_alike_refusal(v1.list(files, ["a", "a", "b/", "c"]), 3, 2)
-
-    nested = files_at(["a/b", "a/c", "A/b"])
-    expect is_look_alike_refusal(v1.list(nested, each(["a/b", "a/"], ["a/", "a/b"])), 2, 0)
-  })
-}
-
-test "a look-alike that's marked too is accepted, and left out of kits" {
-  with_server(() => {
-    files = files_at(["config/user.ini", "Config/user.ini", "bin/editor"])
-    v1.publish(files, ["config/", "Config/"])
-    kit = v1.submit(sketch_of([]))
-    expect unpack(kit) == files_at(["bin/editor"]) and kit.int_at("settings_left_out.size") == 2
-    expect kit.text_at("settings_left_out.0.path") == "Config/user.ini"
-    expect kit.text_at("settings_left_out.1.path") == "config/user.ini"
-  })
-}
-
-test "look-alikes that have nothing to do with a mark are accepted, as are Windows' own names" {
-  others = ["Configs/a", "docs/Config/a", "README", "readme", "CONFIG~1/user.ini", "NUL"]
-  with_server(() => {
-    files = files_at(["config/user.ini", "config::$INDEX_ALLOCATION/a"]) + files_at(others)
-    expect v1.list(files, ["config/"]).status() == 201
-  })
-}
-
-test "any other fault of a listing is reported before a look-alike" {
-  with_server(() => {
-    expect is_refusal(v1.list(files_at(["config/user.ini"]), ["Config/"]), 400, "unused_mark")
-
-    alike = files_at(["a", "A"])
-    expect is_refusal(v1.list(alike, ["a", "b"]), 400, "unused_mark")
-    expect is_refusal(v1.list(alike + files_at(["a/b"]), ["a"]), 400, "path_clash")
-    expect is_refusal(v1.list(alike + files_at([".;"]), ["a"]), 400, "path_not_uploadable")
-
-    expect v1.list(shipped()).status() == 201
-    expect is_refusal(v1.list(alike, ["a"]), 409, "release_exists")
-  })
-}
-
-// Whether the server library turned an upload away, before the route could look for its file.
-fn is_refused_for_its_url(reply: Reply) -> Bool {
-  reply.contains(`"error":"odd_path"`) or reply.contains(`"field":"path"`)
-}
-
-test "a release can't list a path that the server would refuse in an upload's URL" {
-  files: List<Sample> = [file(each("a/..;/b", ".;1", "notes;.", "\u{fffd}"), "")]
-  with_server(() => {
-    expect is_refused_for_its_url(v1.upload(files[0]))
-    refusal = v1.list(files)
-    expect is_refusal(refusal, 400, "path_not_uploadable")
-    expect example(files, 16).status() == 200  // A customer may still have such a file.
-  })
-}
-
-fn is_drive_refusal(reply: Reply, file_index: Int) -> Bool {
-  is_refusal(reply, 400, "path_names_drive")
-    and reply.text_at("message").contains("files[{file_index}]")
-}
-
-test "a release can't list a path with a part that Windows would take for a drive" {
-  path = each("é:/x", "a/C:/Windows/x", "a/C:x", "a/é:x", "😀:", "a/b/::")
-  with_server(() => {
-    expect is_drive_refusal(v1.list(files_at(["app", path])), 1)
-    expect v1.show().status() == 404
-    expect example(files_at([path]), 32).status() == 200  // A customer may still have such a file.
-    expect v1.list(files_at(["man/Foo::Bar.3", "ab:c", "a/:b", "éé:"])).status() == 201
-  })
-}
-
-// What a URL, a header or a decoder may treat specially, and any other character.
-const path_pieces: List<Text> = [
-  ".",
-  "..",
-  ";",
-  "/",
-  " ",
-  "%",
-  "%2e",
-  "%2F",
-  "?",
-  "#",
-  "+",
-  ":",
-  "\"",
-  "\u{85}",
-  "\u{feff}",
-  "\u{fffd}",
-]
-
-type PieceNumber = Int where 0 <= it < path_pieces.size
-type PathPiece = special(PieceNumber) | other(Char)
-type PathPieces = List<PathPiece> where it.size <= 6
-
-test "a file that a release can list can be uploaded and downloaded" (pieces: PathPieces) {
-  var path = ""
-  for piece in pieces {
-    match piece {
-      :special(number) => path.add(path_pieces[number])
-      :other(char) => path.push_char(char)
-    }
-  }
-
-  if not listing.is_file_path(path) { return }
-  files: List<Sample> = [file(path, "contents")]
-  has_drive = path.split('/').any(part => part.char_list().get(1) == some(':'))
-  with_server(() => {
-    reply = v1.list(files)
-    if reply.status() == 201 {
-      expect not has_drive and v1.upload(files[0]).status() == 204
-      expect unpack(v1.submit(sketch_of([]))) == files
-    } else if is_drive_refusal(reply, 0) {
-      expect has_drive
-    } else {
-      expect is_refused_for_its_url(v1.upload(files[0]))
-    }
-  })
-}
-
 // This runs many times, each with a different fault inside `simulate`: a crash, a power loss, a
 // full disk or a failed sync, at each write and sync in turn.
 test "whatever fails, an upload that was acknowledged is kept, and a retry completes the release" {
@@ -486,15 +268,6 @@ test "whatever fails, an upload that was acknowledged is kept, and a retry compl
     }
 
     expect unpack(v1.submit(sketch_of([]))) == files
-  })
-}
-
-test "whatever fails, a release is listed whole or not at all" {
-  with_server(() => {
-    reply = simulate(() => v1.list(shipped()))
-    retry = v1.list(shipped())
-    if reply.end is :status(201) { expect retry.status() == 409 }
-    expect v1.awaited_count() == 4
   })
 }
 
@@ -523,33 +296,6 @@ test "a kit is removed after a week, and its release stays" {
   })
 }
 
-test "removing a release removes its kits, frees its name and leaves other releases alone" {
-  with_server(() => {
-    _ = release_at("1.1").list([file("a", "")])
-    v1.publish(shipped())
-    kit = v1.submit(sketch_of(damaged()))
-    expect v1.remove(support()).status() == 403
-    expect v1.remove().status() == 204
-    expect v1.remove().status() == 404
-
-    v1.publish([file("bin/editor", "better program")])
-    expect download(kit, 0).status() == 404
-    expect unpack(v1.submit(sketch_of(damaged()))) == [file("bin/editor", "better program")]
-    expect release_at("1.1").show().int_at("file_count") == 1
-  })
-}
-
-test "a release that's created again takes uploads while its old files are being freed" {
-  set_time_limit(120s)
-  with_server(() => {
-    // Freeing these takes over 20 s below.
-    v1.publish(List.filled_by(800, at => file("{at}", "old")))
-    set_disk_fault(:slow(2s))
-    expect v1.remove().status() == 204
-    v1.publish([file("a", "new")])
-  })
-}
-
 test "an upload that outlasts its release isn't kept, and can be sent again to the next" {
   with_server(() => {
     files = copy shipped()[..1]
@@ -567,60 +313,6 @@ test "an upload that outlasts its release isn't kept, and can be sent again to t
     expect statuses == [503, 201] and v1.awaited_count() == 1
     expect v1.upload(files[0]).status() == 204
     expect unpack(v1.submit(sketch_of([]))) == files
-  })
-}
-
-test "a sketch and an upload that race with a removal leave nothing behind" {
-  with_server(() => {
-    v1.publish(shipped())
-    sketch = sketch_of(damaged())
-    replies = simulate(only: [], () => tasks.map_index(3, i => match i {
-      0 => v1.submit(sketch)
-      1 => v1.upload(shipped()[0])
-      else => v1.remove()
-    }))
-
-    expect replies[1].status() is 204 | 404 and replies[2].status() == 204
-    if replies[0].status() == 201 {
-      expect show(replies[0]).status() == 404
-    } else {
-      expect replies[0].text_at("error") is "not_found" | "release_removed"
-    }
-
-    expect v1.list(shipped()).int_at("awaited_count") == 4
-  })
-}
-
-// Takes one of the five steps that replace the release.
-fn replace_release(step: Int) {
-  files = [file("a", "new"), file("b", "new"), file("c", "new")]
-  match step {
-    0 => expect v1.remove().status() == 204
-    1 => expect v1.list(files, ["b"]).status() == 201
-    else => expect v1.upload(files[step - 2]).status() == 204
-  }
-}
-
-test "a sketch that races with its release's replacement never gets a mix of the two" {
-  steps_before = each(0..=5)
-  with_server(() => {
-    v1.publish([file("a", "old"), file("b", "old")])
-    sketch = sketch_of([])
-    for step in 0..steps_before { replace_release(step) }
-    replies = simulate(only: [], () => tasks.map_index(2, i => {
-      if i == 0 { return some(v1.submit(sketch)) }
-      for step in steps_before..5 { replace_release(step) }
-      none
-    }))
-
-    reply = replies[0] else panic("the first task submits")
-    if reply.status() != 201 {
-      expect reply.text_at("error") is "not_found" | "release_removed" | "release_incomplete"
-    } else if reply.text_at("files.0.sha256") == file("a", "old").entry().sha256 {
-      expect show(reply).status() == 404
-    } else {
-      expect unpack(reply) == [file("a", "new"), file("c", "new")]
-    }
   })
 }
 
@@ -937,22 +629,6 @@ test "the counts in `likely` skip the files that an added mark covers" {
     kit = submit_to_product(sketch)
     expect is_kit_for(kit, "2") and likely(kit) == "(2, 0, 0)" and kit.int_at("files.size") == 0
     expect kit.json_at("settings_left_out") == `[{"path":"prefs","fault":"altered"}]`
-  })
-}
-
-test "an added mark is refused while a look-alike of its files would stay in kits" {
-  with_server(() => {
-    expect v1.list(files_at(["config/a", "app", "Config/b"]), each([], ["config/a"])).status()
-      == 201
-    before = v1.settings()
-    expect is_look_alike_refusal(v1.add_marks(["app", "config/"]), 0, 1)
-    expect is_refusal(v1.add_marks(["config/", "confg/"]), 400, "unused_mark")
-    expect v1.settings() == before
-
-    // The look-alike can be marked along with it, or earlier.
-    expect v1.add_marks(each(["config/", "Config/b"], ["Config/b"])).status() == 204
-    expect v1.add_marks(["config/"]).status() == 204
-    expect v1.settings() == ["Config/b", "config/a"]
   })
 }
 

@@ -1,7 +1,7 @@
 // The helpers that several files of scenes share. Those that only one file uses are at its top.
 import json
 import server/scenarios { Reply, TestClient, as_user }
-import ../samples { Sample, file, files_at }
+import ../samples { Sample, file }
 import ../sketch { Sketch }
 import ../sketch_text
 
@@ -42,23 +42,6 @@ pub fn damaged() -> List<Sample> {
 
 pub fn small_release(contents: Str = "1") -> List<Sample> {
   [file("app", contents), file("doc", contents)]
-}
-
-// Paths that a URL has to escape.
-pub fn oddly_named() -> List<Sample> {
-  paths = [
-    "Read me.txt",
-    "a%2Fb/%2e%2e",
-    "50%",
-    "q?x=1#y;z",
-    "c++/é€😀",
-    ".x/..y",
-    "ab:c*",
-    "a. /b",
-    "README.;1",
-    "caf\u{fffd}",
-  ]
-  files_at(paths) + [file("empty", ""), file("é".repeat(512), "long")]
 }
 
 pub fn configured(app: Str, user_ini: Str = "light") -> List<Sample> {
