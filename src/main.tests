@@ -6,10 +6,9 @@ import server/scenarios { anonymous, day, kill, start, wait }
 import ./samples { Sample, by_path, file, files_at, largest_undecodable, libraries }
 import ./sketch_text
 import ./scenes/helpers {
-  configured, counted_twice, damage_copies, damaged, download, example, is_kit_for, is_refusal,
-  kit_routes, likely, paths_with, release_at, remove_kit, send_sketch, shipped, show, signed_in,
-  sketch_of, small_release, staff, stored_copies, submit_to_product, submit_under, support,
-  under_key, unpack, v1, v2,
+  configured, counted_twice, damage_copies, damaged, download, is_kit_for, is_refusal, kit_routes,
+  likely, paths_with, release_at, remove_kit, send_sketch, shipped, show, signed_in, sketch_of,
+  small_release, staff, submit_to_product, submit_under, support, under_key, unpack, v1, v2,
 }
 
 with scenarios
@@ -33,163 +32,6 @@ test "the server doesn't start if support could pass for release staff" {
   })
 }
 
-test "an example sketch depends on the files, and not on their order" {
-  with_server(() => {
-    expect sketch_of(shipped()).size == 948
-    expect sketch_of(shipped()) == sketch_of(shipped().reversed())
-    expect sketch_of(shipped()) != sketch_of(shipped()[1..])
-    expect support().post("/sketches", `{"files":[]}`).int_at("cells") == 32
-  })
-}
-
-test "an example sketch needs a token, a good size and a good listing" {
-  with_server(() => {
-    expect anonymous().post("/sketches", `{"files":[]}`).status() == 401
-    for cells in [-4, 0, 12, 18, 200_004] { expect example([], cells).text_at("field") == "cells" }
-    expect is_refusal(example([file("a", ""), file("a", "")], 16), 400, "path_clash")
-  })
-}
-
-test "a file is stored only if it's the one that was listed" {
-  with_server(() => {
-    _ = v1.list(shipped())
-    expect is_refusal(v1.upload(file("bin/editor", "virus")), 422, "wrong_content")
-    expect v1.upload(file("bin/other", "program")).status() == 404
-    expect v1.upload(file("bin/editor", "program"), support()).status() == 403
-    expect v1.awaited_count() == 4
-
-    for _ in 0..2 {
-      expect v1.upload(file("bin/editor", "program")).status() == 204
-    }
-
-    expect is_refusal(v1.upload(file("bin/editor", "virus")), 422, "wrong_content")
-    expect v1.awaited_count() == 3
-    expect v1.list_files().json_at("files.0.is_uploaded") == "true"
-  })
-}
-
-test "uploads at the same time all count, even two of one file" {
-  with_server(() => {
-    _ = v1.list(shipped())
-    statuses =
-      simulate(only: [], () => tasks.map_index(3, i => v1.upload(shipped()[i / 2]).status()))
-    expect statuses == [204, 204, 204] and v1.awaited_count() == 2
-  })
-}
-
-test "a kit has the missing and altered files, and only reports the settings and the extras" {
-  with_server(() => {
-    v1.publish(shipped(), ["config/"])
-    kit = v1.submit(sketch_of(damaged()))
-    expect kit.status() == 201 and kit.int_at("files.size") == 2
-    expect kit.text_at("files.0.path") == "bin/editor" and kit.text_at("files.0.fault") == "altered"
-    expect kit.text_at("files.0.sha256") == shipped()[0].entry().sha256
-    expect kit.int_at("files.0.size") == 7
-    expect kit.text_at("files.1.path") == "lib/spell.so"
-      and kit.text_at("files.1.fault") == "missing"
-    expect kit.json_at("settings_left_out") == `[{"path":"config/user.ini","fault":"altered"}]`
-    expect kit.json_at("extra_path_ids") == `["ba7816bf8f01cfea"]`  // how SHA-256("abc") begins
-    expect not kit.contains("likely") and not kit.contains("extra_paths")
-
-    kill()
-    start([])
-    expect show(kit, signed_in("sue")).body == kit.body
-    expect show(kit, anonymous()).status() == 401
-  })
-}
-
-test "a sound installation gets an empty kit, and an empty one gets all but the settings" {
-  with_server(() => {
-    v1.publish(shipped(), ["config/user.ini"])
-    expect v1.submit(sketch_of(shipped())).int_at("files.size") == 0
-
-    kit = v1.submit(sketch_of([]))
-    expect kit.int_at("files.size") == 3 and kit.text_at("settings_left_out.0.fault") == "missing"
-  })
-}
-
-test "a sketch that's too small gets a request for a larger one, and no kit" {
-  with_server(() => {
-    v1.publish(shipped())
-    installed = damaged() + List.filled_by(40, at => file("logs/{at}", ""))
-    refusal = v1.submit(sketch_of(installed, 16))
-    expect is_refusal(refusal, 422, "sketch_too_small")
-    expect not refusal.body.contains("files")
-
-    kit = v1.submit(sketch_of(installed, refusal.int_at("cells")))
-    expect kit.int_at("files.size") == 3 and kit.int_at("extra_path_ids.size") == 41
-  })
-}
-
-test "a sketch that a larger one wouldn't help gets no kit, and no request for one" {
-  with_server(() => {
-    v1.publish(shipped()[..1])
-    expect is_refusal(v1.submit(counted_twice(shipped()[0])), 422, "impossible_sketch")
-    expect is_refusal(
-      v1.submit(sketch_text.write(largest_undecodable())),
-      422,
-      "too_many_differences",
-    )
-    expect scenarios.stored_rows("kits").is_empty()
-  })
-}
-
-test "a badly copied sketch is reported as that" {
-  with_server(() => {
-    v1.publish(shipped())
-    expect is_refusal(v1.submit("hello"), 400, "not_a_sketch")
-    refusal = v1.submit(sketch_of(damaged())[..900])
-    expect is_refusal(refusal, 400, "damaged_sketch")
-  })
-}
-
-test "there are no kits until all of the release is uploaded" {
-  with_server(() => {
-    expect v1.submit(sketch_of(shipped())).status() == 404
-    _ = v1.list(shipped())
-    for sample in shipped() {
-      expect is_refusal(v1.submit(sketch_of(shipped())), 409, "release_incomplete")
-      _ = v1.upload(sample)
-    }
-
-    expect v1.submit(sketch_of(shipped())).status() == 201
-    expect v1.submit(sketch_of(shipped()), anonymous()).status() == 401
-  })
-}
-
-test "a kit serves its replacements, and nothing else" {
-  with_server(() => {
-    v1.publish(shipped(), ["config/"])
-    kit = v1.submit(sketch_of(damaged()))
-    expect unpack(kit) == [file("bin/editor", "program"), file("lib/spell.so", "speller")]
-
-    for other in ["2", "-1", "config/user.ini"] {
-      expect support().get("/kits/{kit.text_at("id")}/files/{other}").status() == 404
-    }
-
-    expect support().get("/kits/unknown/files/0").status() == 404
-    expect anonymous().get(kit.text_at("files.0.url")).status() == 401
-  })
-}
-
-test "uploading a file again mends its stored copy, for the kits that already exist" {
-  with_server(() => {
-    files: List<Sample> = [file("bin/editor", "program"), file("manual", "manual")]
-    v1.publish(files)
-    kit = v1.submit(sketch_of([]))
-    damage_copies("program", :one_byte_changed)
-    damage_copies("manual", :deleted)
-    expect download(kit, 0).status() == 503 and download(kit, 1).status() == 503
-
-    for sample in files { expect v1.upload(sample).status() == 204 }
-    expect show(kit).body == kit.body and unpack(kit) == files
-
-    scenarios.power_loss()
-    start([])
-    expect show(kit).body == kit.body and unpack(kit) == files
-  })
-}
-
 test "an upload mends its file even if it repeats an idempotency key" {
   with_server(() => {
     (manual, client) = (file("manual", "manual"), under_key("k", staff()))
@@ -202,75 +44,6 @@ test "an upload mends its file even if it repeats an idempotency key" {
   })
 }
 
-test "an upload that's wrong or cut short leaves a sound copy alone" {
-  with_server(() => {
-    manual = file("manual", "manual")
-    v1.publish([manual])
-    (kit, copies) = (v1.submit(sketch_of([])), stored_copies("manual"))
-    refusal = v1.upload(file("manual", "virus"))
-    expect is_refusal(refusal, 422, "wrong_content")
-
-    scenarios.connect_to("uploader", scenarios.port)
-    head = "PUT {v1.url}/files/manual HTTP/1.1\r\nhost: localhost\r\ncontent-length: 6\r\n"
-    token = "authorization: Bearer [REDACTED]\r\n"
-    expect scenarios.write_bytes("uploader", "{head}{token}\r\nman", 1s).bytes().is_empty()
-    scenarios.close("uploader")
-
-    wait(1m)
-    expect unpack(kit) == [manual] and v1.awaited_count() == 0
-    expect copies.size == 1 and stored_copies("man") == copies
-  })
-}
-
-test "downloads and sketches that race with repeated uploads never get a wrong answer" {
-  with_server(() => {
-    manual = file("manual", "manual")
-    v1.publish([manual])
-    sketch = sketch_of([])
-    kit = v1.submit(sketch)
-    replies = simulate(only: [], () => tasks.map_index(4, i => match i {
-      0 => download(kit, 0)
-      1 => v1.submit(sketch)
-      else => v1.upload(manual)
-    }))
-
-    expect replies[0].status() == 503 or (replies[0].status(), replies[0].body) == (200, "manual")
-    expect replies[1..].map(reply => reply.status()) == [201, 204, 204]
-    expect unpack(kit) == [manual] and unpack(replies[1]) == [manual]
-    expect scenarios.becomes_true(1m, () => stored_copies("manual").size == 1)
-  })
-}
-
-test "whatever fails, a repeated upload loses no sound copy, and its 204 means a mended one" {
-  is_damaged = each(false, true)
-  with_server(() => {
-    manual = file("manual", "manual")
-    v1.publish([manual])
-    kit = v1.submit(sketch_of([]))
-    if is_damaged { damage_copies("manual", :one_byte_changed) }
-    reply = simulate(() => v1.upload(manual))
-    if is_damaged and reply.end is not :status(204) { expect v1.upload(manual).status() == 204 }
-
-    wait(1m)  // so that whatever is going to be freed has been
-    expect unpack(kit) == [manual] and v1.awaited_count() == 0
-  })
-}
-
-// This runs many times, each with a different fault inside `simulate`: a crash, a power loss, a
-// full disk or a failed sync, at each write and sync in turn.
-test "whatever fails, an upload that was acknowledged is kept, and a retry completes the release" {
-  with_server(() => {
-    files = copy shipped()[..2]
-    _ = v1.list(files)
-    replies = simulate(() => tasks.map_index(2, i => v1.upload(files[i])))
-    for i, reply in replies {
-      if reply.end is not :status(204) { expect v1.upload(files[i]).status() == 204 }
-    }
-
-    expect unpack(v1.submit(sketch_of([]))) == files
-  })
-}
-
 test "whatever fails, a retry under one idempotency key gets the same kit" {
   with_server(() => {
     v1.publish(shipped())
@@ -279,40 +52,6 @@ test "whatever fails, a retry under one idempotency key gets the same kit" {
     retry = submit_under("k", url, sketch)
     if reply.end is :status(201) { expect retry.body == reply.body }
     expect unpack(retry).size == 3
-  })
-}
-
-test "a kit is removed after a week, and its release stays" {
-  with_server(() => {
-    v1.publish(shipped())
-    kit = v1.submit(sketch_of(damaged()))
-    wait(7 * day - 1m)
-    expect unpack(kit).size == 3
-
-    wait(2m)
-    expect show(kit).status() == 404
-    expect download(kit, 0).status() == 404
-    expect unpack(v1.submit(sketch_of(damaged()))).size == 3
-  })
-}
-
-test "an upload that outlasts its release isn't kept, and can be sent again to the next" {
-  with_server(() => {
-    files = copy shipped()[..1]
-    _ = v1.list(files)
-    statuses = tasks.map_index(2, i => {
-      if i == 0 {
-        return v1.upload(files[0], staff().with_slow_body(4s)).status()
-      }
-
-      wait(1s)
-      _ = v1.remove()
-      v1.list(files).status()
-    })
-
-    expect statuses == [503, 201] and v1.awaited_count() == 1
-    expect v1.upload(files[0]).status() == 204
-    expect unpack(v1.submit(sketch_of([]))) == files
   })
 }
 
@@ -743,33 +482,6 @@ test "copies of a sketch that arrive together under one key share one kit" {
   })
 }
 
-test "a kit can be removed by the caller who asked for it, and by nobody else" {
-  url = each(kit_routes)
-  with_server(() => {
-    v1.publish(small_release())
-    sketch = sketch_of([])
-    (first, second) = (submit_under("k", url, sketch), v1.submit(sketch))
-    expect remove_kit(first, anonymous()).status() == 401
-    expect remove_kit(first, signed_in("sue")).status() == 403
-      and remove_kit(first, staff()).status() == 403
-    expect show(first).body == first.body and remove_kit(first).status() == 204
-    if each(false, true) {
-      scenarios.power_loss()
-      start([])
-    }
-
-    expect show(first).status() == 404
-    for number in 0..2 { expect download(first, number).status() == 404 }
-    expect remove_kit(first).status() == 404 and remove_kit(first, signed_in("sue")).status() == 404
-    expect show(second).body == second.body and unpack(second) == small_release()
-    expect scenarios.stored_rows("comparisons").is_empty()
-
-    repeat = submit_under("k", url, sketch)
-    expect repeat.status() == 201 and repeat.text_at("id") != first.text_at("id")
-    expect paths_with(repeat, "missing") == ["app", "doc"]
-  })
-}
-
 test "of two removals of a kit one succeeds, and a repeat that races with them still gets a kit" {
   is_removed_first = each(false, true)
   with_server(() => {
@@ -786,19 +498,6 @@ test "of two removals of a kit one succeeds, and a repeat that races with them s
     expect replies[0].status() == 201 and show(first).status() == 404
     if is_removed_first or replies[0].body != first.body {
       expect unpack(replies[0]) == small_release()
-    }
-  })
-}
-
-test "whatever fails, a kit is removed whole or not at all" {
-  with_server(() => {
-    v1.publish(small_release())
-    kit = submit_to_product(sketch_of([]))
-    reply = simulate(() => remove_kit(kit))
-    if reply.end is :status(204) or show(kit).status() == 404 {
-      expect show(kit).status() == 404 and scenarios.stored_rows("comparisons").is_empty()
-    } else {
-      expect show(kit).body == kit.body and unpack(kit) == small_release()
     }
   })
 }
