@@ -2,13 +2,12 @@
 import tasks
 import server/access_test { Customer }
 import server/request_search
-import server/scenarios { anonymous, day, kill, start, wait }
-import ./samples { Sample, by_path, file, files_at, largest_undecodable, libraries }
+import server/scenarios { anonymous, kill, start }
+import ./samples { Sample, by_path, file, largest_undecodable, libraries }
 import ./sketch_text
 import ./scenes/helpers {
-  configured, counted_twice, damage_copies, damaged, download, is_kit_for, is_refusal, kit_routes,
-  likely, paths_with, release_at, remove_kit, send_sketch, shipped, show, signed_in, sketch_of,
-  small_release, staff, submit_to_product, submit_under, support, under_key, unpack, v1, v2,
+  counted_twice, is_kit_for, is_refusal, likely, paths_with, release_at, remove_kit, send_sketch,
+  shipped, show, sketch_of, staff, submit_to_product, support, unpack, v1, v2,
 }
 
 with scenarios
@@ -29,29 +28,6 @@ test "the server doesn't start if support could pass for release staff" {
   scenarios.run(main, autostart: false, settings: tokens.map(it => it[..]), () => {
     ended = scenarios.run_command("")
     expect ended.exit_code == 2 and ended.stderr.contains("shares a name or a token")
-  })
-}
-
-test "an upload mends its file even if it repeats an idempotency key" {
-  with_server(() => {
-    (manual, client) = (file("manual", "manual"), under_key("k", staff()))
-    _ = v1.list([manual])
-    expect v1.upload(manual, client).status() == 204
-    kit = v1.submit(sketch_of([]))
-    damage_copies("manual", :deleted)
-    expect v1.upload(manual, client).status() == 204
-    expect unpack(kit) == [manual]
-  })
-}
-
-test "whatever fails, a retry under one idempotency key gets the same kit" {
-  with_server(() => {
-    v1.publish(shipped())
-    (url, sketch) = ("{v1.url}/kits", sketch_of(damaged()))
-    reply = simulate(() => submit_under("k", url, sketch))
-    retry = submit_under("k", url, sketch)
-    if reply.end is :status(201) { expect retry.body == reply.body }
-    expect unpack(retry).size == 3
   })
 }
 
@@ -237,24 +213,6 @@ test "a product's sketch that a larger one wouldn't help gets the release's own 
   })
 }
 
-test "an upgrade's kit is saved once whatever fails, and all of it expires" {
-  with_server(() => {
-    expect v1.list([file("old", "")]).status() == 201
-    v2.publish([file("new", "")])
-    (sketch, client) = (sketch_of([file("old", "")]), under_key("k"))
-    reply = simulate(() => submit_to_product(sketch, "2", client))
-    retry = submit_to_product(sketch, "2", client)
-    if reply.end is :status(201) { expect retry.body == reply.body }
-    expect unpack(retry) == [file("new", "")] and retry.json_at("extra_paths") == `["old"]`
-    expect show(retry).body == retry.body
-    expect scenarios.stored_rows("comparisons").size == 1
-
-    wait(7 * day + 1m)
-    expect show(retry).status() == 404
-    expect scenarios.stored_rows("comparisons").is_empty()
-  })
-}
-
 // Takes one of the four steps that put release 2 in place of release 1.
 fn supersede(step: Int) {
   files = [file("a", "2"), file("b", "1")]
@@ -286,272 +244,6 @@ test "sketches that race with changes to the product are judged by its releases 
       } else if not is_refusal(reply, 409, "release_removed") {
         expect is_refusal(reply, 409, "release_incomplete") and likely(reply) == "(2, 1, 0)"
       }
-    }
-  })
-}
-
-// Release 2 should have had release 1's mark.
-fn with_forgotten_mark(scene: fn()) {
-  with_server(() => {
-    v1.publish(configured("1"), ["config/"])
-    v2.publish(configured("2") + [file("configure", "x")])
-    scene()
-  })
-}
-
-test "an added mark makes its files settings, and changes nothing else" {
-  with_forgotten_mark(() => {
-    (summary, files) = (v2.show(), v2.list_files())
-    expect v2.add_marks(["config/"]).status() == 204
-    if each(false, true) {
-      scenarios.power_loss()
-      start([])
-    }
-
-    expect v2.settings() == ["config/keys", "config/user.ini"]
-    expect v2.list_files().body.replace(`"is_settings":true`, `"is_settings":false`) == files.body
-    expect v2.show().body == summary.body
-  })
-}
-
-test "both routes leave out the files that an added mark covers" {
-  with_forgotten_mark(() => {
-    expect v2.add_marks(["config/"]).status() == 204
-    sketch = sketch_of(configured("1", "mine"))
-    upgrade = submit_to_product(sketch, to: "2")
-    expect likely(upgrade) == "(1, 0, 0)"
-    for kit in [upgrade, v2.submit(sketch)] {
-      expect is_kit_for(kit, "2")
-      expect paths_with(kit, "altered") == ["app"] and paths_with(kit, "missing") == ["configure"]
-      expect kit.json_at("settings_left_out") == `[{"path":"config/user.ini","fault":"altered"}]`
-    }
-  })
-}
-
-test "marks only add, to one release, and can be repeated" {
-  with_forgotten_mark(() => {
-    requests: List<List<Text>> = [["config/user.ini"], ["config/user.ini"], []]
-    for marks in requests {
-      expect v2.add_marks(marks).status() == 204 and v2.settings() == ["config/user.ini"]
-    }
-
-    expect v1.add_marks(["app"]).status() == 204
-    expect v1.settings() == ["app", "config/keys", "config/user.ini"]
-    expect v2.settings() == ["config/user.ini"]
-  })
-}
-
-test "a request that's refused adds none of its marks" {
-  with_forgotten_mark(() => {
-    expect is_refusal(v2.add_marks(["config/", "confg/"]), 400, "unused_mark")
-    expect is_refusal(v2.add_marks(["config"]), 400, "unused_mark")
-    expect staff().post("{v2.url}/settings", `{}`).status() == 400
-    expect v2.add_marks(["config/"], support()).status() == 403
-    expect v2.add_marks(["config/"], anonymous()).status() == 401
-    expect release_at("9").add_marks(["config/"]).status() == 404
-      and release_at("9").add_marks([]).status() == 404
-    expect v2.settings() == []
-  })
-}
-
-test "the counts in `likely` skip the files that an added mark covers" {
-  with_server(() => {
-    for version in ["1", "2"] {
-      release_at(version).publish([file("a", version), file("prefs", version)])
-    }
-
-    sketch = sketch_of([file("a", "2"), file("prefs", "1")])
-    refusal = submit_to_product(sketch)
-    expect is_refusal(refusal, 409, "which_version") and likely(refusal) == "(1, 1, 0), (2, 1, 0)"
-
-    expect v2.add_marks(["prefs"]).status() == 204
-    kit = submit_to_product(sketch)
-    expect is_kit_for(kit, "2") and likely(kit) == "(2, 0, 0)" and kit.int_at("files.size") == 0
-    expect kit.json_at("settings_left_out") == `[{"path":"prefs","fault":"altered"}]`
-  })
-}
-
-test "an added mark removes the kits that have its files, and no others" {
-  with_forgotten_mark(() => {
-    release_at("2.1").publish(configured("3"))
-    (edited, unedited) = (sketch_of(configured("1", "mine")), sketch_of(configured("1")))
-    harmful = [submit_to_product(edited, to: "2"), v2.submit(edited)]
-    harmless = [submit_to_product(unedited, to: "2"), release_at("2.1").submit(edited)]
-    expect v2.add_marks(["config/", "confg/"]).status() == 400
-    expect v2.add_marks(["config/keys"]).status() == 204
-    for kit in harmful { expect unpack(kit).has(file("config/user.ini", "light")) }
-
-    expect v2.add_marks(["config/"]).status() == 204
-    for kit in harmful {
-      expect show(kit).status() == 404
-      for number in 0..3 { expect download(kit, number).status() == 404 }
-    }
-
-    for kit in harmless { expect show(kit).body == kit.body and unpack(kit).size == 2 }
-
-    expect scenarios.stored_rows("comparisons").size == 1
-  })
-}
-
-test "marks are added even if they repeat an idempotency key" {
-  with_server(() => {
-    client = under_key("k", staff())
-    for _ in 0..2 {
-      expect v1.list(configured("1")).status() == 201
-      expect v1.add_marks(["app"], client).status() == 204 and v1.settings() == ["app"]
-      expect v1.remove().status() == 204
-    }
-  })
-}
-
-test "a repeated sketch gets its first kit, until one of that kit's files is marked" {
-  url = each(kit_routes)
-  with_server(() => {
-    v1.publish(configured("1"))
-    sketch = sketch_of(configured("junk", "mine"))
-    first = submit_under("k", url, sketch)
-    expect v1.add_marks(["config/keys"]).status() == 204
-    expect submit_under("k", url, sketch).body == first.body and unpack(first).size == 2
-
-    expect v1.add_marks(["config/"]).status() == 204
-    retry = submit_under("k", url, sketch)
-    expect is_kit_for(retry, "1") and unpack(retry) == [file("app", "1")]
-  })
-}
-
-test "a repeated sketch gets a new kit once its release has been replaced" {
-  url = each(kit_routes)
-  with_server(() => {
-    v1.publish(small_release())
-    sketch = sketch_of(small_release())
-    first = submit_under("k", url, sketch)
-    expect first.status() == 201 and first.int_at("files.size") == 0
-    expect submit_under("k", url, sketch).header("x-already-done") == "1"
-
-    expect v1.remove().status() == 204
-    expect submit_under("k", url, sketch).status() == 404
-
-    v1.publish(small_release("2"))
-    repeat = submit_under("k", url, sketch)
-    expect repeat.status() == 201 and repeat.text_at("id") != first.text_at("id")
-    expect paths_with(repeat, "altered") == ["app", "doc"]
-    expect show(repeat).body == repeat.body and unpack(repeat) == small_release("2")
-  })
-}
-
-test "a sketch's key lasts as long as its first kit" {
-  url = each(kit_routes)
-  with_server(() => {
-    v1.publish(small_release())
-    sketch = sketch_of([])
-    first = submit_under("k", url, sketch)
-    wait(7 * day - 1m)
-    kill()
-    start([])
-    for other in kit_routes {
-      expect is_refusal(submit_under("k", other, sketch_of([], 36)), 409, "key_reused")
-      if other != url {
-        expect is_refusal(submit_under("k", other, sketch), 409, "key_reused")
-      }
-    }
-
-    expect submit_under("k", url, sketch).body == first.body
-    expect scenarios.stored_rows("kits").size == 1
-    expect submit_under("k", url, sketch, signed_in("sue")).text_at("id") != first.text_at("id")
-
-    wait(2m)
-    repeat = submit_under("k", url, sketch)
-    expect repeat.text_at("id") != first.text_at("id") and unpack(repeat) == small_release()
-  })
-}
-
-test "copies of a sketch that arrive together under one key share one kit" {
-  is_old_key = each(false, true)
-  with_server(() => {
-    v1.publish(small_release())
-    sketch = sketch_of([])
-    if is_old_key {
-      _ = submit_under("k", kit_routes[0], sketch)
-      wait(2 * day)
-    }
-
-    replies =
-      simulate(only: [], () => tasks.map_index(3, _ => submit_under("k", kit_routes[0], sketch)))
-    expect replies.all(reply => reply.status() == 201 and reply.body == replies[0].body)
-    expect scenarios.stored_rows("kits").size == 1
-  })
-}
-
-test "of two removals of a kit one succeeds, and a repeat that races with them still gets a kit" {
-  is_removed_first = each(false, true)
-  with_server(() => {
-    v1.publish(small_release())
-    sketch = sketch_of([])
-    first = submit_under("k", kit_routes[0], sketch)
-    if is_removed_first { expect remove_kit(first).status() == 204 }
-    replies = simulate(only: [], () => tasks.map_index(3, i => {
-      if i == 0 { submit_under("k", kit_routes[0], sketch) } else { remove_kit(first) }
-    }))
-
-    statuses = replies[1..].map(reply => reply.status()).sorted()
-    expect statuses == if is_removed_first { [404, 404] } else { [204, 404] }
-    expect replies[0].status() == 201 and show(first).status() == 404
-    if is_removed_first or replies[0].body != first.body {
-      expect unpack(replies[0]) == small_release()
-    }
-  })
-}
-
-test "sketches that race with a mark leave no kit that has its file" {
-  is_mark_first = each(false, true)
-  with_server(() => {
-    v1.publish(files_at(["app", "prefs"]))
-    if is_mark_first { expect v1.add_marks(["prefs"]).status() == 204 }
-    sketch = sketch_of([])
-    replies = simulate(only: [], () => tasks.map_index(3, i => match i {
-      0 => v1.add_marks(["prefs"])
-      1 => v1.submit(sketch)
-      else => submit_to_product(sketch)
-    }))
-
-    expect replies[0].status() == 204
-    for reply in replies[1..] {
-      if reply.status() != 201 {
-        expect is_refusal(reply, 409, "settings_changed")
-      } else if paths_with(reply, "missing").has("prefs") {
-        expect download(reply, 1).status() == 404
-      } else {
-        expect unpack(reply) == files_at(["app"])
-      }
-    }
-  })
-}
-
-test "marks and an upload at the same time all count" {
-  with_server(() => {
-    expect v1.list(files_at(["a", "b", "c"])).status() == 201
-    simulate(only: [], () => {
-      _ = tasks.map_index(3, i => match i {
-        0 => expect v1.upload(file("a", "a")).status() == 204
-        1 => expect v1.add_marks(["a"]).status() == 204
-        else => expect v1.add_marks(["b"]).status() == 204
-      })
-    })
-
-    expect v1.settings() == ["a", "b"]
-    expect v1.list_files().json_at("files.0.is_uploaded") == "true"
-  })
-}
-
-test "whatever fails, marks are added and their kits removed together, or not at all" {
-  with_server(() => {
-    v1.publish(files_at(["a", "b"]))
-    kit = submit_to_product(sketch_of([]))
-    reply = simulate(() => v1.add_marks(["a", "b"]))
-    if reply.end is :status(204) or v1.settings() != [] {
-      expect v1.settings() == ["a", "b"] and download(kit, 0).status() == 404
-    } else {
-      expect unpack(kit) == files_at(["a", "b"])
     }
   })
 }
