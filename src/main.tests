@@ -3,7 +3,7 @@
 // the server with a plain model.
 import server/access_test { Customer }
 import server/request_search
-import server/scenarios
+import server/scenarios { anonymous }
 import ./samples { file }
 import ./scenes/helpers { release_at, remove_kit, send_sketch, sketch_of, staff, support, unpack }
 
@@ -38,6 +38,13 @@ test "the server doesn't start if support could pass for release staff" {
   scenarios.run(main, autostart: false, settings: tokens.map(it => it[..]), () => {
     ended = scenarios.run_command("")
     expect ended.exit_code == 2 and ended.stderr.contains("shares a name or a token")
+  })
+}
+
+test "the health check needs no token" {
+  with_server(() => {
+    expect anonymous().get("/healthz").status() == 200
+    expect anonymous().get("/releases").status() == 401
   })
 }
 

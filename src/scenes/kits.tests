@@ -4,8 +4,9 @@ import ../main { with_server }
 import ../samples { file, largest_undecodable }
 import ../sketch_text
 import ./helpers {
-  counted_twice, damaged, download, is_refusal, kit_routes, paths_with, remove_kit, shipped, show,
-  signed_in, sketch_of, small_release, staff, submit_to_product, submit_under, support, unpack, v1,
+  counted_twice, damaged, download, is_refusal, kit_routes, paths_with, release_at, remove_kit,
+  send_sketch, shipped, show, signed_in, sketch_of, small_release, staff, submit_to_product,
+  submit_under, support, unpack, v1, v2,
 }
 
 with scenarios
@@ -87,6 +88,28 @@ test "there are no kits until all of the release is uploaded" {
 
     expect v1.submit(sketch_of(shipped())).status() == 201
     expect v1.submit(sketch_of(shipped()), anonymous()).status() == 401
+  })
+}
+
+test "a release that can't give a kit is refused before the sketch is read" {
+  with_server(() => {
+    v1.publish([file("bin/app.exe", "1")])
+    expect v2.list(small_release()).status() == 201
+    expect is_refusal(v1.submit("hello"), 400, "not_a_sketch")
+    expect is_refusal(v2.submit("hello"), 409, "release_incomplete")
+    expect release_at("9").submit("hello").status() == 404
+    expect is_refusal(send_sketch("{v1.url}/kits", sketch_of([]), to: "1"), 400, "unknown_name")
+  })
+}
+
+test "anyone with a token can download a kit's file, as an attachment with its own name" {
+  with_server(() => {
+    v1.publish([file("bin/app.exe", "1")])
+    reply = signed_in("sue").get(v1.submit(sketch_of([])).text_at("files.0.url"))
+    expect reply.status() == 200 and reply.body == "1"
+    expect reply.header("content-type") == "application/octet-stream"
+    expect reply.header("content-disposition")
+      == `attachment; filename="app.exe"; filename*=UTF-8''app.exe`
   })
 }
 

@@ -1,14 +1,21 @@
 // Listing, showing and removing releases.
 import tasks
-import server/scenarios { anonymous, kill, set_disk_fault, start }
+import server/scenarios { Reply, anonymous, kill, set_disk_fault, start }
 import ../main { with_server }
-import ../samples { file }
+import ../samples { file, files_at }
 import ./helpers {
   damaged, download, is_refusal, release_at, release_body, shipped, show, signed_in, sketch_of,
-  staff, support, unpack, v1,
+  small_release, staff, support, unpack, v1, v2,
 }
 
 with scenarios
+
+// The product and the version of each release on a page.
+fn names_in(page: Reply) -> List<Text> {
+  List.filled_by(page.int_at("releases.size"), at => {
+    "{page.text_at("releases.{at}.product")} {page.text_at("releases.{at}.version")}"
+  })
+}
 
 // Takes one of the five steps that replace the release.
 fn replace_release(step: Int) {
@@ -47,6 +54,35 @@ test "a release with a bad listing is refused" {
   })
 }
 
+test "a version has up to 100 plain characters, and doesn't begin with a dot" {
+  with_server(() => {
+    for version in ["1.0-rc_1+x", "v".repeat(100)] {
+      expect release_at(version).list(small_release()).status() == 201
+    }
+
+    for version in ["v".repeat(101), ".1", "a%20b"] {
+      expect release_at(version).list(small_release()).status() == 404
+    }
+  })
+}
+
+test "a listing with several faults is refused for them in a fixed order" {
+  with_server(() => {
+    v1.publish(small_release())
+    files = files_at(["a", "A", "x/C:y", ".;", "a/b"])
+    marks: List<Text> = ["a", "nothing"]
+    expect is_refusal(v1.list(files, marks), 400, "path_clash")
+    expect is_refusal(v1.list(files[..4], marks), 400, "path_not_uploadable")
+    expect is_refusal(v1.list(files[..3], marks), 400, "unused_mark")
+    expect is_refusal(v1.list(files[..3], ["a"]), 400, "path_names_drive")
+    expect is_refusal(v1.list(files[..2], ["a"]), 409, "release_exists")
+    expect is_refusal(v2.list(files[..2], ["a"]), 400, "settings_look_alike")
+
+    refusal = staff().put(v1.url, release_body([file("up/x", "")]).replace("up/", "C:/"))
+    expect is_refusal(refusal, 400, "bad_request") and refusal.text_at("field") == "files[0].path"
+  })
+}
+
 test "when two requests create the same release, only one succeeds" {
   with_server(() => {
     statuses = simulate(only: [], () => {
@@ -80,6 +116,23 @@ test "a release shows its files a page at a time, and which are settings" {
 
     rest = v1.list_files("?from={first.text_at("next")}")
     expect rest.int_at("files.size") == 1 and rest.text_at("files.0.path") == "lib/spell.so"
+  })
+}
+
+test "releases are shown a page at a time, in byte order" {
+  with_server(() => {
+    for (product, version) in [("b", "1"), ("a", "2"), ("a", "10")] {
+      expect release_at(version, product).list(small_release()).status() == 201
+    }
+
+    first = support().get("/releases?limit=2")
+    expect names_in(first) == ["a 10", "a 2"]
+
+    rest = support().get("/releases?limit=2&from={first.text_at("next")}")
+    expect names_in(rest) == ["b 1"] and not rest.body.contains(`"next"`)
+    for (limit, status) in [(1000, 200), (0, 400), (1001, 400)] {
+      expect support().get("/releases?limit={limit}").status() == status
+    }
   })
 }
 

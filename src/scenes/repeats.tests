@@ -2,11 +2,11 @@
 import tasks
 import server/scenarios { day, kill, start, wait }
 import ../main { with_server }
-import ../samples { file }
+import ../samples { file, files_at }
 import ./helpers {
-  configured, damage_copies, damaged, is_kit_for, is_refusal, kit_routes, paths_with, remove_kit,
-  shipped, show, signed_in, sketch_of, small_release, staff, submit_to_product, submit_under,
-  under_key, unpack, v1, v2,
+  configured, damage_copies, damaged, is_kit_for, is_refusal, kit_routes, likely, paths_with,
+  release_at, remove_kit, shipped, show, signed_in, sketch_of, small_release, staff,
+  submit_to_product, submit_under, support, under_key, unpack, v1, v2,
 }
 
 with scenarios
@@ -69,6 +69,81 @@ test "a repeated sketch gets a new kit once its release has been replaced" {
     expect repeat.status() == 201 and repeat.text_at("id") != first.text_at("id")
     expect paths_with(repeat, "altered") == ["app", "doc"]
     expect show(repeat).body == repeat.body and unpack(repeat) == small_release("2")
+  })
+}
+
+test "a repeated sketch keeps its first kit as releases are added, unless they leave a doubt" {
+  with_server(() => {
+    v1.publish(small_release())
+    installed = [file("app", "2"), file("doc", "1")]
+    (url, sketch) = (kit_routes[0], sketch_of(installed))
+    first = submit_under("k", url, sketch)
+    expect is_kit_for(first, "1") and paths_with(first, "altered") == ["app"]
+
+    v2.publish(installed)
+    repeat = submit_under("k", url, sketch)
+    expect repeat.status() == 201 and repeat.body == first.body
+    expect repeat.header("x-already-done") == "1"
+
+    unkeyed = submit_to_product(sketch)
+    expect is_kit_for(unkeyed, "2") and unkeyed.int_at("files.size") == 0
+
+    release_at("3").publish(installed)
+    refusal = submit_under("k", url, sketch)
+    expect is_refusal(refusal, 409, "which_version") and likely(refusal) == "(2, 0, 0), (3, 0, 0)"
+    expect show(first).body == first.body
+  })
+}
+
+test "a kit's removal needs a key of its own, and each repeat of the sketch then gets a new kit" {
+  url = each(kit_routes)
+  with_server(() => {
+    v1.publish(small_release())
+    sketch = sketch_of([])
+    first = submit_under("k", url, sketch, staff())
+    expect first.status() == 201 and remove_kit(first, support()).status() == 403
+    expect is_refusal(remove_kit(first, under_key("k", staff())), 409, "key_reused")
+    expect show(first).body == first.body
+    for _ in 0..2 {
+      expect remove_kit(first, under_key("d", staff())).status() == 204
+    }
+
+    expect remove_kit(first, staff()).status() == 404
+
+    var ids = Set.of([first.text_at("id")])
+    for _ in 0..2 {
+      repeat = submit_under("k", url, sketch, staff())
+      expect repeat.status() == 201 and not repeat.contains("x-already-done")
+      ids.add(repeat.text_at("id"))
+    }
+
+    expect ids.size == 3
+  })
+}
+
+test "a sketch under an empty key is refused" {
+  url = each(kit_routes)
+  with_server(() => {
+    v1.publish(small_release())
+
+    // The test client leaves out an empty header, and HTTP trims this one to nothing.
+    expect is_refusal(submit_under(" ", url, sketch_of([])), 400, "odd_key")
+  })
+}
+
+test "a key is forgotten a day after its first kit is gone, and then has a new first kit" {
+  url = each(kit_routes)
+  with_server(() => {
+    v1.publish(small_release())
+    sketch = sketch_of([])
+    first = submit_under("k", url, sketch)
+    wait(2 * day)
+    expect submit_under("k", url, sketch).body == first.body and remove_kit(first).status() == 204
+
+    wait(day + 1m)
+    second = submit_under("k", url, sketch)
+    expect second.status() == 201 and second.text_at("id") != first.text_at("id")
+    expect submit_under("k", url, sketch).body == second.body
   })
 }
 
@@ -135,6 +210,29 @@ test "an upgrade's kit is saved once whatever fails, and all of it expires" {
     wait(7 * day + 1m)
     expect show(retry).status() == 404
     expect scenarios.stored_rows("comparisons").is_empty()
+  })
+}
+
+test "a release's repeated listing or removal gets its first reply, and isn't done again" {
+  with_server(() => {
+    (lister, remover) = (under_key("p", staff()), under_key("d", staff()))
+    first = v1.list(small_release(), client: lister)
+    expect first.status() == 201 and v1.remove(remover).status() == 204
+
+    repeat = v1.list(small_release(), client: lister)
+    expect repeat.status() == 201 and repeat.body == first.body and v1.show().status() == 404
+    expect v1.list(small_release()).status() == 201
+    expect v1.remove(remover).status() == 204 and v1.show().status() == 200
+  })
+}
+
+test "a listing's key is looked at after its marks, and before its drives and look-alikes" {
+  with_server(() => {
+    client = under_key("p", staff())
+    expect v1.list(small_release(), client: client).status() == 201
+    files = files_at(["a", each("A", "x/C:y")])
+    expect is_refusal(v2.list(files, ["nothing"], client), 400, "unused_mark")
+    expect is_refusal(v2.list(files, ["a"], client), 409, "key_reused")
   })
 }
 
