@@ -1,10 +1,12 @@
 // A kit that's been worked out and isn't saved yet. Only a draft can be saved as a kit, and a draft
 // can only be made from a snapshot and the right repair for it.
 import error
+import server/saved_state { Tx }
 import ./diagnosis { Repair, Shipped }
+import ./limits
 import ./sketch { Sketch }
 import ./snapshots { Snapshot, is_stored }
-import ./state { ReleaseKey, State }
+import ./state { KeyUse, ReleaseKey, State }
 import ./versions { Comparison }
 
 pub type Draft {
@@ -62,4 +64,19 @@ pub fn Draft.check_current(self, state: State) {
       code: "settings_changed",
     )
   }
+}
+
+// Saves the draft as a kit of the change's caller, and returns its id.
+pub fn Draft.save(self, edit state: State, edit tx: Tx, key_use: KeyUse?) -> Text {
+  claim succeeds == @is_current(old state)
+  claim if succeeds {
+    state.kits.row(result) is some(kit)
+      and kit.release == @release
+      and kit.repair == @repair
+      and state.comparisons.row(result) == @comparison
+  }
+
+  id = tx.new_id()
+  state.add_kit(id, self, tx.user_id, key_use, tx.now + limits.kit_lifetime)
+  id
 }

@@ -11,11 +11,11 @@ import ./diagnosis
 import ./drafts { Draft }
 import ./kit_views { KitView, find_file, find_kit }
 import ./limits
-import ./repeats { Receipt }
+import ./repeats { GivenKit, give_kit }
 import ./sketch { CellCount, Sketch }
 import ./sketch_text
 import ./snapshots { Snapshot }
-import ./state { database, KeyUse, Name, State }
+import ./state { database, Name, State }
 import ./versions { Score }
 
 pub fn add_routes(edit router: http.Router<Text>) {
@@ -81,7 +81,7 @@ fn submit(
   prove if found is :decoded(repair) { diagnosis.answers(repair, release.files, submitted) }
   match found {
     :decoded(repair) =>
-      give_kit(caller, request, body, Draft(release, repair, proof_only(submitted)))
+      reply_with(give_kit(caller, request, body, Draft(release, repair, proof_only(submitted))))
     :needs_cells(cells) => ask_for_larger(cells)
     :too_many_differences => fail too_many_differences()
     :impossible => fail impossible_sketch()
@@ -130,7 +130,7 @@ fn submit_to_product(
   })
 
   match found {
-    :decoded(:kit(draft)) => give_kit(caller, request, body, draft)
+    :decoded(:kit(draft)) => reply_with(give_kit(caller, request, body, draft))
     :decoded(:several(likely)) =>
       ask_for_version("which_version", "several releases are likely, so name one as `to`", likely)
     :decoded(:incomplete(likely)) => ask_for_version(
@@ -178,55 +178,9 @@ fn ask_for_version(code: Str, message: Str, likely: [Score]) -> Response {
   http.json(409, json.encode(VersionRequest { error: code, message, likely }))
 }
 
-fn give_kit(caller: SignedIn<Text>, request: Request, body: http.Body, draft: Draft) -> Response {
-  claim before State.add_kit(_, _, saved, _, _, _) { identical(saved, draft) }
-
-  // A receipt names a new kit or the key's first, and the reply is a receipt's kit or a new one.
-  claim before Created<Receipt>.new(receipt) {
-    any add_kit returned id { id == receipt.id }
-      or any repeats.first_kit returned found { found == some(receipt.id) }
-  }
-
-  claim before reply_with(kit, _) {
-    any Receipt.of returned receipt { receipt.id == kit.id }
-      or any add_kit returned id { id == kit.id }
-  }
-
-  key_use = repeats.key_use_of(request, body)
-  saved = database.write(request, caller, (state, tx) => {
-    id = repeats.first_kit(state, tx.user_id, key_use)
-      else add_kit(edit state, edit tx, draft, key_use)
-    Created(Receipt { id }).respond()
-  })
-
-  // This isn't a `database.read`, which a busy server may refuse, though the kit has been saved.
-  (first, now) = (Receipt.of(saved), database.state())
-  if now.kits.has(first.id) { return reply_with(find_kit(now, first.id), saved.is_repeat) }
-
-  reply_with(database.change(caller, (state, tx) => {
-    id = add_kit(edit state, edit tx, draft)
-    find_kit(state, id)
-  }))
-}
-
-fn reply_with(take kit: KitView, is_repeat: Bool = false) -> Response {
-  response = Created(kit).respond()
-  if is_repeat { response.as_repeat() } else { response }
-}
-
-// Returns the new kit's id.
-fn add_kit(edit state: State, edit tx: Tx, draft: Draft, key_use: KeyUse? = none) -> Text {
-  claim succeeds == draft.is_current(old state)
-  claim if succeeds {
-    state.kits.row(result) is some(kit)
-      and kit.release == draft.release
-      and kit.repair == draft.repair
-      and state.comparisons.row(result) == draft.comparison
-  }
-
-  id = tx.new_id()
-  state.add_kit(id, draft, tx.user_id, key_use, tx.now + limits.kit_lifetime)
-  id
+fn reply_with(take given: GivenKit) -> Response {
+  response = Created(take given.kit).respond()
+  if given.is_repeat { response.as_repeat() } else { response }
 }
 
 fn show(_: SignedIn<Text>, request: Request, id: Str) -> KitView {
