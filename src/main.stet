@@ -11,13 +11,18 @@ import ./examples
 import ./kits
 import ./limits
 import ./releases
-import ./state { database }
+import ./state { database, State }
+import ./submissions
 import ./uploads
+
+// No route or job has another way to save a kit.
+claim never uses State.add_kit except [submissions.answer]
 
 fn add_routes(edit router: http.Router<Text>) {
   releases.add_routes(edit router)
   uploads.add_routes(edit router)
   examples.add_routes(edit router)
+  submissions.add_routes(edit router)
   kits.add_routes(edit router)
   router.health("/healthz", () => true)
 }
