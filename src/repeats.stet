@@ -7,7 +7,8 @@
 import error
 import json { Json }
 import sha256
-import server/http { Created, Reply, Request, Response, SignedIn }
+import server/http { Request, Response, SignedIn }
+import server/saved_state
 import ./drafts { Draft }
 import ./kit_views { KitView, find_kit }
 import ./state { database, KeyUse, State }
@@ -31,7 +32,7 @@ pub fn give_kit(
   }
 
   // A receipt names a new kit or the key's first, and the result is a receipt's kit or a new one.
-  claim before Created<Receipt>.new(receipt) {
+  claim before Receipt.to_response(receipt) {
     any Draft.save returned id { id == receipt.id }
       or any first_kit returned found { found == some(receipt.id) }
   }
@@ -41,11 +42,16 @@ pub fn give_kit(
       or any Draft.save returned id { id == result.kit.id }
   }
 
+  // The receipt that's read is the one that the write returned.
+  claim before Receipt.of(read_back) {
+    any saved_state.Database<State>.write returned saved { identical(saved, read_back) }
+  }
+
   // If the library knows the key, it skips this change, and returns the receipt that it kept.
   key_use = key_use_of(request, body)
   saved = database.write(request, caller, (state, tx) => {
     id = first_kit(state, tx.user_id, key_use) else draft.save(edit state, edit tx, key_use)
-    Created(Receipt { id }).respond()
+    Receipt { id }.to_response()
   })
 
   // This isn't a `database.read`, which a busy server may refuse, though the kit has been saved.
@@ -74,8 +80,21 @@ fn replace_gone_kit(caller: SignedIn<Text>, draft: Draft) -> KitView {
 // keep, and may be gone when the key is repeated.
 data Receipt is Json { id: Text }
 
+fn Receipt.to_response(self) -> Response {
+  claim any http.json(_, text) returned response {
+    json.spells(text, self) and identical(response, result)
+  }
+
+  http.json(201, json.encode(self))
+}
+
 // This also reads the whole kit that an earlier build kept in a receipt's place.
 fn Receipt.of(saved: Response) -> Receipt {
+  // A receipt reads back as it was written, so a first sketch gets the kit that was just saved.
+  claim every written: Receipt {
+    if saved.bytes() is some(text) and json.spells(text, written) { result == written }
+  }
+
   body = saved.bytes()?.utf8() else panic("a saved reply is text")
   json.try_decode<Receipt>(body) else panic("a saved reply has a kit's id")
 }
