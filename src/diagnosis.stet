@@ -1,6 +1,7 @@
 // Works out what's wrong with an installation, from its sketch and the release's files.
+import ./file_paths { FilePath }
 import ./fingerprint { Fingerprint }
-import ./listing { Digest, Entry, FilePath }
+import ./listing { Digest, Entry }
 import ./sizing
 import ./sketch { Cell, CellCount, Difference, Sketch, leads_to, max_cells, sums_at }
 

@@ -1,6 +1,7 @@
 // The marks by which release staff say which paths are customer settings. A mark is either a file's
 // path, or a folder's path and a final slash, which covers everything below that folder.
 import error
+import ./file_paths
 import ./listing { Entry }
 import ./spelling
 
@@ -133,7 +134,7 @@ pub fn find_look_alike(entries: [Entry], marks: [Text], marked: Set<Text>) -> Lo
 fn marks_covering(path: Str) -> List<Text> {
   claim every mark: Text { result.has(mark) == covers(mark.bytes, path.bytes) }
 
-  var covering = listing.folders_of(path).map(folder => "{folder}/")
+  var covering = file_paths.folders_of(path).map(folder => "{folder}/")
   covering.push(path)
   covering
 }

@@ -94,7 +94,7 @@ fn create(
   }
 
   database.write(request, caller, (state, tx) => {
-    listing.check_drives(new.files)  // Here, the proofs of the store's rules can see it.
+    listing.check_drive_parts(new.files)  // Here, the proofs of the store's rules can see it.
     if state.releases.has((product, version)) {
       fail error.conflict("that release already exists", code: "release_exists")
     }

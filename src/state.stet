@@ -5,8 +5,10 @@ import server/store
 import ./access
 import ./diagnosis { Repair }
 import ./drafts { Draft }
+import ./file_paths
 import ./limits
 import ./listing { Digest, Entry }
+import ./path_safety
 import ./versions { Comparison }
 
 // A product's name or a version. It needs no escaping in a URL.
@@ -103,7 +105,7 @@ pub fn State.awaited_count(self, release: ReleaseKey) -> Int {
 // Whether a kit may have this file: it's in the product's folder, it isn't the customer's settings,
 // and the bytes that were listed for it are stored.
 pub spec fn State.may_serve(self, release: ReleaseKey, path: Text) -> Bool {
-  listing.stays_inside(path.bytes)
+  path_safety.stays_inside(path.bytes)
     and @files.row((release.0, release.1, path)) is some(file)
     and not file.is_settings
     and file.content?.sha256 == some(file.sha256)
@@ -114,7 +116,7 @@ pub spec fn State.is_valid(self) -> Bool {
   are_files_valid = every key: FileKey {
     if @files.row(key) is some(file) {
       @releases.has((key.0, key.1))
-        and listing.is_file_path(key.2)
+        and file_paths.is_file_path(key.2)
         and if file.content is some(content) { content.sha256 == file.sha256 }
     }
   }
@@ -141,8 +143,10 @@ pub proof fn kits_do_no_harm(state: State, id: Text) {
   }
 
   if state.kits.row(id) is some(kit) {
-    prove every finding in kit.repair.replacements { listing.stays_inside(finding.path.bytes) } by {
-      listing.no_path_leads_out(finding.path)
+    prove every finding in kit.repair.replacements {
+      path_safety.stays_inside(finding.path.bytes)
+    } by {
+      path_safety.no_path_leads_out(finding.path)
     }
   }
 }
@@ -360,7 +364,7 @@ pub State is saved_state.Stored {
 
     // A stored path is plain text, since a narrower key would take an upgrade that can't be undone.
     paths_inside = files.all_changes(before.files, ((_, _, path), old_file, _) => {
-      old_file is not none or (listing.is_file_path(path) and not listing.has_drive_part(path))
+      old_file is not none or file_paths.is_safe_to_release(path)
     })
 
     kept_paths_inside = tx.keeps_rule("a file's path is inside the product's folder", paths_inside)
@@ -449,7 +453,7 @@ pub State is saved_state.Stored {
       // This isn't part of `is_valid`, since a release that an earlier build stored may break it.
       proved require every key: FileKey {
         if files.has(key) and not before.files.has(key) {
-          not listing.may_change_drive(key.2.bytes)
+          not path_safety.any_part_may_be_drive(key.2.bytes)
         }
       }
     }

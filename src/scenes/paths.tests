@@ -1,6 +1,6 @@
 // Which paths a release can list, and that each of those can be uploaded and downloaded.
 import server/scenarios { Reply }
-import ../listing
+import ../file_paths
 import ../main { with_server }
 import ../samples { Sample, by_path, file, files_at }
 import ./helpers { example, is_refusal, sketch_of, unpack, v1 }
@@ -102,7 +102,7 @@ test "a file that a release can list can be uploaded and downloaded" (pieces: Pa
     }
   }
 
-  if not listing.is_file_path(path) { return }
+  if not file_paths.is_file_path(path) { return }
   files: List<Sample> = [file(path, "contents")]
   has_drive = path.split('/').any(part => part.char_list().get(1) == some(':'))
   with_server(() => {
