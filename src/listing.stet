@@ -36,6 +36,9 @@ pub fn check_paths(entries: [Entry]) {
 // Fails with 400 if a Windows agent could write one of these files to another drive.
 pub fn check_drive_parts(entries: [Entry]) {
   claim succeeds == every entry in entries { not has_drive_part(entry.path) }
+  claim if succeeds {
+    every entry in entries { file_paths.is_safe_to_release(entry.path) }
+  }
 
   if entries.find_where(entry => has_drive_part(entry.path)) is some(index) {
     fail error.bad_request(

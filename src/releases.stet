@@ -7,12 +7,11 @@ import server/saved_state { Tx }
 import server/verbs { Verbs }
 import ./access
 import ./limits
-import ./listing { Listing }
 import ./markings { Marking }
 import ./marks
+import ./new_releases { NewRelease }
 import ./snapshots { Snapshot }
-import ./state { database, Name, Release, ReleaseFile, ReleaseKey, State }
-import ./uploads
+import ./state { database, Name, ReleaseKey, State }
 
 pub fn add_routes(edit router: http.Router<Text>) {
   router.read("GET /releases", list)
@@ -46,9 +45,6 @@ fn summarize(state: State, key: ReleaseKey) -> Summary {
   }
 }
 
-// `settings` has no default, so that nobody forgets to say which files are the customer's.
-data NewRelease is Json { files: Listing, settings: List<Text> }
-
 fn create(
   caller: Staff<Text>,
   request: Request,
@@ -75,35 +71,10 @@ fn create(
     any Tx.new_id returned id { added.id == id }
   }
 
-  error.check(not new.files.is_empty(), "a release needs at least one file", code: "no_files")
-  settings_paths = request.compute(() => {
-    listing.check_paths(new.files)
-    uploads.check_reachable(new.files)
-    marks.marked_paths(new.files, new.settings)
-  })
-
-  prove every entry in new.files {
-    settings_paths.has(entry.path) == marks.is_marked(entry.path.bytes, new.settings)
-  }
-
-  look_alike = request.compute(() => marks.find_look_alike(new.files, new.settings, settings_paths))
-  prove if look_alike is none {
-    every entry in new.files {
-      if marks.may_be_settings(entry.path, new.settings) { settings_paths.has(entry.path) }
-    }
-  }
-
+  settings = request.compute(() => new.check())
+  prove settings.are_of(new)
   database.write(request, caller, (state, tx) => {
-    listing.check_drive_parts(new.files)  // Here, the proofs of the store's rules can see it.
-    if state.releases.has((product, version)) {
-      fail error.conflict("that release already exists", code: "release_exists")
-    }
-
-    // This is refused here, since a release that already exists is reported first.
-    if look_alike is some(found) { fail found.refusal() }
-
-    release = Release { id: tx.new_id(), created_by: tx.user_id, created_at: tx.now }
-    state.add_release((product, version), release, new.files, settings_paths)
+    new.save(settings, (product, version), edit state, edit tx)
     Created(summarize(state, (product, version))).respond()
   })
 }
