@@ -202,20 +202,7 @@ pub fn State.remove_release(edit self, key: ReleaseKey) {
   _ = @files.remove_range(:under(key))
   ids = @kits.all_with_key(it => it.release, key).keys()
   prove every id: Text { ids.has(id) == (@kits.row(id)?.release == some(key)) }
-  for done, id in ids {
-    invariant every other: Text {
-      was = (old @kits).row(other)
-      identical(@kits.row(other), if ids[..done].has(other) { none } else { was })
-    }
-
-    invariant every other: Text {
-      was = (old @comparisons).row(other)
-      identical(@comparisons.row(other), if ids[..done].has(other) { none } else { was })
-    }
-
-    @remove_kit(id)
-  }
-
+  @remove_kits(ids)
   prove every id: Text { not @kits.rows_with(it => it.release, key).has(id) }
   prove @kits.rows_with(it => it.release, key).size() == 0
 }
@@ -238,16 +225,7 @@ pub fn State.add_settings(edit self, key: ReleaseKey, paths: Set<Text>) {
     identical(@kits.row(id), if replaces_any(was, key, paths) { none } else { was })
   }
 
-  ids = @kits_replacing(key, paths)
-  for done, id in ids {
-    invariant every other: Text {
-      was = (old @kits).row(other)
-      identical(@kits.row(other), if ids[..done].has(other) { none } else { was })
-    }
-
-    @remove_kit(id)
-  }
-
+  @remove_kits(@kits_replacing(key, paths))
   for path in paths {
     invariant every file: FileKey {
       is_done = (file.0, file.1) == key and paths.has(file.2) and not _rest.has(file.2)
@@ -330,6 +308,28 @@ pub fn State.add_kit(
 pub fn State.remove_kit(edit self, id: Str) {
   @kits.remove(id)
   @comparisons.remove(id)
+}
+
+fn State.remove_kits(edit self, ids: [Text]) {
+  claim identical(@releases, old @releases) and identical(@files, old @files)
+  claim @has_lost_just(ids, old self)
+
+  for done, id in ids {
+    invariant @has_lost_just(ids[..done], old self)
+
+    @remove_kit(id)
+  }
+}
+
+// Whether these kits and their comparisons are gone, and the others are as they were.
+spec fn State.has_lost_just(self, ids: [Text], earlier: State) -> Bool {
+  every id: Text {
+    identical(@kits.row(id), if ids.has(id) { none } else { earlier.kits.row(id) })
+      and identical(
+        @comparisons.row(id),
+        if ids.has(id) { none } else { earlier.comparisons.row(id) },
+      )
+  }
 }
 
 pub State is saved_state.Stored {
