@@ -1,4 +1,7 @@
-// The stored data, and the rules that every change to it has to pass.
+// The stored data, and the edits that routes make to it. state_rules.stet has the rules that every
+// change has to pass.
+part state_rules
+
 import server/attachments
 import server/saved_state { Tx }
 import server/store
@@ -100,55 +103,6 @@ pub fn State.awaited_count(self, release: ReleaseKey) -> Int {
   }
 
   @files.count_by(it => it.awaited_by, release)
-}
-
-// Whether a kit may have this file: it's in the product's folder, it isn't the customer's settings,
-// and the bytes that were listed for it are stored.
-pub spec fn State.may_serve(self, release: ReleaseKey, path: Text) -> Bool {
-  path_safety.stays_inside(path.bytes)
-    and @files.row((release.0, release.1, path)) is some(file)
-    and not file.is_settings
-    and file.content?.sha256 == some(file.sha256)
-}
-
-// The rules below are each about one change. This is what they add up to, for all that's stored.
-pub spec fn State.is_valid(self) -> Bool {
-  are_files_valid = every key: FileKey {
-    if @files.row(key) is some(file) {
-      @releases.has((key.0, key.1))
-        and file_paths.is_file_path(key.2)
-        and if file.content is some(content) { content.sha256 == file.sha256 }
-    }
-  }
-
-  are_kits_valid = every id: Text {
-    if @kits.row(id) is some(kit) {
-      @releases.has(kit.release) and every finding in kit.repair.replacements {
-        @files.row((kit.release.0, kit.release.1, finding.path)) is some(file)
-          and not file.is_settings
-          and file.content is not none
-      }
-    }
-  }
-
-  are_files_valid and are_kits_valid
-}
-
-pub proof fn new_state_is_valid() { claim State {}.is_valid() }
-
-pub proof fn kits_do_no_harm(state: State, id: Text) {
-  require state.is_valid()
-  claim if state.kits.row(id) is some(kit) {
-    every finding in kit.repair.replacements { state.may_serve(kit.release, finding.path) }
-  }
-
-  if state.kits.row(id) is some(kit) {
-    prove every finding in kit.repair.replacements {
-      path_safety.stays_inside(finding.path.bytes)
-    } by {
-      path_safety.no_path_leads_out(finding.path)
-    }
-  }
 }
 
 pub fn State.add_release(
@@ -263,20 +217,6 @@ fn State.kits_replacing(self, key: ReleaseKey, paths: Set<Text>) -> List<Text> {
   })
 }
 
-// For each release, the paths of the files that a change turned into settings.
-fn newly_marked(before: State, after: State) -> Map<ReleaseKey, Set<Text>> {
-  var marked = Map<ReleaseKey, Set<Text>>()
-  _ = after.files.all_changes(before.files, ((product, version, path), old_file, new_file) => {
-    if old_file?.is_settings == false and new_file?.is_settings == true {
-      marked.get_or_insert((product, version), Set()).add(path)
-    }
-
-    true
-  })
-
-  marked
-}
-
 pub fn State.add_kit(
   edit self,
   id: Str,
@@ -329,133 +269,5 @@ spec fn State.has_lost_just(self, ids: [Text], earlier: State) -> Bool {
         @comparisons.row(id),
         if ids.has(id) { none } else { earlier.comparisons.row(id) },
       )
-  }
-}
-
-pub State is saved_state.Stored {
-  keeps_files = true
-
-  fn rules(before: State, after: State, edit tx: Tx) {
-    State { releases, files, kits, comparisons } = after
-
-    untouched = releases.all_changes(before.releases, (_, _, _) => false)
-      and files.all_changes(before.files, (_, _, _) => false)
-
-    by_staff = tx.role >= access.release_role or untouched
-    kept_by_staff = tx.keeps_rule("only release staff change releases", by_staff)
-    proved require kept_by_staff
-
-    listing_fixed = files.all_changes(before.files, ((product, version, _), old_file, new_file) => {
-      match (old_file, new_file) {
-        (none, _) =>
-          not before.releases.has((product, version)) and releases.has((product, version))
-        (_, none) => not releases.has((product, version))
-        (some(was), some(file)) => {
-          (file.content is not none or was.content is none)
-            and file.sha256 == was.sha256
-            and (file.is_settings or not was.is_settings)
-        }
-      }
-    })
-
-    kept_listing_fixed =
-      tx.keeps_rule("a release's files change only by being uploaded or marked", listing_fixed)
-    proved require kept_listing_fixed
-
-    // A stored path is plain text, since a narrower key would take an upgrade that can't be undone.
-    paths_inside = files.all_changes(before.files, ((_, _, path), old_file, _) => {
-      old_file is not none or file_paths.is_safe_to_release(path)
-    })
-
-    kept_paths_inside = tx.keeps_rule("a file's path is inside the product's folder", paths_inside)
-    proved require kept_paths_inside
-
-    removed_whole = releases.all_changes(before.releases, (key, _, _) => {
-      releases.has(key)
-        or (files.count_under(key) == 0 and kits.count_by(it => it.release, key) == 0)
-    })
-
-    kept_removed_whole =
-      tx.keeps_rule("a release's files and kits are removed with it", removed_whole)
-    proved require kept_removed_whole
-
-    as_listed = files.all_changes(before.files, (_, _, new_file) => {
-      file = new_file else return true
-      content = file.content else return true
-      content.sha256 == file.sha256
-    })
-
-    kept_as_listed = tx.keeps_rule("a file's bytes have the hash that was listed", as_listed)
-    proved require kept_as_listed
-
-    from_whole_release = kits.all_new_values(
-      before.kits,
-      kit => kit.release,
-      release => { releases.has(release) and after.awaited_count(release) == 0 },
-    )
-
-    kept_from_whole_release =
-      tx.keeps_rule("a kit comes from a release that's all uploaded", from_whole_release)
-    proved require kept_from_whole_release
-
-    spares_settings = kits.all_changes(before.kits, (_, _, new_kit) => {
-      kit = new_kit else return true
-      kit.repair.replacements.all(finding => {
-        files.get((kit.release.0, kit.release.1, finding.path))?.is_settings == false
-      })
-    })
-
-    kept_spares_settings =
-      tx.keeps_rule("a kit has only its release's files, and none of its settings", spares_settings)
-    proved require kept_spares_settings
-
-    // The rule above only looks at new kits. This one is proved as part of `is_valid`.
-    tx.guard_rule(
-      "a kit is removed when one of its files is marked",
-      newly_marked(before, after).all((key, paths) => after.kits_replacing(key, paths).is_empty()),
-    )
-
-    kits_fixed =
-      kits.all_changes(before.kits, (_, old_kit, new_kit) => { old_kit is none or new_kit is none })
-
-    kept_kits_fixed = tx.keeps_rule("a kit is never edited", kits_fixed)
-    proved require kept_kits_fixed
-
-    with_its_kit = comparisons.all_changes(before.comparisons, (id, _, new_row) => {
-      comparison = new_row else return not kits.has(id)
-      not before.kits.has(id) and kits.get(id)?.comparison_lines == some(comparison.line_count())
-    })
-
-    none_left = kits.all_changes(before.kits, (id, _, _) => kits.has(id) or not comparisons.has(id))
-    kept_with_its_kit = tx.keeps_rule(
-      "a comparison is saved, counted and removed with its kit",
-      with_its_kit and none_left,
-    )
-    proved require kept_with_its_kit
-
-    within_quota = kits.all_new_values(
-      before.kits,
-      kit => kit.requested_by,
-      caller => {
-        kits.sum_by(it => it.lines_of, caller) <= limits.max_kit_lines_per_caller
-      },
-    )
-
-    tx.guard_rule(
-      "a caller's kits fit in their quota",
-      within_quota,
-      message: "You have too many kits. Remove some with DELETE /kits/:id, or wait for them to expire.",
-    )
-
-    if not tx.skips_proof {
-      proved require if before.is_valid() { after.is_valid() }
-
-      // This isn't part of `is_valid`, since a release that an earlier build stored may break it.
-      proved require every key: FileKey {
-        if files.has(key) and not before.files.has(key) {
-          not path_safety.any_part_may_be_drive(key.2.bytes)
-        }
-      }
-    }
   }
 }
