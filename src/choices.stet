@@ -1,7 +1,8 @@
 // Chooses the release that a product's sketch gets a kit for, and works that kit out.
 import error
 import ./catalogs { Catalog }
-import ./diagnosis { Decoding }
+import ./diagnosis
+import ./differences { Decoding }
 import ./drafts { Draft }
 import ./installations
 import ./limits

@@ -1,43 +1,11 @@
 // Works out what's wrong with an installation, from its sketch and the release's files.
-import ./file_paths { FilePath }
+import ./differences { Decoding, fits_a_folder, is_possible, only_in, without_release }
 import ./fingerprint { Fingerprint }
-import ./listing { Digest, Entry }
+import ./repairs { Fault, Finding, Repair, Shipped, prints_of }
 import ./sizing
-import ./sketch { Cell, CellCount, Difference, Sketch, leads_to, max_cells, sums_at }
-
-// One of the release's files.
-pub type Shipped {
-  pub readonly path: FilePath,
-  pub readonly sha256: Digest,
-  pub readonly print: Fingerprint,
-  pub readonly is_settings: Bool,
-}
-  claim @print == fingerprint.of(Entry { path: @path, sha256: @sha256 })
-
-pub fn Shipped.new(take entry: Entry, is_settings: Bool) -> Shipped {
-  print = fingerprint.of(entry)
-  Shipped { path: entry.path, sha256: entry.sha256, print, is_settings }
-}
-
-pub type Fault = missing | altered
-pub data Finding { path: Text, fault: Fault }
-
-pub data Repair {
-  replacements: List<Finding>,
-  left_out: List<Finding>,  // customer settings that differ from the release's
-  extra_path_ids: List<u64>,
-}
-
-// What's learned from a sketch, or why nothing is.
-pub type Decoding<T> =
-  | decoded(T)
-  | needs_cells(CellCount)
-  | too_many_differences  // for even the largest sketch
-  | impossible            // It decodes, but no folder of files has this sketch.
+import ./sketch { Cell, Difference, Sketch, leads_to, max_cells, sums_at }
 
 pub type Diagnosis = Decoding<Repair>
-
-fn prints_of(files: [Shipped]) -> List<Fingerprint> { files.map(file => file.print) }
 
 // Whether the release's files, changed by the difference, have exactly the submitted sketch.
 spec fn explains(files: [Shipped], difference: Difference, submitted: Sketch) -> Bool {
@@ -95,20 +63,6 @@ spec fn mends(repair: Repair, files: [Shipped], difference: Difference) -> Bool 
   reports(repair.replacements, false, files, difference)
     and reports(repair.left_out, true, files, difference)
     and are_extras(repair.extra_path_ids, files, difference)
-}
-
-// Whether some folder differs from the release in this way. It can lack only files that the release
-// has, each once, and it has one file at each path.
-pub spec fn fits_a_folder(shipped: [Fingerprint], difference: Difference) -> Bool {
-  Difference { added, removed } = difference
-  lacks_only_shipped = removed.all_distinct(print => print)
-    and every print in removed { shipped.has(print) }
-
-  has_one_at_each_path = added.all_distinct(print => print.path_id) and every print in added {
-    every other in shipped { removed.has(other) or other.path_id != print.path_id }
-  }
-
-  lacks_only_shipped and has_one_at_each_path and every print in added { not removed.has(print) }
 }
 
 spec fn follows(
@@ -256,48 +210,6 @@ pub fn repair_known(files: [Shipped], installed: [Fingerprint], submitted: Sketc
   repair = repair_for(files, difference)
   prove follows(repair, difference, files, submitted)
   repair
-}
-
-pub fn only_in(prints: [Fingerprint], others: [Fingerprint]) -> List<Fingerprint> {
-  claim every print: Fingerprint {
-    result.has(print) == (prints.has(print) and not others.has(print))
-  }
-
-  claim if prints.all_distinct(print => print) { result.all_distinct(print => print) }
-  claim if prints.all_distinct(print => print.path_id) {
-    result.all_distinct(print => print.path_id)
-  }
-
-  left_out = Set.of(others)
-  prints.filter(print => not left_out.has(print))
-}
-
-pub fn without_release(submitted: Sketch, shipped: [Fingerprint]) -> Sketch {
-  submitted.minus(Sketch.of_fingerprints(shipped, submitted.size()))
-}
-
-// An agent that counts a file twice, say, sends a sketch that isn't possible.
-pub fn is_possible(shipped: [Fingerprint], difference: Difference) -> Bool {
-  claim result == fits_a_folder(shipped, difference)
-
-  removed = Set.of(difference.removed)
-  if difference.added.any(print => removed.has(print)) { return false }
-
-  lacked = Set.of(shipped.filter(print => removed.has(print)))
-  if not difference.removed.all(print => lacked.has(print)) { return false }
-  if has_repeats(difference.removed) { return false }
-
-  added_paths = difference.added.map(print => print.path_id)
-  if has_repeats(added_paths) { return false }
-
-  taken = Set.of(added_paths)
-  shipped.all(print => removed.has(print) or not taken.has(print.path_id))
-}
-
-fn has_repeats<T: Key + Copy + Equal>(items: [T]) -> Bool {
-  claim result == not items.all_distinct(item => item)
-
-  Set.of(items).size < items.size
 }
 
 // An altered file is in the difference twice: the release's version is removed, and another with

@@ -1,4 +1,5 @@
 import ./samples { Sample, file, largest_undecodable }
+import ./sketch { CellCount }
 
 fn sketch_of(installed: [Sample], size: CellCount = 32) -> Sketch {
   Sketch.of_fingerprints(samples.prints_of(installed), size)

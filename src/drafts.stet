@@ -2,8 +2,9 @@
 // can only be made from a snapshot and the right repair for it.
 import error
 import server/saved_state { Tx }
-import ./diagnosis { Repair, Shipped }
+import ./diagnosis
 import ./limits
+import ./repairs { Repair, Shipped }
 import ./sketch { Sketch }
 import ./snapshots { Snapshot, is_stored }
 import ./state { KeyUse, ReleaseKey, State }

@@ -1,6 +1,6 @@
 // Works out which files a machine has, from its sketch and any release that's close enough to it.
 import ./catalogs { Candidate }
-import ./diagnosis { Decoding, fits_a_folder, is_possible, only_in, without_release }
+import ./differences { Decoding, fits_a_folder, is_possible, only_in, without_release }
 import ./fingerprint { Fingerprint }
 import ./sizing
 import ./sketch { CellCount, Difference, Sketch, max_cells }

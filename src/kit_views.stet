@@ -3,7 +3,7 @@ import codec
 import error
 import json { Json }
 import server/attachments
-import ./diagnosis { Fault, Finding, Repair }
+import ./repairs { Fault, Finding, Repair }
 import ./state { Kit, ReleaseKey, State }
 import ./versions { Score }
 

@@ -1,7 +1,7 @@
 // A release as it was when a request arrived. Long work is done on this, so writers don't wait.
 import error
-import ./diagnosis { Shipped }
 import ./listing { Entry }
+import ./repairs { Shipped }
 import ./state { Release, ReleaseKey, State }
 
 pub type Snapshot {

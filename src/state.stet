@@ -6,12 +6,12 @@ import server/attachments
 import server/saved_state { Tx }
 import server/store
 import ./access
-import ./diagnosis { Repair }
 import ./drafts { Draft }
 import ./file_paths
 import ./limits
 import ./listing { Digest, Entry }
 import ./path_safety
+import ./repairs { Repair }
 import ./versions { Comparison }
 
 // A product's name or a version. It needs no escaping in a URL.

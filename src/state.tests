@@ -1,6 +1,6 @@
 // These tests break each rule in `State.rules` on purpose. The routes never do, so nothing else
 // would notice if a rule were weakened.
-import ./diagnosis { Finding }
+import ./repairs { Finding, Repair }
 import ./sample_rows { list_release, listed, uploaded }
 import ./versions { Score }
 

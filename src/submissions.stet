@@ -4,7 +4,8 @@ import json { Json }
 import server/http { Created, Reply, Request, Response, SignedIn }
 import server/verbs { Verbs }
 import ./choices { Choice }
-import ./diagnosis { Decoding }
+import ./diagnosis
+import ./differences { Decoding }
 import ./drafts { Draft }
 import ./kit_views { KitView }
 import ./limits
