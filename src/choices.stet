@@ -6,6 +6,7 @@ import ./differences { Decoding }
 import ./drafts { Draft }
 import ./installations
 import ./limits
+import ./repair_specs
 import ./sketch { Sketch }
 import ./snapshots { Snapshot }
 import ./state { State }
@@ -58,7 +59,7 @@ pub fn choose(state: State, product: Str, to: Text?, submitted: Sketch) -> Decod
           and table == submitted
           and found is :decoded(installed)
           and release.matches(state)
-          and diagnosis.restores(repair, release.files, installed)
+          and repair_specs.restores(repair, release.files, installed)
           and comparison?.likely == some(versions.unbeaten(versions.scores(catalog, installed)))
           and (to is not none or beats_the_rest(release.key.1, versions.scores(catalog, installed)))
       }

@@ -2,8 +2,8 @@
 // can only be made from a snapshot and the right repair for it.
 import error
 import server/saved_state { Tx }
-import ./diagnosis
 import ./limits
+import ./repair_specs
 import ./repairs { Repair, Shipped }
 import ./sketch { Sketch }
 import ./snapshots { Snapshot, is_stored }
@@ -27,7 +27,7 @@ pub fn Draft.new(
   submitted: ProofOnly<Sketch>,
   take comparison: Comparison? = none,
 ) -> Draft {
-  proved require diagnosis.answers(repair, snapshot.files, submitted)
+  proved require repair_specs.answers(repair, snapshot.files, submitted)
   claim result.release == snapshot.key and result.release_id == snapshot.id
   claim result.repair == old repair and every file in result.replaced { snapshot.files.has(file) }
   claim result.comparison == old comparison

@@ -1,4 +1,5 @@
 import server/saved_state
+import ./diagnosis
 import ./kit_views { find_file, find_kit }
 import ./sample_rows { list_release, listed, publish_release, uploaded }
 import ./samples { file }

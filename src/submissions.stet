@@ -9,6 +9,7 @@ import ./differences { Decoding }
 import ./drafts { Draft }
 import ./kit_views { KitView }
 import ./limits
+import ./repair_specs
 import ./repeats { GivenKit, give_kit }
 import ./sketch { CellCount, Sketch }
 import ./sketch_text
@@ -60,7 +61,7 @@ fn draft_for(release: Snapshot, submitted: Sketch) -> Outcome {
       and draft.release == release.key
       and draft.release_id == release.id
       and draft.comparison is none
-      and diagnosis.answers(draft.repair, release.files, submitted)
+      and repair_specs.answers(draft.repair, release.files, submitted)
   }
 
   match take diagnosis.diagnose(release.files, submitted) {
