@@ -129,7 +129,7 @@ is skipped to meet any of them. A release's own route has none of the three.
 
 ## Making a sketch
 
-An agent sums every file below the product's folder, settings included. test/repair.py has one.
+An agent sums every file below the product's folder, settings included. test/agent.py is one.
 Numbers are unsigned and big-endian.
 
 1. Choose a number of cells `n`, a multiple of 4 from 16 to 200,000. Each cell has four sums, which

@@ -9,15 +9,16 @@ from pathlib import Path
 
 sys.dont_write_bytecode = True
 sys.path.insert(0, str(Path(__file__).resolve().parents[1] / "test"))
-from repair import (
-    SUPPORT, add_marks, call, list_release, listed_files, publish, running_server, sketch
+from agent import sketch
+from harness import (
+    LONGEST_RELEASE, SUPPORT, add_marks, call, list_release, listed_files, longest_paths, publish,
+    running_server
 )
 
 
 def mark_under_the_most_kits():
     """The kits fill a caller's quota. They outlast the first mark, and not the rest."""
-    release = f"/products/{'p' * 100}/releases/{'v' * 100}"
-    paths = [f"{n:05}/".ljust(1024, "x") for n in range(50_000)]
+    release, paths = LONGEST_RELEASE, longest_paths()
     with running_server():
         publish(release, dict.fromkeys(paths, b""), [])
         body = {"sketch": sketch({paths[0]: b""}, 200_000)}

@@ -9,7 +9,9 @@ from pathlib import Path
 
 sys.dont_write_bytecode = True
 sys.path.insert(0, str(Path(__file__).resolve().parents[1] / "test"))
-from repair import SUPPORT, call, find_among_many, list_release, publish, running_server, sketch
+from agent import sketch
+from harness import SUPPORT, call, list_release, longest_paths, publish, running_server
+from many_releases import find_among_many
 
 
 def submit(product, files, cells, status, key=None, **others):
@@ -19,7 +21,7 @@ def submit(product, files, cells, status, key=None, **others):
 
 def upgrade_every_file():
     """The two releases have the most files, with the longest paths, and share none of them."""
-    old, new = ({f"{age}/{n:05}".ljust(1024, "x"): b"" for n in range(50_000)} for age in "ab")
+    old, new = (dict.fromkeys(longest_paths(f"{age}/"), b"") for age in "ab")
     with running_server():
         list_release("/products/moved/releases/1", old)
         publish("/products/moved/releases/2", new, [])

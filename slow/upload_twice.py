@@ -9,12 +9,14 @@ from pathlib import Path
 
 sys.dont_write_bytecode = True
 sys.path.insert(0, str(Path(__file__).resolve().parents[1] / "test"))
-from repair import (
-    SUPPORT, call, connect, publish, running_server, sketch, stored_copies, upload, wait_for_copies
+from agent import sketch
+from harness import (
+    SUPPORT, call, connect, longest_paths, publish, running_server, stored_copies, upload,
+    wait_for_copies
 )
 
 release = "/products/editor/releases/1.0"
-shipped = {f"{n:05}/".ljust(1024, "x"): b"file %d" % n for n in range(50_000)}
+shipped = {path: b"file %d" % n for n, path in enumerate(longest_paths())}
 with running_server():
     publish(release, shipped, [])
     kit = call(SUPPORT, "POST", f"{release}/kits", {"sketch": sketch({}, 200_000)}, 201)

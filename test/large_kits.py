@@ -4,7 +4,8 @@ import shutil
 import sys
 
 sys.dont_write_bytecode = True
-from repair import STAFF, SUPPORT, call, publish, running_server, sketch
+from agent import sketch
+from harness import STAFF, SUPPORT, call, publish, running_server
 
 PACKAGES = [f"resources/app/node_modules/package{n}/lib/index.js" for n in range(5000)]
 

@@ -8,7 +8,8 @@ import sys
 from pathlib import Path
 
 sys.dont_write_bytecode = True
-from repair import STAFF, SUPPORT, listing, read_folder, running_server, write_file
+from agent import listing, read_folder, write_file
+from harness import STAFF, SUPPORT, running_server
 
 README = (Path(__file__).resolve().parents[1] / "README.md").read_text()
 EXAMPLE = README.split("```bash\n")[1].split("```")[0]
