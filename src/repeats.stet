@@ -110,7 +110,10 @@ fn key_use_of(request: Request, body: http.Body) -> KeyUse? {
 // The id of the caller's kit that has this key. Fails with 409 if that was for another request.
 fn first_kit(state: State, caller: Str, key_use: KeyUse?) -> Text? {
   claim if succeeds and result is some(id) {
-    state.kits.row(id) is some(kit) and kit.requested_by == caller and kit.key_use == key_use
+    key_use is not none
+      and state.kits.row(id) is some(kit)
+      and kit.requested_by == caller
+      and kit.key_use == key_use
   }
 
   ids = state.kits.all_with_key(it => it.key, (caller, (try key_use).key)).keys()
