@@ -32,7 +32,6 @@ README.md gives. README.md explains the words that they use. There are no open q
 - A release has at least one file, and has to give `settings`, even if that's empty.
 - A listing with several faults gets the first of `bad_request`, `no_files`, `path_clash`, `path_not_uploadable`, `unused_mark`, `path_names_drive`, `release_exists` and `settings_look_alike`. Its idempotency key is looked at just before `path_names_drive`. Added marks also get `unused_mark` before `settings_look_alike`.
 - A release can't be edited, except by adding marks. To correct anything else, remove it and create it again. An upload that's under way across that gets 503, and marks get 404. Both have to be sent again.
-- A release or a listing has at most 50,000 files, a file 4 GiB, and a release 256 GiB. A listing's JSON, with its marks and escapes, has at most 64 MiB, or gets 413.
 
 ### Marks
 - `settings_look_alike` is for a file that wouldn't be settings, though a look-alike of a mark in the request would cover it. The message names the first such file, and the first mark that it resembles. Added marks are checked however old the release is, and even if they only cover files that are settings already. To compare case, each part is decomposed and then given Unicode's simple case folding.
@@ -55,7 +54,6 @@ README.md gives. README.md explains the words that they use. There are no open q
 - The customer's own files in a settings folder are extras, since no release lists them. So a large cache there takes a large sketch, and counts as `extra` for every release.
 - A path that only another release marks is still replaced if the kit's release lists it, and is otherwise in `extra_paths`, though no count has it.
 - A `to` of null is the same as none, but an empty one gets 404.
-- A kit is removed after 7 days. A caller's kits can have 1,000,000 lines between them, where a kit counts as 100, and each file that it reports as one, as does each entry of `likely` and `extra_paths`. Past that, a new kit gets 409, until the caller removes some or they expire.
 
 ### Idempotency keys
 - A key is its caller's own, and lasts at least a day. A sketch's key lasts as long as its first kit too, and is forgotten within a day of that kit being gone. The next sketch under it is then a first one. After a key's first day, only another sketch is sure to get `key_reused`.
