@@ -154,10 +154,7 @@ pub fn State.remove_release(edit self, key: ReleaseKey) {
 
   @releases.remove(key)
   _ = @files.remove_range(:under(key))
-  ids = @kits.all_with_key(it => it.release, key).keys()
-  prove every id: Text { ids.has(id) == (@kits.row(id)?.release == some(key)) }
-  @remove_kits(ids)
-  prove every id: Text { not @kits.rows_with(it => it.release, key).has(id) }
+  @remove_kits(@kits.all_with_key(it => it.release, key).keys())
   prove @kits.rows_with(it => it.release, key).size() == 0
 }
 
@@ -252,22 +249,14 @@ pub fn State.remove_kit(edit self, id: Str) {
 
 fn State.remove_kits(edit self, ids: [Text]) {
   claim identical(@releases, old @releases) and identical(@files, old @files)
-  claim @has_lost_just(ids, old self)
-
-  for done, id in ids {
-    invariant @has_lost_just(ids[..done], old self)
-
-    @remove_kit(id)
-  }
-}
-
-// Whether these kits and their comparisons are gone, and the others are as they were.
-spec fn State.has_lost_just(self, ids: [Text], earlier: State) -> Bool {
-  every id: Text {
-    identical(@kits.row(id), if ids.has(id) { none } else { earlier.kits.row(id) })
+  claim every id: Text {
+    is_removed = ids.has(id)
+    identical(@kits.row(id), if is_removed { none } else { (old @kits).row(id) })
       and identical(
         @comparisons.row(id),
-        if ids.has(id) { none } else { earlier.comparisons.row(id) },
+        if is_removed { none } else { (old @comparisons).row(id) },
       )
   }
+
+  for id in ids { @remove_kit(id) }
 }
