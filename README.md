@@ -147,7 +147,7 @@ As in a listing, a mark that covers no file gets 400 `unused_mark`, and one that
 unmarked gets 400 `settings_look_alike`. Then none of the request's marks is added. The message's
 `files[N]` counts from 0 in the order of `GET RELEASE/files`.
 
-Marking 50,000 files took up to 3 s, with the longest and deepest paths.
+Marking 50,000 files took up to 4 s, with the longest and deepest paths.
 
 ## Finding the version
 
