@@ -48,6 +48,7 @@ const path_pieces: List<Text> = [
   "#",
   "+",
   ":",
+  "é:",
   "\"",
   "\u{85}",
   "\u{feff}",
